@@ -1,0 +1,23 @@
+// The hall's floor, as a grid of cells that each have room for one guest.
+
+pub const width = 27
+pub const height = 15
+
+pub type Column = Int where 0 <= it < width
+pub type Row = Int where 0 <= it < height
+
+pub data Cell { x: Column, y: Row }
+
+// The cell just inside the door.
+pub const door = Cell { x: 0, y: 11 }
+
+pub const cells = every_cell()
+
+fn every_cell() -> List<Cell> {
+  var found = List<Cell>()
+  for y in 0..height {
+    for x in 0..width { found.push(Cell { x, y }) }
+  }
+
+  found
+}

@@ -1,0 +1,52 @@
+// Draws the hall from above.
+import extra/tui { Color, Frame, Style }
+import ./grid { Cell }
+
+// How many of the terminal's columns and rows one cell of the floor takes up.
+pub data Scale { columns: Int, rows: Int }
+
+// Returns the largest scale at which the hall fits, or none if it doesn't.
+pub fn scale_within(columns: Int, rows: Int) -> Scale? {
+  for (across, down) in [(4, 2), (3, 2), (3, 1), (2, 1)] {
+    scale = Scale { columns: across, rows: down }
+    if scale.hall_columns() <= columns and scale.hall_rows() <= rows { return scale }
+  }
+
+  none
+}
+
+// These include the walls.
+pub fn Scale.hall_columns(self) -> Int { grid.width * @columns + 2 }
+pub fn Scale.hall_rows(self) -> Int { grid.height * @rows + 2 }
+
+const floor_color = Color.rgb(18, 22, 38)
+const wall_style = Style { color: :rgb(150, 130, 110) }
+
+pub fn draw(edit frame: Frame, scale: Scale) {
+  draw_walls(edit frame, scale)
+  for cell in grid.cells {
+    draw_cell(edit frame, scale, cell, "", "", Style { background: floor_color })
+  }
+}
+
+// Fills a cell. `lower` only shows if the scale gives a cell two rows.
+fn draw_cell(edit frame: Frame, scale: Scale, cell: Cell, upper: Str, lower: Str, style: Style) {
+  for row in 0..scale.rows {
+    text = if row == 0 { upper } else { lower }
+    column = 1 + cell.x * scale.columns
+    frame.put(column, 1 + cell.y * scale.rows + row, text.pad_end(scale.columns), style)
+  }
+}
+
+fn draw_walls(edit frame: Frame, scale: Scale) {
+  right = scale.hall_columns() - 1
+  bottom = scale.hall_rows() - 1
+  beam = "─".repeat(right - 1)
+  frame.put(0, 0, "╭{beam}╮", wall_style)
+  frame.put(0, bottom, "╰{beam}╯", wall_style)
+  for row in 1..bottom {
+    is_doorway = (row - 1) / scale.rows == grid.door.y
+    frame.put(0, row, if is_doorway { "»" } else { "│" }, wall_style)
+    frame.put(right, row, "│", wall_style)
+  }
+}

@@ -1,0 +1,58 @@
+// A Session runs the view with no terminal.
+
+type Player { app: App, session: ui.Session }
+
+fn Player.new(size: (Int, Int) = (80, 24)) -> Player {
+  var player = Player { app: App.new(), session: ui.Session.new(size) }
+  _ = player.screen()
+  player
+}
+
+fn Player.screen(edit self) -> Text {
+  @session.render((edit provider) => with ui.View = edit provider { show(edit @app) }).text()
+}
+
+// Returns the screen after these keys are typed.
+fn Player.press(edit self, keys: Str) -> Text {
+  @session.send_keys(keys)
+  @screen()
+}
+
+// Returns the screen after this much real time.
+fn Player.wait(edit self, time: Duration) -> Text {
+  for _ in 0..time.ms() / 250 {
+    @session.advance(250ms)
+    _ = @screen()
+  }
+
+  @screen()
+}
+
+test "the clock runs, except while it's paused" {
+  var player = Player.new()
+  expect player.screen().contains("8:00")
+  expect player.wait(3s).contains("8:02")
+  expect player.press(" ").contains("paused")
+  expect player.wait(3s).contains("8:02")
+  _ = player.press(" ")
+  expect player.wait(3s).contains("8:04")
+}
+
+test "f speeds the clock up" {
+  var player = Player.new()
+  expect player.press("f").contains("fast")
+  expect player.session.next_timeout() is some(wait) and wait <= 250ms
+  expect player.app.tick_period() == 60ms
+}
+
+test "the party waits while the window is too small" {
+  var player = Player.new(each((79, 24), (80, 23)))
+  expect player.wait(3s).contains("at least 80 by 24")
+  player.session.resize((80, 24))
+  expect player.screen().contains("8:00")
+}
+
+test "the hall grows with the window" {
+  var player = Player.new((140, 40))
+  expect player.screen().contains("╭" + "─".repeat(108) + "╮")
+}
