@@ -21,3 +21,15 @@ fn every_cell() -> List<Cell> {
 
   found
 }
+
+pub table Direction | dx: Int | dy: Int {
+  left              | -1      | 0
+  right             | 1       | 0
+  up                | 0       | -1
+  down              | 0       | 1
+}
+
+// Returns none if that would be outside the hall.
+pub fn Cell.offset(self, dx: Int, dy: Int) -> Cell? {
+  Cell { x: try Column.of(@x + dx), y: try Row.of(@y + dy) }
+}

@@ -1,5 +1,7 @@
 // Draws the hall from above.
 import extra/tui { Color, Frame, Style }
+import ./app { App }
+import ./floor { Piece }
 import ./grid { Cell }
 
 // How many of the terminal's columns and rows one cell of the floor takes up.
@@ -22,11 +24,41 @@ pub fn Scale.hall_rows(self) -> Int { grid.height * @rows + 2 }
 const floor_color = Color.rgb(18, 22, 38)
 const wall_style = Style { color: :rgb(150, 130, 110) }
 
-pub fn draw(edit frame: Frame, scale: Scale) {
+pub table piece_color(piece: Piece) -> Color {
+  :sofa   => :rgb(70, 120, 90)
+  :buffet => :rgb(140, 100, 60)
+  :band   => :rgb(130, 70, 150)
+  :screen => :rgb(80, 100, 130)
+}
+
+pub fn draw(edit frame: Frame, scale: Scale, app: App) {
   draw_walls(edit frame, scale)
   for cell in grid.cells {
     draw_cell(edit frame, scale, cell, "", "", Style { background: floor_color })
   }
+
+  for piece in Piece.all { draw_piece(edit frame, scale, app, piece) }
+}
+
+// Draws a block of color with the piece's name spread along it, two letters to a cell.
+fn draw_piece(edit frame: Frame, scale: Scale, app: App, piece: Piece) {
+  is_held = piece == app.held
+  color: Color = if is_held { :rgb(255, 255, 255) } else { :rgb(200, 200, 200) }
+  style = Style { color, background: piece_color(piece), bold: is_held }
+  name = if is_held { piece.name.upper_ascii() } else { copy piece.name }
+  area = app.party.floor.area(piece)
+  cells = grid.cells.filter(cell => area.has(cell))
+
+  // A piece that lies across the picture has room for its name in one run.
+  share = if app.party.floor.placement(piece).is_upright { 2 } else { scale.columns }
+  label = centered(name, cells.size * share)
+  for at, cell in cells {
+    draw_cell(edit frame, scale, cell, label[at * share..(at + 1) * share], "", style)
+  }
+}
+
+fn centered(word: Str, columns: Int) -> Text {
+  word.pad_start((columns + word.size) / 2).pad_end(columns)
 }
 
 // Fills a cell. `lower` only shows if the scale gives a cell two rows.

@@ -1,13 +1,24 @@
 // What the screen shows, and what each key does.
 import extra/term_ui as ui
-import extra/tui { Run, Style }
+import extra/tui { Key, Run, Style }
 import ./app { App }
 import ./evening
+import ./floor { Piece }
+import ./grid { Direction }
 import ./hall_view { Scale }
 
 // The room that's kept beside the hall, and above and below it.
 const side_columns = 24
 const other_rows = 7
+
+const piece_keys: List<(Char, Piece)> = [('1', :sofa), ('2', :buffet), ('3', :band), ('4', :screen)]
+
+const direction_keys: List<(Key, Char, Direction)> = [
+  (:left, 'h', :left),
+  (:down, 'j', :down),
+  (:up, 'k', :up),
+  (:right, 'l', :right),
+]
 
 // This runs again after every key or timer, so change the state only inside a handler, such as
 // `if ui.is_pressed(…)` or `if ui.every(…)`.
@@ -26,14 +37,52 @@ fn show_party(edit app: App, scale: Scale) {
   if app.is_running() and ui.every("tick", app.tick_period()) { app.party.tick() }
   if ui.is_pressed(:char(' ')) { app.is_paused = not app.is_paused }
   if ui.is_pressed(:char('f')) { app.is_fast = not app.is_fast }
+  hosting_keys(edit app)
 
   heading(app)
   ui.canvas(:fixed(scale.hall_columns()), :fixed(scale.hall_rows()), (edit frame) => {
-    hall_view.draw(edit frame, scale)
+    hall_view.draw(edit frame, scale, app)
   })
 
   ui.spacer()
-  key_line([("space", "pause"), ("f", "fast"), ("q", "quit")])
+  piece_line(app)
+  if app.refusal is some(refusal) {
+    ui.label(" {refusal.message}", style: Style { color: :red, bold: true })
+    if ui.after(refusal.name, 2s) { app.refusal = none }
+  } else {
+    key_line([("space", "pause"), ("f", "fast"), ("q", "quit")])
+  }
+}
+
+fn hosting_keys(edit app: App) {
+  for (digit, piece) in piece_keys {
+    if ui.is_pressed(:char(digit)) { app.held = piece }
+  }
+
+  for (arrow, letter, direction) in direction_keys {
+    if ui.is_pressed(arrow) or ui.is_pressed(:char(letter)) {
+      app.host(:shift(app.held, direction))
+    }
+  }
+
+  if ui.is_pressed(:char('r')) { app.host(:turn(app.held)) }
+}
+
+// Lists the pieces, and marks the one that the arrows move.
+fn piece_line(app: App) {
+  var runs = List<Run>()
+  for (digit, piece) in piece_keys {
+    held = Style {
+      color: :rgb(255, 255, 255),
+      background: hall_view.piece_color(piece),
+      bold: true,
+    }
+
+    style = if piece == app.held { held } else { Style {} }
+    runs.push(Run { text: " {digit} {piece.name} ", style })
+  }
+
+  ui.styled_text(runs + key_runs([("←↓↑→", "move it"), ("r", "turn it")]))
 }
 
 fn heading(app: App) {
@@ -50,12 +99,14 @@ fn heading(app: App) {
 }
 
 // Shows a row of keys, each with what it does.
-fn key_line(keys: [(Str, Str)]) {
+fn key_line(keys: [(Str, Str)]) { ui.styled_text(key_runs(keys)) }
+
+fn key_runs(keys: [(Str, Str)]) -> List<Run> {
   var runs = List<Run>()
   for (key, effect) in keys {
     runs.push(Run { text: " {key}", style: Style { bold: true } })
     runs.push(Run { text: " {effect} ", style: Style { dim: true } })
   }
 
-  ui.styled_text(runs)
+  runs
 }

@@ -56,3 +56,17 @@ test "the hall grows with the window" {
   var player = Player.new((140, 40))
   expect player.screen().contains("╭" + "─".repeat(108) + "╮")
 }
+
+test "a digit picks a piece up, and the arrows or hjkl move it" {
+  var player = Player.new()
+  expect player.screen().contains("SOFA")
+  screen = player.press(each("2\x1b[B\x1b[C\x1b[C", "2jll"))
+  expect screen.contains("BUFFET") and not screen.contains("SOFA")
+  expect player.app.party.floor.placement(:buffet).middle == grid.Cell { x: 8, y: 3 }
+}
+
+test "a move that's refused says why for a moment" {
+  var player = Player.new()
+  expect player.press("4r").contains("no room")
+  expect not player.wait(3s).contains("no room")
+}

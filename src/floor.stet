@@ -1,0 +1,96 @@
+// Where everything in the hall is.
+import ./grid { Cell, Direction }
+
+// A piece is one cell thick, and reaches `reach` cells to each side of its middle.
+pub table Piece | reach: Int | is_solid: Bool {
+  sofa          | 1          | false
+  buffet        | 1          | true
+  band          | 1          | true
+  screen        | 2          | true
+}
+
+// An upright piece runs up and down the picture.
+pub data Placement { middle: Cell, is_upright: Bool = false }
+
+// A rectangle of cells, including its edges.
+pub data Area { left: Int, right: Int, top: Int, bottom: Int }
+
+pub fn Piece.area(self, placement: Placement) -> Area {
+  (across, down) = if placement.is_upright { (0, @reach) } else { (@reach, 0) }
+  Cell { x, y } = placement.middle
+  Area { left: x - across, right: x + across, top: y - down, bottom: y + down }
+}
+
+pub fn Area.has(self, cell: Cell) -> Bool {
+  @left <= cell.x <= @right and @top <= cell.y <= @bottom
+}
+
+fn Area.is_clear_of_walls(self) -> Bool {
+  @left > 0 and @right < grid.width - 1 and @top > 0 and @bottom < grid.height - 1
+}
+
+fn Area.is_clear_of(self, other: Area) -> Bool {
+  @right + 1 < other.left
+    or other.right + 1 < @left
+    or @bottom + 1 < other.top
+    or other.bottom + 1 < @top
+}
+
+pub type Floor { placements: [Placement; 4] }
+  // There's room to walk all around each piece, so the host can't pen anyone in or block the door.
+  claim every piece: Piece { piece.area(@placements[Int(piece)]).is_clear_of_walls() }
+  claim every piece: Piece, other: Piece {
+    piece == other
+      or piece.area(@placements[Int(piece)]).is_clear_of(other.area(@placements[Int(other)]))
+  }
+
+// The hall as it was left by whoever hired it last, with the sofa right in front of the band.
+pub fn Floor.new() -> Floor {
+  Floor {
+    placements: [
+      Placement { middle: Cell { x: 20, y: 6 } },
+      Placement { middle: Cell { x: 6, y: 2 } },
+      Placement { middle: Cell { x: 21, y: 2 } },
+      Placement { middle: Cell { x: 22, y: 13 } },
+    ],
+  }
+}
+
+pub fn Floor.placement(self, piece: Piece) -> Placement { @placements[Int(piece)] }
+
+pub fn Floor.area(self, piece: Piece) -> Area { piece.area(@placement(piece)) }
+
+pub fn Floor.piece_at(self, cell: Cell) -> Piece? {
+  Piece.all.first_where(piece => @area(piece).has(cell))
+}
+
+fn Floor.has_room(self, piece: Piece, placement: Placement) -> Bool {
+  area = piece.area(placement)
+  area.is_clear_of_walls()
+    and Piece.all.all(other => other == piece or area.is_clear_of(@area(other)))
+}
+
+// Puts the piece there if there's room, and returns whether there was.
+fn Floor.place(edit self, piece: Piece, placement: Placement) -> Bool {
+  if not @has_room(piece, placement) { return false }
+  @placements[Int(piece)] = placement
+  true
+}
+
+// Carries a piece to the next place in that direction that has room for it, past anything that's in
+// the way. Returns false if there's none.
+pub fn Floor.shift(edit self, piece: Piece, direction: Direction) -> Bool {
+  var placement = @placement(piece)
+  while placement.middle.offset(direction.dx, direction.dy) is some(next) {
+    placement.middle = next
+    if @place(piece, placement) { return true }
+  }
+
+  false
+}
+
+// Gives a piece a quarter turn. Returns false if there's no room.
+pub fn Floor.turn(edit self, piece: Piece) -> Bool {
+  placement = @placement(piece)
+  @place(piece, Placement { ..placement, is_upright: not placement.is_upright })
+}
