@@ -10,7 +10,7 @@ pub type App {
   pub is_fast: Bool = false,
 }
 
-pub fn App.new() -> App { App { party: Party.new() } }
+pub fn App.new(seed: u32) -> App { App { party: Party.new(seed) } }
 
 pub fn App.is_running(self) -> Bool { not @is_paused and not @party.is_over() }
 

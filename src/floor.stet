@@ -1,5 +1,6 @@
-// Where everything in the hall is.
+// Where everything and everyone in the hall is.
 import ./grid { Cell, Direction }
+import ./guests { GuestId }
 
 // A piece is one cell thick, and reaches `reach` cells to each side of its middle.
 pub table Piece | reach: Int | is_solid: Bool {
@@ -36,7 +37,21 @@ fn Area.is_clear_of(self, other: Area) -> Bool {
     or other.bottom + 1 < @top
 }
 
-pub type Floor { placements: [Placement; 4] }
+pub type Floor {
+  placements: [Placement; 4],
+  // A guest has no place until she arrives.
+  pub readonly places: [Cell?; guests.count] = [none; guests.count],
+}
+  // No two guests are in the same place.
+  claim every a: GuestId, b: GuestId { a == b or @places[a] is none or @places[a] != @places[b] }
+
+  // Nobody is inside anything solid. The sofa isn't, since it's there to be sat on.
+  claim every guest: GuestId, piece: Piece {
+    if piece.is_solid and @places[guest] is some(cell) {
+      not piece.area(@placements[Int(piece)]).has(cell)
+    }
+  }
+
   // There's room to walk all around each piece, so the host can't pen anyone in or block the door.
   claim every piece: Piece { piece.area(@placements[Int(piece)]).is_clear_of_walls() }
   claim every piece: Piece, other: Piece {
@@ -64,10 +79,33 @@ pub fn Floor.piece_at(self, cell: Cell) -> Piece? {
   Piece.all.first_where(piece => @area(piece).has(cell))
 }
 
+pub fn Floor.place_of(self, guest: GuestId) -> Cell? { @places[guest] }
+
+// Whether a guest could step there.
+pub fn Floor.is_free(self, cell: Cell) -> Bool {
+  not @places.has(cell) and not Piece.all.any(piece => piece.is_solid and @area(piece).has(cell))
+}
+
+// Lets a guest in, unless she's already here or someone is in the doorway.
+pub fn Floor.enter(edit self, guest: GuestId) -> Bool {
+  if @places[guest] is not none or not @is_free(grid.door) { return false }
+  @places[guest] = grid.door
+  true
+}
+
+// Moves a guest by one step, if that cell is free.
+pub fn Floor.walk(edit self, guest: GuestId, to: Cell) -> Bool {
+  from = @places[guest] else return false
+  if from.steps_to(to) != 1 or not @is_free(to) { return false }
+  @places[guest] = to
+  true
+}
+
 fn Floor.has_room(self, piece: Piece, placement: Placement) -> Bool {
   area = piece.area(placement)
   area.is_clear_of_walls()
     and Piece.all.all(other => other == piece or area.is_clear_of(@area(other)))
+    and not @places.any(place => place is some(cell) and area.has(cell))
 }
 
 // Puts the piece there if there's room, and returns whether there was.

@@ -33,3 +33,6 @@ pub table Direction | dx: Int | dy: Int {
 pub fn Cell.offset(self, dx: Int, dy: Int) -> Cell? {
   Cell { x: try Column.of(@x + dx), y: try Row.of(@y + dy) }
 }
+
+// The number of steps between two cells on an empty floor. A step may be diagonal.
+pub fn Cell.steps_to(self, other: Cell) -> Int { max((@x - other.x).abs(), (@y - other.y).abs()) }

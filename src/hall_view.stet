@@ -3,6 +3,7 @@ import extra/tui { Color, Frame, Style }
 import ./app { App }
 import ./floor { Piece }
 import ./grid { Cell }
+import ./guests { GuestId }
 
 // How many of the terminal's columns and rows one cell of the floor takes up.
 pub data Scale { columns: Int, rows: Int }
@@ -38,6 +39,24 @@ pub fn draw(edit frame: Frame, scale: Scale, app: App) {
   }
 
   for piece in Piece.all { draw_piece(edit frame, scale, app, piece) }
+  for id in 0..guests.count { draw_guest(edit frame, scale, app, id) }
+}
+
+// The shyest guest and the one who shares her hobby stand out from the rest.
+const pair_color = Color.rgb(255, 130, 190)
+
+fn draw_guest(edit frame: Frame, scale: Scale, app: App, id: GuestId) {
+  cell = app.party.floor.place_of(id) else return
+  is_of_pair = id == guests.shyest or id == app.party.invited.kindred
+  background = if app.party.floor.area(:sofa).has(cell) { piece_color(:sofa) } else { floor_color }
+  style = if is_of_pair {
+    Style { color: :rgb(0, 0, 0), background: pair_color, bold: true }
+  } else {
+    Style { color: :rgb(235, 235, 235), background, bold: true }
+  }
+
+  name = app.party.guest(id).name
+  draw_cell(edit frame, scale, cell, if scale.columns < 3 { name[..1] } else { name }, "", style)
 }
 
 // Draws a block of color with the piece's name spread along it, two letters to a cell.

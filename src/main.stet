@@ -10,7 +10,11 @@ import ./app { App }
 import ./view
 
 // Host a party by moving furniture, food and music.
-data Options is cli.Cli {}
+data Options {
+  seed: u32?,  // invite the same guests as another evening with this number
+}
+
+Options is cli.Cli { seed as "--seed N" }
 
 // How long the program has to finish after a signal such as SIGTERM.
 const time_to_stop = 5s
@@ -30,8 +34,8 @@ fn run_on_screen(edit app: App) -> ui.Ending {
 }
 
 fn main() -> u8 {
-  _ = cli.read<Options>("strangers") catch e { return cli.report(e) }
-  var app = App.new()
+  options = cli.read<Options>("strangers") catch e { return cli.report(e) }
+  var app = App.new(options.seed else u32(Random.below(100_000)))
   ending = run_on_screen(edit app) catch e {
     return io.report(1, "strangers: can't use the terminal: {e}")
   }

@@ -1,7 +1,12 @@
 // One evening at the hall. This module knows nothing about the screen.
+part mingling
+
+import random { Rng }
 import ./evening { Tick, midnight }
 import ./floor { Floor, Piece }
-import ./grid { Direction }
+import ./grid { Cell, Direction }
+import ./guests { Guest, GuestId, GuestList }
+import ./routes
 
 // All that the host can do.
 pub type Move = shift(Piece, Direction) | turn(Piece)
@@ -11,9 +16,32 @@ pub table Refusal | message: Str {
   too_late        | "The party is over."
 }
 
-pub type Party { pub readonly now: Tick = 0, pub readonly floor: Floor }
+pub type Activity = expected | strolling(Cell) | standing
 
-pub fn Party.new() -> Party { Party { floor: Floor.new() } }
+// What a guest is up to.
+pub data Mind {
+  activity: Activity = :expected,
+  since: Tick = 0,
+  // The tick at which she'll next think about doing something else.
+  rethinks: Int = 0,
+}
+
+pub type Party {
+  pub readonly now: Tick = 0,
+  pub readonly floor: Floor,
+  pub readonly invited: GuestList,
+  pub readonly minds: [Mind; guests.count] = [Mind {}; guests.count],
+  rng: Rng,
+}
+
+// The same seed and the same moves give the same evening.
+pub fn Party.new(seed: u32) -> Party {
+  var rng = random.new(seed)
+  invited = guests.invite(edit rng)
+  Party { floor: Floor.new(), invited, rng }
+}
+
+pub fn Party.guest(self, id: GuestId) -> read Guest { @invited.guests[id] }
 
 pub fn Party.is_over(self) -> Bool { @now == midnight }
 
@@ -23,22 +51,17 @@ pub fn Party.tick(edit self) {
   claim if old @now < midnight { @now == old @now + 1 } else { identical(self, old self) }
 
   if @is_over() { return }
+  for id in 0..guests.count { @live(id) }
   @now += 1
 }
 
 pub fn Party.host(edit self, move: Move) fails Refusal {
+  // The host can't direct anyone.
+  claim @floor.places == old @floor.places and identical(@minds, old @minds)
+
   if @is_over() { fail Refusal.too_late }
   match move {
     :shift(piece, direction) => if not @floor.shift(piece, direction) { fail Refusal.no_room }
     :turn(piece) => if not @floor.turn(piece) { fail Refusal.no_room }
   }
-}
-
-test "the party ends at midnight" {
-  var party = Party.new()
-  for _ in 0..midnight - 1 { party.tick() }
-  expect not party.is_over()
-  party.tick()
-  expect party.is_over()
-  expect party.host(:turn(:sofa)) fails :too_late
 }

@@ -3,7 +3,7 @@
 type Player { app: App, session: ui.Session }
 
 fn Player.new(size: (Int, Int) = (80, 24)) -> Player {
-  var player = Player { app: App.new(), session: ui.Session.new(size) }
+  var player = Player { app: App.new(1), session: ui.Session.new(size) }
   _ = player.screen()
   player
 }
@@ -69,4 +69,14 @@ test "a move that's refused says why for a moment" {
   var player = Player.new()
   expect player.press("4r").contains("no room")
   expect not player.wait(3s).contains("no room")
+}
+
+test "guests are drawn by their initials, or their names if there's room" {
+  var player = Player.new()
+  _ = player.wait(1s)
+  first = player.app.party.invited.guests.min_by(guest => guest.arrives) else panic("no guests")
+  name = copy first.name
+  expect player.screen().lines()[2..17].any(line => line.contains(name[..1] + " "))
+  player.session.resize((140, 40))
+  expect player.screen().contains(name)
 }
