@@ -4,6 +4,7 @@ import ./app { App }
 import ./floor { Piece }
 import ./grid { Cell }
 import ./guests { GuestId }
+import ./sound { Soundscape }
 
 // How many of the terminal's columns and rows one cell of the floor takes up.
 pub data Scale { columns: Int, rows: Int }
@@ -22,7 +23,6 @@ pub fn scale_within(columns: Int, rows: Int) -> Scale? {
 pub fn Scale.hall_columns(self) -> Int { grid.width * @columns + 2 }
 pub fn Scale.hall_rows(self) -> Int { grid.height * @rows + 2 }
 
-const floor_color = Color.rgb(18, 22, 38)
 const wall_style = Style { color: :rgb(150, 130, 110) }
 
 pub table piece_color(piece: Piece) -> Color {
@@ -34,21 +34,42 @@ pub table piece_color(piece: Piece) -> Color {
 
 pub fn draw(edit frame: Frame, scale: Scale, app: App) {
   draw_walls(edit frame, scale)
-  for cell in grid.cells {
-    draw_cell(edit frame, scale, cell, "", "", Style { background: floor_color })
-  }
-
+  scape = app.party.soundscape()
+  for cell in grid.cells { draw_floor(edit frame, scale, cell, din_at(scape, cell)) }
   for piece in Piece.all { draw_piece(edit frame, scale, app, piece) }
-  for id in 0..guests.count { draw_guest(edit frame, scale, app, id) }
+  for id in 0..guests.count { draw_guest(edit frame, scale, app, scape, id) }
+}
+
+// The floor glows where it's noisy. The marks show the same on a terminal with no colors.
+table Din | below: F64     | mark: Str | background: Color | ink: Color {
+  hushed  | 5.0            | ""        | :rgb(14, 20, 40)  | :usual
+  quiet   | 10.0           | ""        | :rgb(28, 26, 50)  | :usual
+  humming | 18.0           | "."       | :rgb(46, 30, 56)  | :rgb(76, 54, 86)
+  noisy   | 30.0           | ":"       | :rgb(68, 34, 56)  | :rgb(100, 58, 82)
+  loud    | 55.0           | "::"      | :rgb(94, 36, 50)  | :rgb(128, 60, 72)
+  roaring | F64.infinity() | "##"      | :rgb(122, 40, 40) | :rgb(150, 62, 56)
+}
+
+fn din_at(scape: Soundscape, cell: Cell) -> Din {
+  noise = scape.noise_at(cell)
+  Din.all.first_where(din => noise < din.below) else panic("noise is finite")
+}
+
+fn draw_floor(edit frame: Frame, scale: Scale, cell: Cell, din: Din) {
+  draw_cell(edit frame, scale, cell, din.mark, "", Style {
+    color: din.ink,
+    background: din.background,
+  })
 }
 
 // The shyest guest and the one who shares her hobby stand out from the rest.
 const pair_color = Color.rgb(255, 130, 190)
 
-fn draw_guest(edit frame: Frame, scale: Scale, app: App, id: GuestId) {
+fn draw_guest(edit frame: Frame, scale: Scale, app: App, scape: Soundscape, id: GuestId) {
   cell = app.party.floor.place_of(id) else return
   is_of_pair = id == guests.shyest or id == app.party.invited.kindred
-  background = if app.party.floor.area(:sofa).has(cell) { piece_color(:sofa) } else { floor_color }
+  is_seated = app.party.floor.area(:sofa).has(cell)
+  background = if is_seated { piece_color(:sofa) } else { din_at(scape, cell).background }
   style = if is_of_pair {
     Style { color: :rgb(0, 0, 0), background: pair_color, bold: true }
   } else {

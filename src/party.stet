@@ -7,12 +7,15 @@ import ./floor { Floor, Piece }
 import ./grid { Cell, Direction }
 import ./guests { Guest, GuestId, GuestList }
 import ./routes
+import ./sound { Soundscape, Source, Volume }
 
 // All that the host can do.
-pub type Move = shift(Piece, Direction) | turn(Piece)
+pub type Move = shift(Piece, Direction) | turn(Piece) | louder | softer
 
 pub table Refusal | message: Str {
   no_room         | "There's no room for it there."
+  loudest         | "The band can't play any louder."
+  softest         | "The band has already stopped."
   too_late        | "The party is over."
 }
 
@@ -29,6 +32,7 @@ pub data Mind {
 pub type Party {
   pub readonly now: Tick = 0,
   pub readonly floor: Floor,
+  pub readonly volume: Volume = :lively,
   pub readonly invited: GuestList,
   pub readonly minds: [Mind; guests.count] = [Mind {}; guests.count],
   rng: Rng,
@@ -44,6 +48,11 @@ pub fn Party.new(seed: u32) -> Party {
 pub fn Party.guest(self, id: GuestId) -> read Guest { @invited.guests[id] }
 
 pub fn Party.is_over(self) -> Bool { @now == midnight }
+
+pub fn Party.soundscape(self) -> Soundscape {
+  band = Source { cell: @floor.placement(:band).middle, power: @volume.power }
+  Soundscape { sources: [band], screen: @floor.area(:screen) }
+}
 
 // Lets one tick go by.
 pub fn Party.tick(edit self) {
@@ -63,5 +72,7 @@ pub fn Party.host(edit self, move: Move) fails Refusal {
   match move {
     :shift(piece, direction) => if not @floor.shift(piece, direction) { fail Refusal.no_room }
     :turn(piece) => if not @floor.turn(piece) { fail Refusal.no_room }
+    :louder => @volume = @volume.louder() else fail Refusal.loudest
+    :softer => @volume = @volume.softer() else fail Refusal.softest
   }
 }

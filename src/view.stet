@@ -66,6 +66,10 @@ fn hosting_keys(edit app: App) {
   }
 
   if ui.is_pressed(:char('r')) { app.host(:turn(app.held)) }
+  if ui.is_pressed(:char('-')) { app.host(:softer) }
+
+  // On many keyboards, = is + without the shift.
+  if ui.is_pressed(:char('+')) or ui.is_pressed(:char('=')) { app.host(:louder) }
 }
 
 // Lists the pieces, and marks the one that the arrows move.
@@ -82,11 +86,11 @@ fn piece_line(app: App) {
     runs.push(Run { text: " {digit} {piece.name} ", style })
   }
 
-  ui.styled_text(runs + key_runs([("←↓↑→", "move it"), ("r", "turn it")]))
+  ui.styled_text(runs + key_runs([("←↓↑→", "move it"), ("r", "turn it"), ("-/+", "volume")]))
 }
 
 fn heading(app: App) {
-  bar_columns = 16
+  bar_columns = 12
   gone = app.party.now * bar_columns / evening.midnight
   pace = if app.is_paused { " paused" } else if app.is_fast { " fast" } else { "" }
   ui.styled_text([
@@ -95,6 +99,8 @@ fn heading(app: App) {
     Run { text: " " + "━".repeat(gone), style: Style { color: :yellow } },
     Run { text: "─".repeat(bar_columns - gone), style: Style { dim: true } },
     Run { text: pace.pad_end(8), style: Style { color: :yellow, bold: true } },
+    Run { text: "♪".repeat(Int(app.party.volume)).pad_start(3), style: Style { color: :magenta } },
+    Run { text: " {app.party.volume.name.pad_end(9)}" },
   ])
 }
 

@@ -80,3 +80,13 @@ test "guests are drawn by their initials, or their names if there's room" {
   player.session.resize((140, 40))
   expect player.screen().contains(name)
 }
+
+test "- and + work the band's volume, and the floor shows the noise" {
+  var player = Player.new()
+  expect player.screen().contains("lively") and player.screen().contains("##")
+  screen = player.press("--")
+  expect screen.contains("silent") and not screen.contains("##")
+  expect player.press("-").contains("already stopped")
+  expect player.press("+=+").contains("deafening")
+  expect player.press("+").contains("any louder")
+}

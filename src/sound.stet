@@ -1,0 +1,52 @@
+// How noise spreads through the hall.
+import ./floor { Area }
+import ./grid { Cell }
+
+pub table Volume | power: F64 {
+  silent         | 0.0
+  soft           | 35.0
+  lively         | 130.0
+  deafening      | 400.0
+}
+
+// These return none at the end of the dial.
+pub fn Volume.louder(self) -> Volume? { Volume.all.get(Int(self) + 1) }
+pub fn Volume.softer(self) -> Volume? { Volume.all.get(Int(self) - 1) }
+
+pub data Source { cell: Cell, power: F64 }
+
+// Everything that's making a noise at one moment.
+pub data Soundscape { sources: List<Source>, screen: Area }
+
+// The share of a sound that gets past the screen.
+const through_screen = 0.25
+
+// Returns the noise at a cell. It leaves out any source at `except`, since the conversation that a
+// guest is listening to isn't noise to her.
+pub fn Soundscape.noise_at(self, cell: Cell, except: Cell? = none) -> F64 {
+  var total = 0.0
+  for source in @sources {
+    if source.cell == except { continue }
+    (dx, dy) = (source.cell.x - cell.x, source.cell.y - cell.y)
+    heard = source.power / (1.0 + F64(dx * dx + dy * dy) / 8.0)
+    total += if is_between(@screen, source.cell, cell) { heard * through_screen } else { heard }
+  }
+
+  total
+}
+
+fn is_between(screen: Area, a: Cell, b: Cell) -> Bool {
+  if screen.top == screen.bottom {
+    crosses((a.x, a.y), (b.x, b.y), screen.top, screen.left, screen.right)
+  } else {
+    crosses((a.y, a.x), (b.y, b.x), screen.left, screen.top, screen.bottom)
+  }
+}
+
+// Whether the line from a to b passes through `level` in its second coordinate, at a point whose
+// first coordinate is in one of the cells from `low` to `high`.
+fn crosses(a: (Int, Int), b: (Int, Int), level: Int, low: Int, high: Int) -> Bool {
+  if (a.1 - level) * (b.1 - level) >= 0 { return false }
+  at = F64(a.0) + F64((b.0 - a.0) * (level - a.1)) / F64(b.1 - a.1)
+  F64(low) - 0.5 <= at <= F64(high) + 0.5
+}

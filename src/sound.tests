@@ -1,0 +1,28 @@
+const middle = Cell { x: 10, y: 7 }
+
+fn with_screen(screen: Area) -> Soundscape {
+  Soundscape { sources: [Source { cell: middle, power: 90.0 }], screen }
+}
+
+test "noise fades with distance" {
+  scape = with_screen(Area { left: 1, right: 5, top: 1, bottom: 1 })
+  expect scape.noise_at(middle) == 90.0
+  expect scape.noise_at(Cell { x: 14, y: 7 }) == 30.0
+  expect scape.noise_at(Cell { x: 18, y: 7 }) == 10.0
+  expect scape.noise_at(Cell { x: 18, y: 7 }, except: middle) == 0.0
+}
+
+test "the screen muffles what's behind it, whichever way it's turned" {
+  upright = with_screen(Area { left: 12, right: 12, top: 5, bottom: 9 })
+  expect upright.noise_at(Cell { x: 14, y: 7 }) == 7.5
+  expect upright.noise_at(Cell { x: 6, y: 7 }) == 30.0
+
+  across = with_screen(Area { left: 8, right: 12, top: 9, bottom: 9 })
+  expect across.noise_at(Cell { x: 10, y: 11 }) == 7.5
+  expect across.noise_at(Cell { x: 14, y: 7 }) == 30.0
+}
+
+test "sound passes by the end of the screen" {
+  scape = with_screen(Area { left: 12, right: 12, top: 8, bottom: 12 })
+  expect scape.noise_at(Cell { x: 14, y: 7 }) == 30.0
+}
