@@ -50,3 +50,29 @@ fn crosses(a: (Int, Int), b: (Int, Int), level: Int, low: Int, high: Int) -> Boo
   at = F64(a.0) + F64((b.0 - a.0) * (level - a.1)) / F64(b.1 - a.1)
   F64(low) - 0.5 <= at <= F64(high) + 0.5
 }
+
+// How loudly a group talks: the noise that it makes, and the most that it can be heard over.
+pub table Voice | power: F64 | carries: F64 {
+  murmuring     | 9.0        | 5.0
+  chatting      | 20.0       | 12.0
+  raised        | 48.0       | 22.0
+  shouting      | 110.0      | 36.0
+}
+
+// Returns the voice that a group uses next. It moves a step at a time toward the softest that can
+// be heard over the noise.
+pub fn Voice.adjusted(self, noise: F64) -> Voice {
+  if noise > @carries { return Voice.all.get(Int(self) + 1) else self }
+  if Voice.all.get(Int(self) - 1) is some(softer) and noise <= softer.carries { return softer }
+  self
+}
+
+pub type Hearing = easy | strained | drowned
+
+pub fn hearing(voice: Voice, noise: F64) -> Hearing {
+  if noise > voice.carries { return :drowned }
+  match voice {
+    :murmuring | :chatting => :easy
+    :raised | :shouting => :strained
+  }
+}

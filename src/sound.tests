@@ -26,3 +26,18 @@ test "sound passes by the end of the screen" {
   scape = with_screen(Area { left: 12, right: 12, top: 8, bottom: 12 })
   expect scape.noise_at(Cell { x: 14, y: 7 }) == 30.0
 }
+
+test "a group raises its voice a step at a time, and lowers it when it can" {
+  expect Voice.murmuring.adjusted(30.0) == :chatting
+  expect Voice.raised.adjusted(30.0) == :shouting
+  expect Voice.shouting.adjusted(each(30.0, 99.0)) == :shouting
+  expect Voice.shouting.adjusted(0.0) == :raised
+  expect Voice.murmuring.adjusted(0.0) == :murmuring
+}
+
+test "even shouting is drowned out by enough noise" {
+  expect hearing(:chatting, 12.0) == :easy
+  expect hearing(:chatting, 13.0) == :drowned
+  expect hearing(:shouting, 36.0) == :strained
+  expect hearing(:shouting, 37.0) == :drowned
+}
