@@ -7,9 +7,11 @@ pub const midnight = 4 * 60 * ticks_per_minute
 // The time, in ticks since eight o'clock.
 pub type Tick = Int where 0 <= it <= midnight
 
+pub fn minutes(count: Int) -> Int { count * ticks_per_minute }
+
 pub fn clock_face(time: Tick) -> Text {
-  minutes = time / ticks_per_minute
-  "{8 + minutes / 60}:{(minutes % 60).zero_pad(2)}"
+  elapsed = time / ticks_per_minute
+  "{8 + elapsed / 60}:{(elapsed % 60).zero_pad(2)}"
 }
 
 expect clock_face(0) == "8:00"

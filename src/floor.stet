@@ -79,6 +79,20 @@ pub fn Floor.piece_at(self, cell: Cell) -> Piece? {
   Piece.all.first_where(piece => @area(piece).has(cell))
 }
 
+// The cells on each side of a piece's middle.
+pub fn Floor.beside(self, piece: Piece) -> List<Cell> {
+  Placement { middle, is_upright } = @placement(piece)
+  [-1, 1].filter_map(side => if is_upright {
+    middle.offset(side, 0)
+  } else {
+    middle.offset(0, side)
+  })
+}
+
+pub fn Floor.is_near(self, piece: Piece, cell: Cell) -> Bool {
+  @placement(piece).middle.steps_to(cell) <= 2
+}
+
 pub fn Floor.place_of(self, guest: GuestId) -> Cell? { @places[guest] }
 
 // Whether a guest could step there.

@@ -7,6 +7,8 @@ pub const count = 20
 // Guests are numbered along their chain of friendships, so each is a friend of the next.
 pub type GuestId = Int where 0 <= it < count
 
+pub const ids: List<GuestId> = List.filled_by(count, id => id)
+
 // The shyest guest is at the end of the chain, and so has only one friend.
 pub const shyest: GuestId = 0
 

@@ -2,36 +2,135 @@
 part of party
 
 // Gives a guest her turn in this tick.
-fn Party.live(edit self, id: GuestId) {
-  here = @floor.place_of(id) else {
-    if @now >= @guest(id).arrives and @floor.enter(id) { @stroll(id) }
-    return
-  }
-
+fn Party.live(edit self, id: GuestId, scape: Soundscape) {
+  is_rethinking = @now >= @minds[id].rethinks
   match @minds[id].activity {
-    :strolling(to) => if @head_for(id, here, cell => cell == to) is not :on_the_way {
-      @begin(id, :standing)
+    :expected => if @now >= @guest(id).arrives and @floor.enter(id) {
+      @report(:arrived(id))
+      @choose(id, scape)
     }
-    :standing => if @now >= @minds[id].rethinks { @stroll(id) }
-    :expected => panic("a guest in the hall has arrived")
+    :strolling(to) => if @head_for(id, cell => cell == to) is not :on_the_way { @choose(id, scape) }
+    :joining(spot) => match @approach(id, spot) {
+      :there => @begin(id, :talking(spot))
+      :on_the_way => {}
+      :blocked => @stroll(id)
+    }
+    :talking(spot) => if is_rethinking { @reconsider(id, spot, scape) }
   }
 }
 
 fn Party.begin(edit self, id: GuestId, activity: Activity) {
-  @minds[id] = Mind { activity, since: @now, rethinks: @now + @rng.between(6, 18) }
+  @minds[id].activity = activity
+  @minds[id].since = @now
+  @think_later(id)
 }
 
-fn Party.stroll(edit self, id: GuestId) {
-  to = Cell { x: @rng.between(2, grid.width - 2), y: @rng.between(1, grid.height - 2) }
-  @begin(id, :strolling(to))
+fn Party.think_later(edit self, id: GuestId) { @minds[id].rethinks = @now + @rng.between(6, 12) }
+
+fn Party.minutes_at_it(self, id: GuestId) -> Int {
+  (@now - @minds[id].since) / evening.ticks_per_minute
 }
+
+// How a conversation looks to a guest who would be listening from `cell`.
+fn Party.impression(self, id: GuestId, spot: Cell, cell: Cell, scape: Soundscape) -> Impression {
+  others = @takers(spot).filter(other => other != id)
+  acquaintances = others.count(other => @known.know(id, other))
+  Impression {
+    acquaintances,
+    strangers: others.size - acquaintances,
+    topic: @conversation(spot).topic,
+    hearing: @hearing_at(spot, cell, scape),
+  }
+}
+
+// Decides whether a guest stays in her conversation.
+fn Party.reconsider(edit self, id: GuestId, spot: Cell, scape: Soundscape) {
+  @think_later(id)
+  group = @impression(id, spot, @place(id), scape)
+  if group.acquaintances + group.strangers == 0 and group.hearing != :drowned {
+    // She's by herself, and gives the others a few minutes to come over.
+    if @minutes_at_it(id) >= 2 + @guest(id).shyness / 3 { @choose(id, scape) }
+    return
+  }
+
+  // A seat makes the time pass more slowly.
+  minutes = if @is_seated(id) { @minutes_at_it(id) / 2 } else { @minutes_at_it(id) }
+  complaint = manners.complaint(@guest(id), group, minutes) else return
+  @report(:left(id, complaint))
+  @minds[id].last_left = spot
+  @choose(id, scape)
+}
+
+type Plan = join(Cell) | start(Cell)
+
+// Lists what a guest could do next, and how much she'd like to.
+fn Party.plans(edit self, id: GuestId, scape: Soundscape) -> List<(Plan, Int)> {
+  anywhere = List.filled_by(4, _ => any_cell(edit @rng))
+  guest = @guest(id)
+  here = @place(id)
+  var plans = List<(Plan, Int)>()
+  for spot, _ in @conversations {
+    others = @takers(spot).count(other => other != id)
+    if spot == @minds[id].last_left or not 1 <= others < max_members { continue }
+    liking = manners.appeal(guest, @impression(id, spot, spot, scape)) else continue
+    plans.push((:join(spot), liking + @comfort(guest, spot) - here.steps_to(spot) / 8))
+  }
+
+  // She can also find somewhere to stand or sit, and wait for company.
+  for spots in [anywhere, @floor.beside(:sofa)] {
+    spot = @best_spot(spots, here, scape) else continue
+    din = (scape.noise_at(spot) / 3.0).to_int() else panic("noise is finite")
+    plans.push((:start(spot), 5 + @comfort(guest, spot) - din))
+  }
+
+  plans
+}
+
+// The shyer a guest is, the more she likes to be by the sofa.
+fn Party.comfort(self, guest: Guest, spot: Cell) -> Int {
+  if @floor.is_near(:sofa, spot) { guest.shyness } else { 0 }
+}
+
+// Sets a guest off on whatever she likes best, give or take a whim.
+fn Party.choose(edit self, id: GuestId, scape: Soundscape) {
+  var plans = @plans(id, scape)
+  for edit plan in plans { plan.1 += @rng.below(6) }
+  (best, _) = plans.max_by(((_, liking)) => liking) else return @stroll(id)
+  match best {
+    :join(spot) => @begin(id, :joining(spot))
+    :start(spot) => {
+      @start_conversation(spot, @opening_topic(id))
+      @begin(id, :joining(spot))
+    }
+  }
+}
+
+fn Party.opening_topic(edit self, id: GuestId) -> Topic {
+  if manners.is_bold(@guest(id)) { return @guest(id).hobby }
+  guests.any_topic(edit @rng, :small_talk)
+}
+
+fn any_cell(edit rng: Rng) -> Cell { grid.cells[rng.below(grid.cells.size)] }
+
+fn Party.stroll(edit self, id: GuestId) { @begin(id, :strolling(any_cell(edit @rng))) }
 
 type Progress = there | on_the_way | blocked
 
+// Takes a step toward a place in a conversation, and a seat if it has one free.
+fn Party.approach(edit self, id: GuestId, spot: Cell) -> Progress {
+  if @floor.is_near(:sofa, spot) {
+    sofa = @floor.area(:sofa)
+    progress = @head_for(id, cell => cell.steps_to(spot) == 1 and sofa.has(cell))
+    if progress != :blocked { return progress }
+  }
+
+  @head_for(id, cell => cell.steps_to(spot) == 1)
+}
+
 // Takes a step toward the nearest cell that `is_goal` accepts.
-fn Party.head_for(edit self, id: GuestId, here: Cell, is_goal: fn(Cell) -> Bool) -> Progress {
-  if is_goal(here) { return :there }
-  next = routes.first_step(@floor, here, is_goal) else return :blocked
+fn Party.head_for(edit self, id: GuestId, is_goal: fn(Cell) -> Bool) -> Progress {
+  if is_goal(@place(id)) { return :there }
+  next = routes.first_step(@floor, @place(id), is_goal) else return :blocked
   if not @floor.walk(id, next) { panic("a route starts with a step to a free cell") }
   :on_the_way
 }

@@ -1,13 +1,15 @@
 // One evening at the hall. This module knows nothing about the screen.
-part mingling
+part conversations, mingling
 
 import random { Rng }
+import ./acquaintances { Acquaintances, Handshake }
 import ./evening { Tick, midnight }
 import ./floor { Floor, Piece }
 import ./grid { Cell, Direction }
-import ./guests { Guest, GuestId, GuestList }
+import ./guests { Guest, GuestId, GuestList, Topic }
+import ./manners { Complaint, Impression }
 import ./routes
-import ./sound { Soundscape, Source, Volume }
+import ./sound { Hearing, Soundscape, Source, Voice, Volume }
 
 // All that the host can do.
 pub type Move = shift(Piece, Direction) | turn(Piece) | louder | softer
@@ -19,7 +21,12 @@ pub table Refusal | message: Str {
   too_late        | "The party is over."
 }
 
-pub type Activity = expected | strolling(Cell) | standing
+pub type Activity = expected | strolling(Cell) | joining(Cell) | talking(Cell)
+
+// The spot of the conversation that she's in, or on her way to.
+pub fn Activity.spot(self) -> Cell? {
+  if self is :joining(spot) | :talking(spot) { spot } else { none }
+}
 
 // What a guest is up to.
 pub data Mind {
@@ -27,7 +34,13 @@ pub data Mind {
   since: Tick = 0,
   // The tick at which she'll next think about doing something else.
   rethinks: Int = 0,
+  // The conversation that she last walked out of, and won't go straight back to.
+  last_left: Cell? = none,
 }
+
+pub type Event = arrived(GuestId) | left(GuestId, Complaint) | introduced(Handshake)
+
+pub data News { time: Tick, event: Event }
 
 pub type Party {
   pub readonly now: Tick = 0,
@@ -35,6 +48,9 @@ pub type Party {
   pub readonly volume: Volume = :lively,
   pub readonly invited: GuestList,
   pub readonly minds: [Mind; guests.count] = [Mind {}; guests.count],
+  pub readonly conversations: Map<Cell, Conversation> = Map(),
+  pub readonly known: Acquaintances,
+  pub readonly news: List<News> = [],
   rng: Rng,
 }
 
@@ -42,16 +58,29 @@ pub type Party {
 pub fn Party.new(seed: u32) -> Party {
   var rng = random.new(seed)
   invited = guests.invite(edit rng)
-  Party { floor: Floor.new(), invited, rng }
+  Party { floor: Floor.new(), invited, known: Acquaintances.new(), rng }
 }
 
 pub fn Party.guest(self, id: GuestId) -> read Guest { @invited.guests[id] }
+
+fn Party.place(self, id: GuestId) -> Cell { @floor.place_of(id) else panic("she has arrived") }
+
+pub fn Party.is_seated(self, id: GuestId) -> Bool {
+  @floor.place_of(id) is some(cell) and @floor.area(:sofa).has(cell)
+}
+
+fn Party.report(edit self, event: Event) { @news.push(News { time: @now, event }) }
 
 pub fn Party.is_over(self) -> Bool { @now == midnight }
 
 pub fn Party.soundscape(self) -> Soundscape {
   band = Source { cell: @floor.placement(:band).middle, power: @volume.power }
-  Soundscape { sources: [band], screen: @floor.area(:screen) }
+  var sources: List<Source> = [band]
+  for spot, talk in @conversations {
+    if @members(spot).size >= 2 { sources.push(Source { cell: spot, power: talk.voice.power }) }
+  }
+
+  Soundscape { sources, screen: @floor.area(:screen) }
 }
 
 // Lets one tick go by.
@@ -60,13 +89,23 @@ pub fn Party.tick(edit self) {
   claim if old @now < midnight { @now == old @now + 1 } else { identical(self, old self) }
 
   if @is_over() { return }
-  for id in 0..guests.count { @live(id) }
+  scape = @soundscape()
+  for id in guests.ids { @live(id, scape) }
+  for spot in @conversations.keys() {
+    if @takers(spot).is_empty() {
+      _ = @conversations.swap_remove(spot)
+    } else {
+      @converse(spot, scape)
+    }
+  }
+
   @now += 1
 }
 
 pub fn Party.host(edit self, move: Move) fails Refusal {
   // The host can't direct anyone.
   claim @floor.places == old @floor.places and identical(@minds, old @minds)
+  claim identical(@known, old @known) and identical(@conversations, old @conversations)
 
   if @is_over() { fail Refusal.too_late }
   match move {

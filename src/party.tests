@@ -13,8 +13,89 @@ test "the party ends at midnight" {
 
 test "the hall fills up in the first half hour" {
   var party = Party.new(u32(each(1..=5)))
-  party.run_until(10 * evening.ticks_per_minute)
+  party.run_until(evening.minutes(10))
   expect party.floor.places.count(place => place is not none) == 8
-  party.run_until(30 * evening.ticks_per_minute)
+  party.run_until(evening.minutes(30))
   expect not party.floor.places.has(none)
+}
+
+// Returns a party that nobody has arrived at, and that nobody will unless a test brings them.
+fn empty_party(volume: Volume = :silent) -> Party {
+  var party = Party.new(1)
+  party.volume = volume
+  for edit guest in party.invited.guests { guest.arrives = midnight }
+  party
+}
+
+// Brings these guests in, and stands them around a spot, talking about the weather.
+fn Party.gather(edit self, ids: [GuestId], spot: Cell) {
+  @start_conversation(spot, :weather)
+  for id in ids {
+    expect @floor.enter(id)
+    while @approach(id, spot) == :on_the_way {}
+    @begin(id, :talking(spot))
+  }
+}
+
+const west = Cell { x: 4, y: 8 }
+const beside_west = Cell { x: 7, y: 8 }
+
+test "two friends who arrive together start talking" {
+  var party = empty_party()
+  for id in [3, 4] { party.invited.guests[id].arrives = 0 }
+  party.run_until(evening.minutes(6))
+  expect party.minds[3].activity is :talking(spot) and party.members(spot) == [3, 4]
+}
+
+test "a group raises its voice when another starts up nearby" {
+  var party = empty_party()
+  party.gather([1, 2], west)
+  party.run_until(12)
+  expect party.conversation(west).voice == :murmuring
+  party.gather([5, 6, 7, 8, 9], beside_west)
+  party.run_until(16)
+  expect party.conversation(west).voice == :chatting
+
+  // Each group then has to talk over the other.
+  party.run_until(24)
+  expect party.conversation(west).voice == :raised
+}
+
+test "the band drowns out a conversation, and its members leave" {
+  var party = empty_party(:deafening)
+  by_the_band = Cell { x: 17, y: 3 }
+  party.gather([1, 2], by_the_band)
+  party.run_until(evening.minutes(3))
+  expect party.members(by_the_band).is_empty()
+}
+
+test "the shyest guest heads for the sofa, but only if it's quiet" {
+  volume: Volume = each(:silent, :deafening)
+  var party = empty_party(volume)
+  party.invited.guests[guests.shyest].arrives = 0
+  party.run_until(evening.minutes(5))
+  expect party.is_seated(guests.shyest) == (volume == :silent)
+}
+
+test "a friend introduces two strangers in her conversation" {
+  var party = empty_party(:soft)
+  party.gather([3, 4, 5], west)
+  party.run_until(evening.minutes(12))
+  expect party.known.handshakes is [Handshake { first: 3, second: 5, introducer: 4, .. }]
+}
+
+test "strangers with no friend between them stay strangers" {
+  var party = empty_party(:soft)
+  party.gather([3, 6, 9], west)
+  party.run_until(midnight)
+  expect party.known.handshakes.is_empty()
+}
+
+test "the shyest guest won't be introduced over a din, though others will" {
+  first: GuestId = each(0, 3)
+  var party = empty_party(:deafening)
+  spot = Cell { x: 10, y: 8 }
+  party.gather([first, first + 1, first + 2], spot)
+  party.make_introduction(spot, party.soundscape())
+  expect party.known.know(first, first + 2) == (first != guests.shyest)
 }

@@ -69,10 +69,9 @@ pub fn Voice.adjusted(self, noise: F64) -> Voice {
 
 pub type Hearing = easy | strained | drowned
 
-pub fn hearing(voice: Voice, noise: F64) -> Hearing {
-  if noise > voice.carries { return :drowned }
-  match voice {
-    :murmuring | :chatting => :easy
-    :raised | :shouting => :strained
-  }
+// This goes by the voice that the noise calls for, so that a guest doesn't walk off in the moment
+// before her group has spoken up.
+pub fn hearing(noise: F64) -> Hearing {
+  if noise <= Voice.chatting.carries { return :easy }
+  if noise <= Voice.shouting.carries { :strained } else { :drowned }
 }

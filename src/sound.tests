@@ -36,8 +36,8 @@ test "a group raises its voice a step at a time, and lowers it when it can" {
 }
 
 test "even shouting is drowned out by enough noise" {
-  expect hearing(:chatting, 12.0) == :easy
-  expect hearing(:chatting, 13.0) == :drowned
-  expect hearing(:shouting, 36.0) == :strained
-  expect hearing(:shouting, 37.0) == :drowned
+  expect hearing(12.0) == :easy
+  expect hearing(13.0) == :strained
+  expect hearing(36.0) == :strained
+  expect hearing(37.0) == :drowned
 }

@@ -1,0 +1,123 @@
+// How conversations start, get louder, change the subject and lead to introductions.
+part of party
+
+// A conversation is known by its *spot*, the cell that its members stand around.
+pub data Conversation { topic: Topic, topic_since: Tick, voice: Voice = :murmuring }
+
+// The number of cells around a spot.
+const max_members = 8
+
+// The guests who are in the conversation now.
+pub fn Party.members(self, spot: Cell) -> List<GuestId> {
+  guests.ids.filter(id => @minds[id].activity == :talking(spot))
+}
+
+// Its members, and those who are on their way to it.
+fn Party.takers(self, spot: Cell) -> List<GuestId> {
+  guests.ids.filter(id => @minds[id].activity.spot() == spot)
+}
+
+pub fn Party.conversation(self, spot: Cell) -> read Conversation {
+  @conversations.get(spot) else panic("a conversation lasts while anyone is in it or on the way")
+}
+
+fn Party.start_conversation(edit self, spot: Cell, topic: Topic) {
+  @conversations[spot] = Conversation { topic, topic_since: @now }
+}
+
+// Whether a new group would fit around this cell, clear of the door and of other groups.
+fn Party.is_vacant(self, spot: Cell) -> Bool {
+  2 <= spot.x < grid.width - 1
+    and 1 <= spot.y < grid.height - 1
+    and @floor.piece_at(spot) is none
+    and @conversations.all((other, _) => other.steps_to(spot) >= 3)
+}
+
+// Returns the vacant one of these spots that best combines being quiet with being near `here`.
+fn Party.best_spot(self, spots: [Cell], here: Cell, scape: Soundscape) -> Cell? {
+  spots
+    .filter(spot => @is_vacant(spot))
+    .min_by(spot => scape.noise_at(spot) + F64(here.steps_to(spot)) / 2.0)
+}
+
+// The noise that someone at `cell` has to hear a conversation over. In a large group, that includes
+// its own asides.
+fn Party.noise_for(self, spot: Cell, cell: Cell, scape: Soundscape) -> F64 {
+  scape.noise_at(cell, except: spot) + 2.0 * F64(max(@members(spot).size - 3, 0))
+}
+
+pub fn Party.hearing_at(self, spot: Cell, cell: Cell, scape: Soundscape) -> Hearing {
+  sound.hearing(@noise_for(spot, cell, scape))
+}
+
+// Gives a conversation its turn in this tick.
+fn Party.converse(edit self, spot: Cell, scape: Soundscape) {
+  members = @members(spot)
+  var talk = @conversation(spot)
+
+  // People speak up for whoever is nearest the noise.
+  if @now % 3 == 0 {
+    noises = members.map(id => @noise_for(spot, @place(id), scape))
+    talk.voice = talk.voice.adjusted(noises.max() else scape.noise_at(spot))
+  }
+
+  if members.size >= 2 and @now - talk.topic_since >= evening.minutes(8) and @rng.chance(0.05) {
+    talk.topic = @next_topic(members, talk.voice)
+    talk.topic_since = @now
+  }
+
+  @conversations[spot] = talk
+  if @rng.chance(introduction_chance(@volume, talk.voice)) { @make_introduction(spot, scape) }
+}
+
+// The chance in each tick that someone thinks of making an introduction. With no music at all,
+// people feel overheard.
+fn introduction_chance(volume: Volume, voice: Voice) -> F64 {
+  ease = if volume == :silent { 0.4 } else { 1.0 }
+  ease * match voice {
+    :murmuring | :chatting => 0.05
+    :raised => 0.025
+    :shouting => 0.01
+  }
+}
+
+// Whether a guest could catch a name. The shyest won't shout hers.
+fn Party.is_ready_to_meet(self, id: GuestId, spot: Cell, scape: Soundscape) -> Bool {
+  match @hearing_at(spot, @place(id), scape) {
+    :easy => true
+    :strained => id != guests.shyest
+    :drowned => false
+  }
+}
+
+// Has a member introduce two others, if any of them can.
+fn Party.make_introduction(edit self, spot: Cell, scape: Soundscape) {
+  ready = @members(spot).filter(id => @is_ready_to_meet(id, spot, scape))
+  var possible = List<Handshake>()
+  for at, first in ready {
+    for second in ready[at + 1..] {
+      for introducer in ready.filter(id => @known.can_introduce(id, first, second)) {
+        possible.push(Handshake { first, second, introducer, time: @now })
+      }
+    }
+  }
+
+  // "You two must meet!" comes to mind much sooner if they have the same hobby.
+  urges = possible.map(shake => if @guest(shake.first).hobby == @guest(shake.second).hobby {
+    5.0
+  } else {
+    1.0
+  })
+
+  handshake = possible[@rng.weighted(urges) else return]
+  if not @known.introduce(handshake) { panic("only proper introductions were considered") }
+  @report(:introduced(handshake))
+}
+
+// The bolder a member is, the likelier she is to get the group onto her hobby.
+fn Party.next_topic(edit self, members: [GuestId], voice: Voice) -> Topic {
+  if voice == :shouting or @rng.chance(0.2) { return guests.any_topic(edit @rng, :small_talk) }
+  boldness = members.map(id => F64(11 - @guest(id).shyness))
+  speaker = @rng.weighted(boldness) else panic("everyone has some boldness")
+  @guest(members[speaker]).hobby
+}
