@@ -48,6 +48,8 @@ pub data GuestList {
   kindred: GuestId,
 } where guests.size == count
 
+pub fn GuestList.is_of_pair(self, id: GuestId) -> Bool { id == shyest or id == @kindred }
+
 // No two names have the same initial, since that's all that fits on a small screen.
 const women = ["Ada", "Cat", "Dot", "Eve", "Fay", "Ivy", "Kim", "Mae", "Oda", "Pam"]
 const men = ["Ben", "Gus", "Hal", "Jon", "Lou", "Ned", "Quy", "Ray", "Sid", "Tom"]

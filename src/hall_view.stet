@@ -1,9 +1,12 @@
 // Draws the hall from above.
 import extra/tui { Color, Frame, Style }
 import ./app { App }
+import ./evening
 import ./floor { Piece }
 import ./grid { Cell }
 import ./guests { GuestId }
+import ./palette
+import ./party { Party }
 import ./sound { Soundscape }
 
 // How many of the terminal's columns and rows one cell of the floor takes up.
@@ -25,19 +28,13 @@ pub fn Scale.hall_rows(self) -> Int { grid.height * @rows + 2 }
 
 const wall_style = Style { color: :rgb(150, 130, 110) }
 
-pub table piece_color(piece: Piece) -> Color {
-  :sofa   => :rgb(70, 120, 90)
-  :buffet => :rgb(140, 100, 60)
-  :band   => :rgb(130, 70, 150)
-  :screen => :rgb(80, 100, 130)
-}
-
 pub fn draw(edit frame: Frame, scale: Scale, app: App) {
   draw_walls(edit frame, scale)
   scape = app.party.soundscape()
   for cell in grid.cells { draw_floor(edit frame, scale, cell, din_at(scape, cell)) }
+  for spot, _ in app.party.conversations { draw_conversation(edit frame, scale, app.party, spot) }
   for piece in Piece.all { draw_piece(edit frame, scale, app, piece) }
-  for id in 0..guests.count { draw_guest(edit frame, scale, app, scape, id) }
+  for id in guests.ids { draw_guest(edit frame, scale, app, scape, id) }
 }
 
 // The floor glows where it's noisy. The marks show the same on a terminal with no colors.
@@ -62,29 +59,60 @@ fn draw_floor(edit frame: Frame, scale: Scale, cell: Cell, din: Din) {
   })
 }
 
-// The shyest guest and the one who shares her hobby stand out from the rest.
-const pair_color = Color.rgb(255, 130, 190)
+// Draws a rug in the topic's color, with the group's loudness in the middle.
+fn draw_conversation(edit frame: Frame, scale: Scale, state: Party, spot: Cell) {
+  if state.members(spot).size < 2 { return }
+  talk = state.conversation(spot)
+  style = Style { color: :rgb(255, 235, 190), background: palette.topic_color(talk.topic) }
+  for cell in grid.cells {
+    if cell.steps_to(spot) > 1 { continue }
+    mark = if cell == spot { palette.voice_mark(talk.voice) } else { "" }
+    draw_cell(edit frame, scale, cell, mark, "", style)
+  }
+}
 
 fn draw_guest(edit frame: Frame, scale: Scale, app: App, scape: Soundscape, id: GuestId) {
-  cell = app.party.floor.place_of(id) else return
-  is_of_pair = id == guests.shyest or id == app.party.invited.kindred
-  is_seated = app.party.floor.area(:sofa).has(cell)
-  background = if is_seated { piece_color(:sofa) } else { din_at(scape, cell).background }
-  style = if is_of_pair {
-    Style { color: :rgb(0, 0, 0), background: pair_color, bold: true }
+  state = app.party
+  cell = state.floor.place_of(id) else return
+  is_shaking = is_shaking_hands(state, id)
+  style = if is_shaking {
+    palette.handshake
+  } else if state.invited.is_of_pair(id) {
+    palette.pair
   } else {
-    Style { color: :rgb(235, 235, 235), background, bold: true }
+    palette.white_on(color_under(state, scape, cell))
   }
 
-  name = app.party.guest(id).name
-  draw_cell(edit frame, scale, cell, if scale.columns < 3 { name[..1] } else { name }, "", style)
+  name = state.name(id)
+  sign = if is_shaking { "*" } else { "" }
+  if scale.columns < 3 {
+    draw_cell(edit frame, scale, cell, name[..1] + sign, "", style)
+  } else {
+    draw_cell(edit frame, scale, cell, if is_shaking { "\\o/" } else { " o" }, name, style)
+  }
+}
+
+fn is_shaking_hands(state: Party, id: GuestId) -> Bool {
+  state.known.handshakes.any(shake => {
+    state.now - shake.time <= evening.minutes(1) and (shake.first == id or shake.second == id)
+  })
+}
+
+fn color_under(state: Party, scape: Soundscape, cell: Cell) -> Color {
+  if state.floor.area(:sofa).has(cell) { return palette.piece_color(:sofa) }
+  for spot, talk in state.conversations {
+    if spot.steps_to(cell) <= 1 and state.members(spot).size >= 2 {
+      return palette.topic_color(talk.topic)
+    }
+  }
+
+  din_at(scape, cell).background
 }
 
 // Draws a block of color with the piece's name spread along it, two letters to a cell.
 fn draw_piece(edit frame: Frame, scale: Scale, app: App, piece: Piece) {
   is_held = piece == app.held
-  color: Color = if is_held { :rgb(255, 255, 255) } else { :rgb(200, 200, 200) }
-  style = Style { color, background: piece_color(piece), bold: is_held }
+  style = Style { ..palette.white_on(palette.piece_color(piece)), bold: is_held }
   name = if is_held { piece.name.upper_ascii() } else { copy piece.name }
   area = app.party.floor.area(piece)
   cells = grid.cells.filter(cell => area.has(cell))
@@ -101,10 +129,10 @@ fn centered(word: Str, columns: Int) -> Text {
   word.pad_start((columns + word.size) / 2).pad_end(columns)
 }
 
-// Fills a cell. `lower` only shows if the scale gives a cell two rows.
+// Fills a cell. If the scale gives it only one row, that shows `lower` unless it's empty.
 fn draw_cell(edit frame: Frame, scale: Scale, cell: Cell, upper: Str, lower: Str, style: Style) {
   for row in 0..scale.rows {
-    text = if row == 0 { upper } else { lower }
+    text = if row == 0 and (scale.rows > 1 or lower.is_empty()) { upper } else { lower }
     column = 1 + cell.x * scale.columns
     frame.put(column, 1 + cell.y * scale.rows + row, text.pad_end(scale.columns), style)
   }

@@ -6,6 +6,9 @@ import ./evening
 import ./floor { Piece }
 import ./grid { Direction }
 import ./hall_view { Scale }
+import ./news_view
+import ./palette
+import ./side_view
 
 // The room that's kept beside the hall, and above and below it.
 const side_columns = 24
@@ -40,11 +43,16 @@ fn show_party(edit app: App, scale: Scale) {
   hosting_keys(edit app)
 
   heading(app)
-  ui.canvas(:fixed(scale.hall_columns()), :fixed(scale.hall_rows()), (edit frame) => {
-    hall_view.draw(edit frame, scale, app)
+  ui.row(height: :fixed(scale.hall_rows()), () => {
+    ui.canvas(
+      :fixed(scale.hall_columns()),
+      :fill,
+      (edit frame) => hall_view.draw(edit frame, scale, app),
+    )
+    side_view.show(app)
   })
 
-  ui.spacer()
+  news_view.show(app.party)
   piece_line(app)
   if app.refusal is some(refusal) {
     ui.label(" {refusal.message}", style: Style { color: :red, bold: true })
@@ -76,12 +84,7 @@ fn hosting_keys(edit app: App) {
 fn piece_line(app: App) {
   var runs = List<Run>()
   for (digit, piece) in piece_keys {
-    held = Style {
-      color: :rgb(255, 255, 255),
-      background: hall_view.piece_color(piece),
-      bold: true,
-    }
-
+    held = palette.white_on(palette.piece_color(piece))
     style = if piece == app.held { held } else { Style {} }
     runs.push(Run { text: " {digit} {piece.name} ", style })
   }
@@ -94,10 +97,10 @@ fn heading(app: App) {
   gone = app.party.now * bar_columns / evening.midnight
   pace = if app.is_paused { " paused" } else if app.is_fast { " fast" } else { "" }
   ui.styled_text([
-    Run { text: " A Room Full of Strangers  ", style: Style { bold: true } },
-    Run { text: evening.clock_face(app.party.now).pad_start(5), style: Style { bold: true } },
+    Run { text: " A Room Full of Strangers  ", style: palette.bold },
+    Run { text: evening.clock_face(app.party.now).pad_start(5), style: palette.bold },
     Run { text: " " + "━".repeat(gone), style: Style { color: :yellow } },
-    Run { text: "─".repeat(bar_columns - gone), style: Style { dim: true } },
+    Run { text: "─".repeat(bar_columns - gone), style: palette.dim },
     Run { text: pace.pad_end(8), style: Style { color: :yellow, bold: true } },
     Run { text: "♪".repeat(Int(app.party.volume)).pad_start(3), style: Style { color: :magenta } },
     Run { text: " {app.party.volume.name.pad_end(9)}" },
@@ -110,8 +113,8 @@ fn key_line(keys: [(Str, Str)]) { ui.styled_text(key_runs(keys)) }
 fn key_runs(keys: [(Str, Str)]) -> List<Run> {
   var runs = List<Run>()
   for (key, effect) in keys {
-    runs.push(Run { text: " {key}", style: Style { bold: true } })
-    runs.push(Run { text: " {effect} ", style: Style { dim: true } })
+    runs.push(Run { text: " {key}", style: palette.bold })
+    runs.push(Run { text: " {effect} ", style: palette.dim })
   }
 
   runs

@@ -1,4 +1,6 @@
 // A Session runs the view with no terminal.
+import ./grid
+import ./party
 
 type Player { app: App, session: ui.Session }
 
@@ -89,4 +91,37 @@ test "- and + work the band's volume, and the floor shows the noise" {
   expect player.press("-").contains("already stopped")
   expect player.press("+=+").contains("deafening")
   expect player.press("+").contains("any louder")
+}
+
+// Lets the party run, without drawing it, until the condition holds.
+fn Player.run_until(edit self, is_done: fn(party.Party) -> Bool) -> Text {
+  while not is_done(@app.party) {
+    expect not @app.party.is_over()
+    @app.party.tick()
+  }
+
+  @screen()
+}
+
+test "each conversation is listed with its topic and its members" {
+  var player = Player.new()
+  screen = player.run_until(state => state.now == evening.minutes(40))
+  state = player.app.party
+  spots = state.conversations.keys().filter(spot => state.members(spot).size >= 2)
+  expect spots.size >= 2
+  for spot in spots {
+    initials = state.members(spot).map(id => copy state.name(id)[..1]).join("")
+    topic = state.conversation(spot).topic.name
+    expect screen.lines().any(line => line.contains(topic) and line.trim_end().ends_with(initials))
+  }
+}
+
+test "an introduction makes the news, and the two are marked in the hall" {
+  var player = Player.new()
+  screen = player.run_until(state => not state.known.handshakes.is_empty())
+  state = player.app.party
+  shake = state.known.handshakes[0]
+  (first, second) = (state.name(shake.first), state.name(shake.second))
+  expect screen.contains("{state.name(shake.introducer)} introduces {first} to {second}.")
+  expect screen.contains("{first[..1]}*") and screen.contains("{second[..1]}*")
 }

@@ -1,0 +1,42 @@
+// The colors and marks that the hall and the text around it share.
+import extra/tui { Color, Style }
+import ./floor { Piece }
+import ./guests { Topic }
+import ./sound { Voice }
+
+pub const white = Color.rgb(255, 255, 255)
+pub const black = Color.rgb(0, 0, 0)
+
+// The shyest guest and the one who shares her hobby stand out from the rest.
+pub const pair = Style { color: black, background: :rgb(255, 140, 195), bold: true }
+pub const handshake = Style { color: black, background: :rgb(255, 215, 90), bold: true }
+
+pub const bold = Style { bold: true }
+pub const dim = Style { dim: true }
+
+pub fn white_on(background: Color) -> Style { Style { color: white, background, bold: true } }
+
+pub table piece_color(piece: Piece) -> Color {
+  :sofa   => :rgb(60, 135, 95)
+  :buffet => :rgb(150, 105, 55)
+  :band   => :rgb(135, 70, 165)
+  :screen => :rgb(105, 115, 135)
+}
+
+pub table topic_color(topic: Topic) -> Color {
+  :weather or :traffic => :rgb(66, 70, 80)
+  :football            => :rgb(44, 92, 40)
+  :cooking             => :rgb(130, 72, 24)
+  :films               => :rgb(44, 66, 140)
+  :gardens             => :rgb(92, 98, 24)
+  :travel              => :rgb(18, 96, 108)
+  :cats                => :rgb(92, 60, 136)
+  :moths or :fossils or :comets or :origami or :lichens => :rgb(160, 56, 112)
+}
+
+pub table voice_mark(voice: Voice) -> Str {
+  :murmuring => ".."
+  :chatting  => "~~"
+  :raised    => "!"
+  :shouting  => "!!"
+}
