@@ -1,4 +1,4 @@
-// How conversations start, get louder, change the subject and lead to introductions.
+// How conversations start, get louder, change the subject, split and lead to introductions.
 part of party
 
 // A conversation is known by its *spot*, the cell that its members stand around.
@@ -6,6 +6,9 @@ pub data Conversation { topic: Topic, topic_since: Tick, voice: Voice = :murmuri
 
 // The number of cells around a spot.
 const max_members = 8
+
+// A group of this size may split.
+const unwieldy = 6
 
 // The guests who are in the conversation now.
 pub fn Party.members(self, spot: Cell) -> List<GuestId> {
@@ -34,9 +37,10 @@ fn Party.is_vacant(self, spot: Cell) -> Bool {
 }
 
 // Returns the vacant one of these spots that best combines being quiet with being near `here`.
+// It's never one where people couldn't hear.
 fn Party.best_spot(self, spots: [Cell], here: Cell, scape: Soundscape) -> Cell? {
   spots
-    .filter(spot => @is_vacant(spot))
+    .filter(spot => @is_vacant(spot) and sound.hearing(scape.noise_at(spot)) != :drowned)
     .min_by(spot => scape.noise_at(spot) + F64(here.steps_to(spot)) / 2.0)
 }
 
@@ -68,6 +72,27 @@ fn Party.converse(edit self, spot: Cell, scape: Soundscape) {
 
   @conversations[spot] = talk
   if @rng.chance(introduction_chance(@volume, talk.voice)) { @make_introduction(spot, scape) }
+  if members.size >= unwieldy and @rng.chance(0.025) { @split(spot, scape) }
+}
+
+// The boldest member who would rather talk about something else leads up to half of the group a
+// few steps away.
+fn Party.split(edit self, spot: Cell, scape: Soundscape) {
+  members = @members(spot)
+  restless = members.filter(id => @guest(id).hobby != @conversation(spot).topic)
+  leader = restless.min_by(id => @guest(id).shyness) else return
+  topic = @guest(leader).hobby
+  followers = members
+    .filter(id => id != leader and @known.know(leader, id))
+    .sorted_by(id => @guest(id).hobby != topic)
+  if followers.is_empty() { return }
+
+  nearby = grid.cells.filter(cell => cell.steps_to(spot) <= 5)
+  new_spot = @best_spot(nearby, spot, scape) else return
+  @start_conversation(new_spot, topic)
+  @begin(leader, :joining(new_spot))
+  for id in followers.first_items(members.size / 2 - 1) { @begin(id, :joining(new_spot)) }
+  @report(:split(leader, topic))
 }
 
 // The chance in each tick that someone thinks of making an introduction. With no music at all,

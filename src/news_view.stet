@@ -30,6 +30,9 @@ fn told(state: Party, event: Event) -> Run {
       text: "{state.name(id)} {complaint.words}, and slips away.",
       style: Style { color: if complaint == :cannot_hear { :red } else { :usual } },
     }
+    :split(id, topic) => Run {
+      text: "A big group splits, as {state.name(id)} leads some off to talk about {topic}.",
+    }
     :introduced(shake) => {
       text = "{state.name(shake.introducer)} introduces {state.name(shake.first)} to {state.name(shake.second)}."
       hobby = state.guest(shake.first).hobby

@@ -38,7 +38,11 @@ pub data Mind {
   last_left: Cell? = none,
 }
 
-pub type Event = arrived(GuestId) | left(GuestId, Complaint) | introduced(Handshake)
+pub type Event =
+  | arrived(GuestId)
+  | left(GuestId, Complaint)
+  | introduced(Handshake)
+  | split(GuestId, Topic)
 
 pub data News { time: Tick, event: Event }
 

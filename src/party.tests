@@ -99,3 +99,17 @@ test "the shyest guest won't be introduced over a din, though others will" {
   party.make_introduction(spot, party.soundscape())
   expect party.known.know(first, first + 2) == (first != guests.shyest)
 }
+
+test "a big group splits, and its boldest member's friends follow her" {
+  var party = empty_party()
+  for id in 1..=6 {
+    party.invited.guests[id].shyness = if id == 3 { 0 } else { 5 }
+  }
+
+  party.gather([1, 2, 3, 4, 5, 6], west)
+  party.split(west, party.soundscape())
+  expect party.members(west) == [1, 5, 6]
+  spot = party.minds[3].activity.spot() else panic("she has somewhere to go")
+  expect party.takers(spot) == [2, 3, 4]
+  expect party.conversation(spot).topic == party.guest(3).hobby
+}
