@@ -71,7 +71,7 @@ fn Party.converse(edit self, spot: Cell, scape: Soundscape) {
   }
 
   @conversations[spot] = talk
-  if @rng.chance(introduction_chance(@volume, talk.voice)) { @make_introduction(spot, scape) }
+  if @rng.chance(@introduction_chance(members, talk.voice)) { @make_introduction(spot, scape) }
   if members.size >= unwieldy and @rng.chance(0.025) { @split(spot, scape) }
 }
 
@@ -96,9 +96,10 @@ fn Party.split(edit self, spot: Cell, scape: Soundscape) {
 }
 
 // The chance in each tick that someone thinks of making an introduction. With no music at all,
-// people feel overheard.
-fn introduction_chance(volume: Volume, voice: Voice) -> F64 {
-  ease = if volume == :silent { 0.4 } else { 1.0 }
+// people feel overheard, and cake breaks the ice.
+fn Party.introduction_chance(self, members: [GuestId], voice: Voice) -> F64 {
+  var ease = if @volume == :silent { 0.4 } else { 1.0 }
+  if members.any(id => @is_eating(id)) { ease *= 2.0 }
   ease * match voice {
     :murmuring | :chatting => 0.05
     :raised => 0.025

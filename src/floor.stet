@@ -26,6 +26,15 @@ pub fn Area.has(self, cell: Cell) -> Bool {
   @left <= cell.x <= @right and @top <= cell.y <= @bottom
 }
 
+pub fn Area.widened(self, margin: Int) -> Area {
+  Area {
+    left: @left - margin,
+    right: @right + margin,
+    top: @top - margin,
+    bottom: @bottom + margin,
+  }
+}
+
 fn Area.is_clear_of_walls(self) -> Bool {
   @left > 0 and @right < grid.width - 1 and @top > 0 and @bottom < grid.height - 1
 }

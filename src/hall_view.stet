@@ -84,11 +84,20 @@ fn draw_guest(edit frame: Frame, scale: Scale, app: App, scape: Soundscape, id: 
   }
 
   name = state.name(id)
-  sign = if is_shaking { "*" } else { "" }
-  if scale.columns < 3 {
-    draw_cell(edit frame, scale, cell, name[..1] + sign, "", style)
+  (sign, figure) = if is_shaking {
+    ("*", "\\o/")
+  } else if state.minds[id].activity == :dancing {
+    ("♪", if (state.now + id) % 2 == 0 { "\\o♪" } else { "♪o/" })
+  } else if state.is_eating(id) {
+    ("▴", " o▴")
   } else {
-    draw_cell(edit frame, scale, cell, if is_shaking { "\\o/" } else { " o" }, name, style)
+    ("", " o")
+  }
+
+  if scale.columns < 3 {
+    draw_cell(edit frame, scale, cell, "{name[..1]}{sign}", "", style)
+  } else {
+    draw_cell(edit frame, scale, cell, figure, name, style)
   }
 }
 
@@ -113,7 +122,14 @@ fn color_under(state: Party, scape: Soundscape, cell: Cell) -> Color {
 fn draw_piece(edit frame: Frame, scale: Scale, app: App, piece: Piece) {
   is_held = piece == app.held
   style = Style { ..palette.white_on(palette.piece_color(piece)), bold: is_held }
-  name = if is_held { piece.name.upper_ascii() } else { copy piece.name }
+  slices = "{app.party.buffet.slices}".pad_start(2)
+  word = if piece == :buffet and app.party.buffet.slices > 0 {
+    "cake{slices}"
+  } else {
+    copy piece.name
+  }
+
+  name = if is_held { word.upper_ascii() } else { word }
   area = app.party.floor.area(piece)
   cells = grid.cells.filter(cell => area.has(cell))
 

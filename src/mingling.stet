@@ -16,6 +16,8 @@ fn Party.live(edit self, id: GuestId, scape: Soundscape) {
       :blocked => @stroll(id)
     }
     :talking(spot) => if is_rethinking { @reconsider(id, spot, scape) }
+    :fetching_cake => @fetch_cake(id, scape)
+    :dancing => @dance(id, scape)
   }
 }
 
@@ -46,6 +48,7 @@ fn Party.impression(self, id: GuestId, spot: Cell, cell: Cell, scape: Soundscape
 // Decides whether a guest stays in her conversation.
 fn Party.reconsider(edit self, id: GuestId, spot: Cell, scape: Soundscape) {
   @think_later(id)
+  if @is_tempted(id, scape) { return @begin(id, :fetching_cake) }
   group = @impression(id, spot, @place(id), scape)
   if group.acquaintances + group.strangers == 0 and group.hearing != :drowned {
     // She's by herself, and gives the others a few minutes to come over.
@@ -61,7 +64,7 @@ fn Party.reconsider(edit self, id: GuestId, spot: Cell, scape: Soundscape) {
   @choose(id, scape)
 }
 
-type Plan = join(Cell) | start(Cell)
+type Plan = join(Cell) | start(Cell) | dance
 
 // Lists what a guest could do next, and how much she'd like to.
 fn Party.plans(edit self, id: GuestId, scape: Soundscape) -> List<(Plan, Int)> {
@@ -73,22 +76,28 @@ fn Party.plans(edit self, id: GuestId, scape: Soundscape) -> List<(Plan, Int)> {
     others = @takers(spot).count(other => other != id)
     if spot == @minds[id].last_left or not 1 <= others < max_members { continue }
     liking = manners.appeal(guest, @impression(id, spot, spot, scape)) else continue
-    plans.push((:join(spot), liking + @comfort(guest, spot) - here.steps_to(spot) / 8))
+    plans.push((:join(spot), liking + @comfort(id, spot) - here.steps_to(spot) / 8))
   }
 
   // She can also find somewhere to stand or sit, and wait for company.
-  for spots in [anywhere, @floor.beside(:sofa)] {
+  for spots in [anywhere, @floor.beside(:sofa), @floor.beside(:buffet)] {
     spot = @best_spot(spots, here, scape) else continue
     din = (scape.noise_at(spot) / 3.0).to_int() else panic("noise is finite")
-    plans.push((:start(spot), 5 + @comfort(guest, spot) - din))
+    plans.push((:start(spot), 5 + @comfort(id, spot) - din))
+  }
+
+  if @minds[id].activity != :dancing and @urge_to_dance(id) is some(urge) {
+    plans.push((:dance, urge))
   }
 
   plans
 }
 
-// The shyer a guest is, the more she likes to be by the sofa.
-fn Party.comfort(self, guest: Guest, spot: Cell) -> Int {
-  if @floor.is_near(:sofa, spot) { guest.shyness } else { 0 }
+// The shyer a guest is, the more she likes to be by the sofa. Anyone with a plate likes to stay by
+// the buffet.
+fn Party.comfort(self, id: GuestId, spot: Cell) -> Int {
+  seat = if @floor.is_near(:sofa, spot) { @guest(id).shyness } else { 0 }
+  if @is_eating(id) and @floor.is_near(:buffet, spot) { seat + 10 } else { seat }
 }
 
 // Sets a guest off on whatever she likes best, give or take a whim.
@@ -98,6 +107,7 @@ fn Party.choose(edit self, id: GuestId, scape: Soundscape) {
   (best, _) = plans.max_by(((_, liking)) => liking) else return @stroll(id)
   match best {
     :join(spot) => @begin(id, :joining(spot))
+    :dance => @begin(id, :dancing)
     :start(spot) => {
       @start_conversation(spot, @opening_topic(id))
       @begin(id, :joining(spot))

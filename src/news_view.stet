@@ -33,6 +33,11 @@ fn told(state: Party, event: Event) -> Run {
     :split(id, topic) => Run {
       text: "A big group splits, as {state.name(id)} leads some off to talk about {topic}.",
     }
+    :cake_served => Run {
+      text: "You bring out a cake. Heads turn.",
+      style: Style { color: :yellow },
+    }
+    :cake_finished(id) => Run { text: "{state.name(id)} takes the last slice." }
     :introduced(shake) => {
       text = "{state.name(shake.introducer)} introduces {state.name(shake.first)} to {state.name(shake.second)}."
       hobby = state.guest(shake.first).hobby

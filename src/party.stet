@@ -1,5 +1,5 @@
 // One evening at the hall. This module knows nothing about the screen.
-part conversations, mingling
+part conversations, mingling, treats
 
 import random { Rng }
 import ./acquaintances { Acquaintances, Handshake }
@@ -12,16 +12,24 @@ import ./routes
 import ./sound { Hearing, Soundscape, Source, Voice, Volume }
 
 // All that the host can do.
-pub type Move = shift(Piece, Direction) | turn(Piece) | louder | softer
+pub type Move = shift(Piece, Direction) | turn(Piece) | louder | softer | cake
 
-pub table Refusal | message: Str {
-  no_room         | "There's no room for it there."
-  loudest         | "The band can't play any louder."
-  softest         | "The band has already stopped."
-  too_late        | "The party is over."
+pub table Refusal  | message: Str {
+  no_room          | "There's no room for it there."
+  loudest          | "The band can't play any louder."
+  softest          | "The band has already stopped."
+  cake_already_out | "There's still cake on the buffet."
+  no_more_cake     | "That was the last of the cake."
+  too_late         | "The party is over."
 }
 
-pub type Activity = expected | strolling(Cell) | joining(Cell) | talking(Cell)
+pub type Activity =
+  | expected
+  | strolling(Cell)
+  | joining(Cell)
+  | talking(Cell)
+  | fetching_cake
+  | dancing
 
 // The spot of the conversation that she's in, or on her way to.
 pub fn Activity.spot(self) -> Cell? {
@@ -36,6 +44,8 @@ pub data Mind {
   rethinks: Int = 0,
   // The conversation that she last walked out of, and won't go straight back to.
   last_left: Cell? = none,
+  // When she last took a slice of cake.
+  served: Tick? = none,
 }
 
 pub type Event =
@@ -43,6 +53,8 @@ pub type Event =
   | left(GuestId, Complaint)
   | introduced(Handshake)
   | split(GuestId, Topic)
+  | cake_served
+  | cake_finished(GuestId)
 
 pub data News { time: Tick, event: Event }
 
@@ -50,6 +62,7 @@ pub type Party {
   pub readonly now: Tick = 0,
   pub readonly floor: Floor,
   pub readonly volume: Volume = :lively,
+  pub readonly buffet: Buffet = Buffet {},
   pub readonly invited: GuestList,
   pub readonly minds: [Mind; guests.count] = [Mind {}; guests.count],
   pub readonly conversations: Map<Cell, Conversation> = Map(),
@@ -119,5 +132,9 @@ pub fn Party.host(edit self, move: Move) fails Refusal {
     :turn(piece) => if not @floor.turn(piece) { fail Refusal.no_room }
     :louder => @volume = @volume.louder() else fail Refusal.loudest
     :softer => @volume = @volume.softer() else fail Refusal.softest
+    :cake => {
+      @buffet.bring_out_cake()
+      @report(:cake_served)
+    }
   }
 }

@@ -113,3 +113,37 @@ test "a big group splits, and its boldest member's friends follow her" {
   expect party.takers(spot) == [2, 3, 4]
   expect party.conversation(spot).topic == party.guest(3).hobby
 }
+
+test "there are three cakes, and only one is out at a time" {
+  var party = empty_party()
+  for _ in 0..3 {
+    party.host(:cake)
+    expect party.host(:cake) fails :cake_already_out
+    for _ in 0..12 { expect party.buffet.take_slice() }
+    expect not party.buffet.take_slice()
+  }
+
+  expect party.host(:cake) fails :no_more_cake
+}
+
+test "cake draws guests to the buffet, and each takes one slice" {
+  var party = Party.new(u32(each(1..=3)))
+  party.host(:softer)
+  party.run_until(evening.minutes(40))
+  party.host(:cake)
+  party.run_until(evening.minutes(59))
+  eating = guests.ids.count(id => party.is_eating(id))
+  expect eating >= 6 and eating + party.buffet.slices == 12
+}
+
+test "the bold dance to a loud band, and stop when it's turned down" {
+  var party = empty_party(:deafening)
+  party.invited.guests[5].shyness = 0
+  party.invited.guests[5].arrives = 0
+  party.run_until(evening.minutes(5))
+  expect party.minds[5].activity == :dancing
+  expect party.floor.area(:band).widened(2).has(party.place(5))
+  for _ in 0..2 { party.host(:softer) }
+  party.tick()
+  expect party.minds[5].activity != :dancing
+}

@@ -58,7 +58,8 @@ fn show_party(edit app: App, scale: Scale) {
     ui.label(" {refusal.message}", style: Style { color: :red, bold: true })
     if ui.after(refusal.name, 2s) { app.refusal = none }
   } else {
-    key_line([("space", "pause"), ("f", "fast"), ("q", "quit")])
+    cake = "cake ({app.party.buffet.cakes} left)"
+    key_line([("-/+", "volume"), ("c", cake), ("space", "pause"), ("f", "fast"), ("q", "quit")])
   }
 }
 
@@ -74,6 +75,7 @@ fn hosting_keys(edit app: App) {
   }
 
   if ui.is_pressed(:char('r')) { app.host(:turn(app.held)) }
+  if ui.is_pressed(:char('c')) { app.host(:cake) }
   if ui.is_pressed(:char('-')) { app.host(:softer) }
 
   // On many keyboards, = is + without the shift.
@@ -89,7 +91,7 @@ fn piece_line(app: App) {
     runs.push(Run { text: " {digit} {piece.name} ", style })
   }
 
-  ui.styled_text(runs + key_runs([("←↓↑→", "move it"), ("r", "turn it"), ("-/+", "volume")]))
+  ui.styled_text(runs + key_runs([("←↓↑→", "move it"), ("r", "turn it")]))
 }
 
 fn heading(app: App) {

@@ -125,3 +125,10 @@ test "an introduction makes the news, and the two are marked in the hall" {
   expect screen.contains("{state.name(shake.introducer)} introduces {first} to {second}.")
   expect screen.contains("{first[..1]}*") and screen.contains("{second[..1]}*")
 }
+
+test "c brings out a cake" {
+  var player = Player.new()
+  expect player.screen().contains("cake (3 left)")
+  screen = player.press("c")
+  expect screen.contains("cake12") and screen.contains("cake (2 left)")
+}

@@ -1,0 +1,73 @@
+// The cake and the dancing, which draw guests away from their conversations.
+part of party
+
+const cakes_in_kitchen = 3
+const slices_per_cake = 12
+
+// How long a guest takes over a slice.
+const minutes_to_eat = 20
+
+pub type Buffet { pub readonly cakes: Size = cakes_in_kitchen, pub readonly slices: Size = 0 }
+
+fn Buffet.bring_out_cake(edit self) fails Refusal {
+  if @slices > 0 { fail Refusal.cake_already_out }
+  if @cakes == 0 { fail Refusal.no_more_cake }
+  @cakes -= 1
+  @slices = slices_per_cake
+}
+
+// Returns false if the cake has all gone.
+fn Buffet.take_slice(edit self) -> Bool {
+  if @slices == 0 { return false }
+  @slices -= 1
+  true
+}
+
+pub fn Party.is_eating(self, id: GuestId) -> Bool {
+  @minds[id].served is some(time) and @now - time < evening.minutes(minutes_to_eat)
+}
+
+// Anyone may be tempted by cake, but nobody will brave a deafening noise for it.
+fn Party.is_tempted(edit self, id: GuestId, scape: Soundscape) -> Bool {
+  @buffet.slices > 0
+    and not @is_eating(id)
+    and sound.hearing(scape.noise_at(@floor.placement(:buffet).middle)) != :drowned
+    and @rng.chance(if @invited.is_of_pair(id) { 0.5 } else { 0.12 })
+}
+
+fn Party.fetch_cake(edit self, id: GuestId, scape: Soundscape) {
+  table_edge = @floor.area(:buffet).widened(1)
+  if @buffet.slices == 0 { return @choose(id, scape) }
+  match @head_for(id, cell => table_edge.has(cell)) {
+    :on_the_way => {}
+    :blocked => @choose(id, scape)
+    :there => {
+      if not @buffet.take_slice() { panic("there was a slice a moment ago") }
+      @minds[id].served = @now
+      if @buffet.slices == 0 { @report(:cake_finished(id)) }
+      @choose(id, scape)
+    }
+  }
+}
+
+// Returns how much a guest would like to dance, or none if she wouldn't.
+fn Party.urge_to_dance(self, id: GuestId) -> Int? {
+  beat = match @volume {
+    :silent | :soft => return none
+    :lively => 16
+    :deafening => 26
+  }
+
+  beat - 3 * @guest(id).shyness
+}
+
+// She makes for the band, and then shuffles about in front of it for a few numbers.
+fn Party.dance(edit self, id: GuestId, scape: Soundscape) {
+  if @urge_to_dance(id) is none or @minutes_at_it(id) >= 8 { return @choose(id, scape) }
+  dance_floor = @floor.area(:band).widened(2)
+  if @head_for(id, cell => dance_floor.has(cell)) != :there { return }
+  next = @place(id).offset(@rng.between(-1, 1), @rng.between(-1, 1)) else return
+
+  // If someone is in the way, she dances on the spot.
+  if dance_floor.has(next) { _ = @floor.walk(id, next) }
+}
