@@ -1,16 +1,32 @@
 // The state of the interface: the party, and how the host is watching it.
 import ./floor { Piece }
+import ./grid { Direction }
+import ./guests { GuestId }
 import ./party { Move, Party, Refusal }
 
 pub type App {
+  pub readonly seed: u32,
   pub party: Party,
-  pub held: Piece = :sofa,       // the piece that the arrows move
-  pub refusal: Refusal? = none,  // why the host's last move came to nothing
+  pub readonly cursor: (GuestId, GuestId),  // a row and a column of the chart
+  pub held: Piece = :sofa,                  // the piece that the arrows move
+  pub refusal: Refusal? = none,             // why the host's last move came to nothing
   pub is_paused: Bool = false,
   pub is_fast: Bool = false,
 }
 
-pub fn App.new(seed: u32) -> App { App { party: Party.new(seed) } }
+pub fn App.new(seed: u32) -> App {
+  party = Party.new(seed)
+  App { seed, cursor: (guests.shyest, party.invited.kindred), party }
+}
+
+pub fn App.next_party(edit self) { self = App.new(@seed +% 1) }
+
+// The cursor stops at the edges of the chart.
+pub fn App.move_cursor(edit self, direction: Direction) {
+  row = GuestId.of(@cursor.0 + direction.dy) else return
+  column = GuestId.of(@cursor.1 + direction.dx) else return
+  @cursor = (row, column)
+}
 
 pub fn App.is_running(self) -> Bool { not @is_paused and not @party.is_over() }
 

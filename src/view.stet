@@ -2,6 +2,7 @@
 import extra/term_ui as ui
 import extra/tui { Key, Run, Style }
 import ./app { App }
+import ./chart_view
 import ./evening
 import ./floor { Piece }
 import ./grid { Direction }
@@ -28,6 +29,7 @@ const direction_keys: List<(Key, Char, Direction)> = [
 pub fn show(edit app: App) {
   ui.with_size((columns, rows) => {
     match hall_view.scale_within(columns - side_columns, rows - other_rows) {
+      some(_) if app.party.is_over() => show_chart(edit app)
       some(scale) => show_party(edit app, scale)
       none => ui.text("The party will wait until this window is at least 80 by 24. q quits.")
     }
@@ -63,17 +65,32 @@ fn show_party(edit app: App, scale: Scale) {
   }
 }
 
+fn show_chart(edit app: App) {
+  if pressed_direction() is some(direction) { app.move_cursor(direction) }
+  chart_view.show(app)
+  key_line([
+    ("←↓↑→", "look around"),
+    ("n", "next party"),
+    ("q", "quit"),
+    ("--seed {app.seed}", "has these guests back"),
+  ])
+  if ui.is_pressed(:char('n')) { app.next_party() }
+}
+
+fn pressed_direction() -> Direction? {
+  for (arrow, letter, direction) in direction_keys {
+    if ui.is_pressed(arrow) or ui.is_pressed(:char(letter)) { return direction }
+  }
+
+  none
+}
+
 fn hosting_keys(edit app: App) {
   for (digit, piece) in piece_keys {
     if ui.is_pressed(:char(digit)) { app.held = piece }
   }
 
-  for (arrow, letter, direction) in direction_keys {
-    if ui.is_pressed(arrow) or ui.is_pressed(:char(letter)) {
-      app.host(:shift(app.held, direction))
-    }
-  }
-
+  if pressed_direction() is some(direction) { app.host(:shift(app.held, direction)) }
   if ui.is_pressed(:char('r')) { app.host(:turn(app.held)) }
   if ui.is_pressed(:char('c')) { app.host(:cake) }
   if ui.is_pressed(:char('-')) { app.host(:softer) }

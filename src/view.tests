@@ -1,11 +1,12 @@
 // A Session runs the view with no terminal.
 import ./grid
+import ./guests
 import ./party
 
 type Player { app: App, session: ui.Session }
 
-fn Player.new(size: (Int, Int) = (80, 24)) -> Player {
-  var player = Player { app: App.new(1), session: ui.Session.new(size) }
+fn Player.new(size: (Int, Int) = (80, 24), seed: u32 = 1) -> Player {
+  var player = Player { app: App.new(seed), session: ui.Session.new(size) }
   _ = player.screen()
   player
 }
@@ -131,4 +132,33 @@ test "c brings out a cake" {
   expect player.screen().contains("cake (3 left)")
   screen = player.press("c")
   expect screen.contains("cake12") and screen.contains("cake (2 left)")
+}
+
+test "at midnight the chart shows every handshake, and whether the two found each other" {
+  var player = Player.new(seed: u32(each(1..=6)))
+  screen = player.run_until(state => state.is_over())
+  state = player.app.party
+  rows = screen.lines()[2..22].map(line => line.char_list())
+  for a in guests.ids {
+    for b in guests.ids {
+      shook = state.known.handshakes.any(shake => shake.is_between(a, b))
+      expect (rows[a][5 + 2 * b] is '■' | '♥') == shook
+      expect (rows[a][5 + 2 * b] == '=') == ((a - b).abs() == 1)
+    }
+  }
+
+  (her, other) = (state.name(guests.shyest), state.name(state.invited.kindred))
+  has_found = state.known.know(guests.shyest, state.invited.kindred)
+  expect screen.contains("{her} found {other}!") == has_found
+  expect screen.contains("{her} never found {other}.") == not has_found
+  expect screen.contains("{state.known.handshakes.size} pairs shook hands")
+}
+
+test "the arrows tell each square's story, and n starts another party" {
+  var player = Player.new()
+  _ = player.run_until(state => state.is_over())
+  (her, friend) = (copy player.app.party.name(0), copy player.app.party.name(1))
+  expect player.press("k" + "h".repeat(20)).contains("{her} loves")
+  expect player.press("j").contains("{friend} and {her} came as friends.")
+  expect player.press("n").contains("8:00") and player.app.seed == 2
 }

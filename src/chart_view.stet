@@ -1,0 +1,135 @@
+// The chart at midnight: who met whom, and how the shyest guest got on.
+import extra/term_ui as ui
+import extra/tui { Color, Frame, Run, Style }
+import ./app { App }
+import ./chart { Square }
+import ./evening
+import ./guests { GuestId }
+import ./palette
+import ./party { Party }
+
+// The width of the names down the left, and of the whole grid with its totals.
+const name_columns = 5
+const grid_columns = name_columns + 2 * guests.count + 3
+
+// A meeting is colored by the hour that it happened in.
+const hour_colors: [Color; 4] = [
+  :rgb(80, 150, 255),
+  :rgb(60, 200, 160),
+  :rgb(230, 190, 60),
+  :rgb(245, 110, 70),
+]
+
+pub fn show(state: App) {
+  ui.label(" Midnight: who met whom", style: palette.bold)
+  ui.row(height: :fixed(guests.count + 1), () => {
+    ui.canvas(:fixed(grid_columns), :fill, (edit frame) => draw_grid(edit frame, state))
+    ui.column(width: :at_most(44), gap: 1, padding: (2, 0), () => {
+      verdict(state.party)
+      ui.text(summary(state.party))
+      legend()
+    })
+  })
+
+  ui.label(" " + story(state.party, state.cursor.0, state.cursor.1), style: Style { color: :cyan })
+}
+
+fn draw_grid(edit frame: Frame, state: App) {
+  for id in guests.ids {
+    name = state.party.name(id)
+    style = if state.party.invited.is_of_pair(id) { palette.pair } else { palette.bold }
+    frame.put(name_columns + 2 * id, 0, name[..1], style)
+    frame.put(1, 1 + id, name, style)
+    total = "{new_acquaintances(state.party, id)}"
+    frame.put(grid_columns - 3, 1 + id, total.pad_start(3), palette.dim)
+    for other in guests.ids {
+      is_pair = state.party.invited.is_of_pair(id) and state.party.invited.is_of_pair(other)
+      Run { text, style: ink, .. } = mark(chart.square(state.party.known, id, other), is_pair)
+      frame.put(name_columns + 2 * other, 1 + id, text, Style {
+        ..ink,
+        reverse: state.cursor == (id, other),
+      })
+    }
+  }
+}
+
+fn mark(square: Square, is_pair: Bool) -> Run {
+  match square {
+    :oneself => Run { text: " " }
+    :old_friends => Run { text: "=" }
+    :met(_) if is_pair => Run { text: "♥", style: palette.pair }
+    :met(shake) => Run {
+      text: "■",
+      style: Style { color: hour_colors[shake.time / evening.minutes(60)] },
+    }
+    :strangers => Run { text: "·", style: if is_pair { palette.pair } else { palette.dim } }
+  }
+}
+
+fn new_acquaintances(state: Party, id: GuestId) -> Int {
+  state.known.handshakes.count(shake => shake.first == id or shake.second == id)
+}
+
+fn verdict(state: Party) {
+  kindred = state.invited.kindred
+  (her, other, hobby) = (state.name(guests.shyest), state.name(kindred), state.guest(kindred).hobby)
+  ui.column(() => {
+    if chart.square(state.known, guests.shyest, kindred) is :met(shake) {
+      ui.label(" ♥ {her} found {other}! ", style: palette.pair, width: :fit)
+      time = evening.clock_face(shake.time)
+      ui.text(
+        "At {time}, {state.name(shake.introducer)} introduced the shyest guest to the only other person here who loves {hobby}."
+      )
+    } else {
+      ui.label("{her} never found {other}.", style: palette.bold)
+      ui.text(
+        "The shyest guest goes home without knowing that anyone else here loves {hobby}. {near_miss(state)}"
+      )
+    }
+  })
+}
+
+fn near_miss(state: Party) -> Text {
+  links = chart.chain(state.known, guests.shyest, state.invited.kindred)
+  if links is [_, friend, _] { return "{state.name(friend)} knew them both." }
+  "They were still {links.size - 2} introductions apart."
+}
+
+fn summary(state: Party) -> Text {
+  handshakes = state.known.handshakes
+  if handshakes.is_empty() { return "Nobody met anyone new." }
+  made = guests.ids.map(id => handshakes.count(shake => shake.introducer == id))
+  best = made.find_max_by(count => count) else panic("there are guests")
+  introductions = made[best].with_noun("introduction", "introductions")
+  "{handshakes.size.with_noun("pair", "pairs")} shook hands. {state.name(best)} made {introductions}."
+}
+
+fn legend() {
+  var hours = List<Run>()
+  for hour, color in hour_colors {
+    hours += [
+      Run { text: "■", style: Style { color } },
+      Run { text: " {8 + hour}pm ", style: palette.dim },
+    ]
+  }
+
+  ui.column(() => {
+    ui.styled_text(hours, wraps: false)
+    ui.label("= came as friends", style: palette.dim)
+    ui.label("· still strangers", style: palette.dim)
+  })
+}
+
+fn story(state: Party, a: GuestId, b: GuestId) -> Text {
+  both = "{state.name(a)} and {state.name(b)}"
+  match chart.square(state.known, a, b) {
+    :oneself => {
+      people = new_acquaintances(state, a).with_noun("new person", "new people")
+      "{state.name(a)} loves {state.guest(a).hobby}, and met {people}."
+    }
+    :old_friends => "{both} came as friends."
+    :met(shake) =>
+      "{both} met at {evening.clock_face(shake.time)}, thanks to {state.name(shake.introducer)}."
+    :strangers => "{both} never met."
+  }
+}
