@@ -10,6 +10,7 @@ pub type App {
   pub readonly cursor: (GuestId, GuestId),  // a row and a column of the chart
   pub held: Piece = :sofa,                  // the piece that the arrows move
   pub refusal: Refusal? = none,             // why the host's last move came to nothing
+  pub readonly watched: GuestId = guests.shyest,
   pub is_paused: Bool = false,
   pub is_fast: Bool = false,
 }
@@ -20,6 +21,9 @@ pub fn App.new(seed: u32) -> App {
 }
 
 pub fn App.next_party(edit self) { self = App.new(@seed +% 1) }
+
+// Watches the next guest, or with -1 the one before.
+pub fn App.watch_next(edit self, step: Int) { @watched = (@watched + step).floor_mod(guests.count) }
 
 // The cursor stops at the edges of the chart.
 pub fn App.move_cursor(edit self, direction: Direction) {

@@ -75,14 +75,17 @@ fn draw_guest(edit frame: Frame, scale: Scale, app: App, scape: Soundscape, id: 
   state = app.party
   cell = state.floor.place_of(id) else return
   is_shaking = is_shaking_hands(state, id)
-  style = if is_shaking {
+  var style = if is_shaking {
     palette.handshake
   } else if state.invited.is_of_pair(id) {
     palette.pair
+  } else if id == app.watched {
+    Style { color: palette.black, background: palette.white, bold: true }
   } else {
     palette.white_on(color_under(state, scape, cell))
   }
 
+  if id == app.watched { style = palette.watched(style) }
   name = state.name(id)
   (sign, figure) = if is_shaking {
     ("*", "\\o/")

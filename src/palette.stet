@@ -14,6 +14,8 @@ pub const handshake = Style { color: black, background: :rgb(255, 215, 90), bold
 pub const bold = Style { bold: true }
 pub const dim = Style { dim: true }
 
+pub fn watched(style: Style) -> Style { Style { ..style, underline: true } }
+
 pub fn white_on(background: Color) -> Style { Style { color: white, background, bold: true } }
 
 pub table piece_color(piece: Piece) -> Color {

@@ -82,7 +82,7 @@ pub fn Party.guest(self, id: GuestId) -> read Guest { @invited.guests[id] }
 
 pub fn Party.name(self, id: GuestId) -> Str { @invited.guests[id].name }
 
-fn Party.place(self, id: GuestId) -> Cell { @floor.place_of(id) else panic("she has arrived") }
+pub fn Party.place(self, id: GuestId) -> Cell { @floor.place_of(id) else panic("she has arrived") }
 
 pub fn Party.is_seated(self, id: GuestId) -> Bool {
   @floor.place_of(id) is some(cell) and @floor.area(:sofa).has(cell)

@@ -2,12 +2,76 @@
 import extra/term_ui as ui
 import extra/tui { Run }
 import ./app { App }
+import ./chart
 import ./guests { GuestId }
 import ./palette
 import ./party { Party }
 
 pub fn show(state: App) {
-  ui.column(width: :fill, padding: (1, 0), () => conversation_list(state.party))
+  ui.column(width: :fill, gap: 1, padding: (1, 0), () => {
+    ui.column(() => pair_progress(state.party))
+    ui.column(height: :fixed(4), () => watched_guest(state.party, state.watched))
+    ui.column(() => conversation_list(state.party))
+  })
+}
+
+// Shows the chain of acquaintances between the shyest guest and the one who shares her hobby.
+fn pair_progress(state: Party) {
+  kindred = state.invited.kindred
+  ui.styled_text([
+    Run { text: state.name(guests.shyest), style: palette.pair },
+    Run { text: " & " },
+    Run { text: state.name(kindred), style: palette.pair },
+    Run { text: ": {state.guest(kindred).hobby}" },
+  ])
+
+  links = chart.chain(state.known, guests.shyest, kindred)
+  if links.size == 2 { return ui.label("♥ They've met!", style: palette.bold) }
+
+  // A long chain only fits without its dashes.
+  dash = Run { text: if links.size <= 11 { "-" } else { "" }, style: palette.dim }
+  ui.styled_text(links.flat_map(id => [dash, initial(state, id)])[1..], wraps: false)
+}
+
+fn watched_guest(state: Party, id: GuestId) {
+  guest = state.guest(id)
+  known = guests.ids.count(other => state.known.know(id, other))
+  ui.styled_text(
+    [
+      Run { text: guest.name, style: palette.watched(palette.bold) },
+      Run { text: " {temperament(guest.shyness)}, knows {known}" },
+    ],
+    wraps: false,
+  )
+  ui.label("Loves {guest.hobby}", style: palette.dim)
+  ui.text(doing(state, id), style: palette.dim)
+}
+
+table temperament(shyness: guests.Shyness) -> Str {
+  0..=3 => "bold"
+  4..=5 => "polite"
+  6..=9 => "shy"
+  10    => "shyest"
+}
+
+fn doing(state: Party, id: GuestId) -> Text {
+  match state.minds[id].activity {
+    :expected => "Not here yet"
+    :strolling(_) => "Wandering about"
+    :joining(spot) if state.members(spot).is_empty() => "Finding a place to settle"
+    :joining(spot) => "Going over to talk about {state.conversation(spot).topic}"
+    :talking(spot) if state.members(spot).size == 1 => "Alone, and hoping for company"
+    :talking(spot) => {
+      topic = state.conversation(spot).topic
+      match state.hearing_at(spot, state.place(id), state.soundscape()) {
+        :easy => "Talking about {topic}"
+        :strained => "Straining to hear about {topic}"
+        :drowned => "Can't hear a word"
+      }
+    }
+    :fetching_cake => "Going for cake"
+    :dancing => "Dancing"
+  }
 }
 
 // Lists each conversation's topic, loudness and members, from the top of the hall down.

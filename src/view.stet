@@ -42,6 +42,8 @@ fn show_party(edit app: App, scale: Scale) {
   if app.is_running() and ui.every("tick", app.tick_period()) { app.party.tick() }
   if ui.is_pressed(:char(' ')) { app.is_paused = not app.is_paused }
   if ui.is_pressed(:char('f')) { app.is_fast = not app.is_fast }
+  if ui.is_pressed(:tab) { app.watch_next(1) }
+  if ui.is_pressed(:tab, mods: :shift) { app.watch_next(-1) }
   hosting_keys(edit app)
 
   heading(app)
@@ -108,7 +110,7 @@ fn piece_line(app: App) {
     runs.push(Run { text: " {digit} {piece.name} ", style })
   }
 
-  ui.styled_text(runs + key_runs([("←↓↑→", "move it"), ("r", "turn it")]))
+  ui.styled_text(runs + key_runs([("←↓↑→", "move it"), ("r", "turn it"), ("tab", "watch a guest")]))
 }
 
 fn heading(app: App) {

@@ -1,4 +1,5 @@
 // A Session runs the view with no terminal.
+import ./chart
 import ./grid
 import ./guests
 import ./party
@@ -161,4 +162,23 @@ test "the arrows tell each square's story, and n starts another party" {
   expect player.press("k" + "h".repeat(20)).contains("{her} loves")
   expect player.press("j").contains("{friend} and {her} came as friends.")
   expect player.press("n").contains("8:00") and player.app.seed == 2
+}
+
+test "the side shows the chain between the two hobbyists" {
+  var player = Player.new()
+  screen = player.run_until(state => {
+    chart.chain(state.known, guests.shyest, state.invited.kindred).size <= 6
+  })
+
+  state = player.app.party
+  links = chart.chain(state.known, guests.shyest, state.invited.kindred)
+  expect screen.contains(links.map(id => copy state.name(id)[..1]).join("-"))
+}
+
+test "Tab and Shift-Tab choose the guest to watch" {
+  var player = Player.new()
+  names = player.app.party.invited.guests.map(guest => guest.name)
+  expect player.screen().contains("{names[0]} shyest, knows 1")
+  expect player.press("\t").contains("knows 2") and player.app.watched == 1
+  expect player.press("\x1b[Z\x1b[Z").contains("knows 1") and player.app.watched == 19
 }
