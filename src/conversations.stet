@@ -107,11 +107,12 @@ fn Party.introduction_chance(self, members: [GuestId], voice: Voice) -> F64 {
   }
 }
 
-// Whether a guest could catch a name. The shyest won't shout hers.
+// Whether a guest could catch a name. The shyest won't shout hers, unless cake has given her
+// courage.
 fn Party.is_ready_to_meet(self, id: GuestId, spot: Cell, scape: Soundscape) -> Bool {
   match @hearing_at(spot, @place(id), scape) {
     :easy => true
-    :strained => id != guests.shyest
+    :strained => id != guests.shyest or @is_eating(id)
     :drowned => false
   }
 }
@@ -128,13 +129,7 @@ fn Party.make_introduction(edit self, spot: Cell, scape: Soundscape) {
     }
   }
 
-  // "You two must meet!" comes to mind much sooner if they have the same hobby.
-  urges = possible.map(shake => if @guest(shake.first).hobby == @guest(shake.second).hobby {
-    5.0
-  } else {
-    1.0
-  })
-
+  urges = possible.map(shake => @urge_to_introduce(shake.first, shake.second))
   handshake = possible[@rng.weighted(urges) else return]
   if not @known.introduce(handshake) { panic("only proper introductions were considered") }
   @report(:introduced(handshake))
@@ -146,4 +141,11 @@ fn Party.next_topic(edit self, members: [GuestId], voice: Voice) -> Topic {
   boldness = members.map(id => F64(11 - @guest(id).shyness))
   speaker = @rng.weighted(boldness) else panic("everyone has some boldness")
   @guest(members[speaker]).hobby
+}
+
+// "You two must meet!" comes to mind far sooner if they have the same hobby, and people also look
+// out for the shyest guest.
+fn Party.urge_to_introduce(self, a: GuestId, b: GuestId) -> F64 {
+  kinship = if @guest(a).hobby == @guest(b).hobby { 6.0 } else { 1.0 }
+  if a == guests.shyest or b == guests.shyest { 4.0 * kinship } else { kinship }
 }

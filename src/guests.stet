@@ -63,7 +63,7 @@ pub fn invite(edit rng: Rng) -> GuestList {
     guests.push(Guest { name: names[id], hobby, shyness: rng.between(0, 7), arrives: arrivals[id] })
   }
 
-  kindred = rng.between(9, 12)
+  kindred = rng.between(7, 10)
   rare_hobby = any_topic(edit rng, :rare)
   guests[shyest].hobby = rare_hobby
   guests[shyest].shyness = 10

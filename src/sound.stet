@@ -5,7 +5,7 @@ import ./grid { Cell }
 pub table Volume | power: F64 {
   silent         | 0.0
   soft           | 35.0
-  lively         | 130.0
+  lively         | 110.0
   deafening      | 400.0
 }
 
@@ -53,10 +53,10 @@ fn crosses(a: (Int, Int), b: (Int, Int), level: Int, low: Int, high: Int) -> Boo
 
 // How loudly a group talks: the noise that it makes, and the most that it can be heard over.
 pub table Voice | power: F64 | carries: F64 {
-  murmuring     | 9.0        | 5.0
-  chatting      | 20.0       | 12.0
-  raised        | 48.0       | 22.0
-  shouting      | 110.0      | 36.0
+  murmuring     | 8.0        | 5.0
+  chatting      | 16.0       | 12.0
+  raised        | 32.0       | 22.0
+  shouting      | 68.0       | 36.0
 }
 
 // Returns the voice that a group uses next. It moves a step at a time toward the softest that can
