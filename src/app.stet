@@ -11,6 +11,7 @@ pub type App {
   pub held: Piece = :sofa,                  // the piece that the arrows move
   pub refusal: Refusal? = none,             // why the host's last move came to nothing
   pub readonly watched: GuestId = guests.shyest,
+  pub is_reading_help: Bool = true,
   pub is_paused: Bool = false,
   pub is_fast: Bool = false,
 }
@@ -32,7 +33,9 @@ pub fn App.move_cursor(edit self, direction: Direction) {
   @cursor = (row, column)
 }
 
-pub fn App.is_running(self) -> Bool { not @is_paused and not @party.is_over() }
+pub fn App.is_running(self) -> Bool {
+  not @is_reading_help and not @is_paused and not @party.is_over()
+}
 
 // The real time between ticks. An evening takes six minutes, or a minute and a half if it's fast.
 pub fn App.tick_period(self) -> Duration {

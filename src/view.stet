@@ -7,6 +7,7 @@ import ./evening
 import ./floor { Piece }
 import ./grid { Direction }
 import ./hall_view { Scale }
+import ./help_view
 import ./news_view
 import ./palette
 import ./side_view
@@ -44,6 +45,7 @@ fn show_party(edit app: App, scale: Scale) {
   if ui.is_pressed(:char('f')) { app.is_fast = not app.is_fast }
   if ui.is_pressed(:tab) { app.watch_next(1) }
   if ui.is_pressed(:tab, mods: :shift) { app.watch_next(-1) }
+  if ui.is_pressed(:char('?')) { app.is_reading_help = true }
   hosting_keys(edit app)
 
   heading(app)
@@ -63,8 +65,32 @@ fn show_party(edit app: App, scale: Scale) {
     if ui.after(refusal.name, 2s) { app.refusal = none }
   } else {
     cake = "cake ({app.party.buffet.cakes} left)"
-    key_line([("-/+", "volume"), ("c", cake), ("space", "pause"), ("f", "fast"), ("q", "quit")])
+    key_line([
+      ("-/+", "volume"),
+      ("c", cake),
+      ("space", "pause"),
+      ("f", "fast"),
+      ("?", "help"),
+      ("q", "quit"),
+    ])
   }
+
+  if app.is_reading_help { help_dialog(edit app) }
+}
+
+fn help_dialog(edit app: App) {
+  ui.dialog("help", "You're the host", width: :fixed(68), gap: 1, () => {
+    help_view.show(app.party)
+    key_line([
+      ("space", if app.party.now == 0 { "open the doors" } else { "back to the party" }),
+      ("q", "quit"),
+    ])
+    for key in [Key.char(' '), :enter, :escape, :char('?')] {
+      if ui.is_pressed(key) { app.is_reading_help = false }
+    }
+
+    if ui.is_pressed(:char('q')) { ui.quit() }
+  })
 }
 
 fn show_chart(edit app: App) {

@@ -6,8 +6,10 @@ import ./party
 
 type Player { app: App, session: ui.Session }
 
+// The player has already read the help.
 fn Player.new(size: (Int, Int) = (80, 24), seed: u32 = 1) -> Player {
   var player = Player { app: App.new(seed), session: ui.Session.new(size) }
+  player.app.is_reading_help = false
   _ = player.screen()
   player
 }
@@ -181,4 +183,28 @@ test "Tab and Shift-Tab choose the guest to watch" {
   expect player.screen().contains("{names[0]} shyest, knows 1")
   expect player.press("\t").contains("knows 2") and player.app.watched == 1
   expect player.press("\x1b[Z\x1b[Z").contains("knows 1") and player.app.watched == 19
+}
+
+test "the party waits while the help is open" {
+  var player = Player.new()
+  expect player.press("?").contains("open the doors")
+  expect player.wait(3s).contains("8:00")
+  expect not player.press(each(" ", "\r", "?")).contains("You're the host")
+  expect player.wait(3s).contains("8:02")
+}
+
+test "q quits from every screen" {
+  var player = Player.new(each((80, 24), (20, 5)))
+  if each(false, true) { _ = player.run_until(state => state.is_over()) }
+  _ = player.press(each("q", "?q"))
+  expect player.session.has_quit()
+}
+
+test "no keys or window size upset the screen" (choices: List<u8>, columns: u8, rows: u8) {
+  var player = Player.new((columns, rows % 64))
+  for choice in choices.first_items(12) {
+    events = player.session.active_events()
+    player.session.send_event(events[choice % events.size])
+    expect player.wait(250ms).lines().size <= rows % 64
+  }
 }

@@ -29,6 +29,8 @@ fn main() {
   :started(child) = exec.start(program, options) else panic("it didn't start")
   terminal = Exec.stream(child, :input) else panic("it has no terminal")
   var screen = tui.Pane.new(80, 24, 0)
+  wait_for(terminal, edit screen, "open the doors")
+  terminal.add(" ".bytes)
   wait_for(terminal, edit screen, "8:01")
   terminal.add(" ".bytes)
   wait_for(terminal, edit screen, "paused")

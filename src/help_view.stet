@@ -1,0 +1,40 @@
+// The page that opens the evening, and that ? brings back.
+import extra/term_ui as ui
+import extra/tui { Run }
+import ./guests
+import ./palette
+import ./party { Party }
+
+const advice = [
+  ("1-4 ←↓↑→ r", "Pick a piece, carry it, turn it."),
+  ("  sofa", "The shy settle here, if it's somewhere quiet."),
+  ("  buffet", "Guests with cake linger here."),
+  ("  band", "Keep it away from the talkers."),
+  ("  screen", "Muffles the noise from behind it."),
+  ("- +", "Loud music drowns talk, but silence is awkward."),
+  ("c", "Cake breaks the ice, and makes the shyest brave."),
+  ("tab space f", "Watch a guest, pause, go faster."),
+]
+
+pub fn show(state: Party) {
+  kindred = state.invited.kindred
+  ui.styled_text([
+    Run { text: "{guests.count} guests are coming, and each knows only one or two others. " },
+    Run { text: state.name(guests.shyest), style: palette.pair },
+    Run { text: " is the shyest. She loves {state.guest(kindred).hobby}, and so does " },
+    Run { text: state.name(kindred), style: palette.pair },
+    Run { text: ", but they can't meet until someone who knows them both introduces them. " },
+    Run { text: "You have until midnight, and you can't direct anyone." },
+  ])
+
+  ui.column(() => {
+    for (keys, effect) in advice {
+      ui.styled_text([Run { text: keys.pad_end(13), style: palette.bold }, Run { text: effect }])
+    }
+  })
+
+  ui.text(
+    "Each colored rug is a conversation: .. murmuring, ~~ chatting, ! raised, !! shouting. The floor glows red where it's noisy.",
+    style: palette.dim,
+  )
+}
