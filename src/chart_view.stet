@@ -12,6 +12,8 @@ import ./party { Party }
 const name_columns = 5
 const grid_columns = name_columns + 2 * guests.count + 3
 
+const cursor_style = Style { color: :cyan, bold: true }
+
 // A meeting is colored by the hour that it happened in.
 const hour_colors: [Color; 4] = [
   :rgb(80, 150, 255),
@@ -31,7 +33,7 @@ pub fn show(state: App) {
     })
   })
 
-  ui.label(" " + story(state.party, state.cursor.0, state.cursor.1), style: Style { color: :cyan })
+  ui.label(" " + story(state.party, state.cursor.0, state.cursor.1), style: cursor_style)
 }
 
 fn draw_grid(edit frame: Frame, state: App) {
@@ -44,13 +46,14 @@ fn draw_grid(edit frame: Frame, state: App) {
     frame.put(grid_columns - 3, 1 + id, total.pad_start(3), palette.dim)
     for other in guests.ids {
       is_pair = state.party.invited.is_of_pair(id) and state.party.invited.is_of_pair(other)
-      Run { text, style: ink, .. } = mark(chart.square(state.party.known, id, other), is_pair)
-      frame.put(name_columns + 2 * other, 1 + id, text, Style {
-        ..ink,
-        reverse: state.cursor == (id, other),
-      })
+      square = mark(chart.square(state.party.known, id, other), is_pair)
+      frame.put_row(name_columns + 2 * other, 1 + id, [square])
     }
   }
+
+  (row, column) = state.cursor
+  frame.put(name_columns + 2 * column - 1, 1 + row, "[", cursor_style)
+  frame.put(name_columns + 2 * column + 1, 1 + row, "]", cursor_style)
 }
 
 fn mark(square: Square, is_pair: Bool) -> Run {
@@ -83,7 +86,7 @@ fn verdict(state: Party) {
     } else {
       ui.label("{her} never found {other}.", style: palette.bold)
       ui.text(
-        "The shyest guest goes home without knowing that anyone else here loves {hobby}. {near_miss(state)}"
+        "The shyest guest goes home without meeting the only other person here who loves {hobby}. {near_miss(state)}"
       )
     }
   })
@@ -117,6 +120,7 @@ fn legend() {
     ui.styled_text(hours, wraps: false)
     ui.label("= came as friends", style: palette.dim)
     ui.label("· still strangers", style: palette.dim)
+    ui.text("Each row ends with how many new people that guest met.", style: palette.dim)
   })
 }
 

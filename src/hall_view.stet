@@ -121,7 +121,7 @@ fn color_under(state: Party, scape: Soundscape, cell: Cell) -> Color {
   din_at(scape, cell).background
 }
 
-// Draws a block of color with the piece's name spread along it, two letters to a cell.
+// Draws a block of color with the piece's name spread along it.
 fn draw_piece(edit frame: Frame, scale: Scale, app: App, piece: Piece) {
   is_held = piece == app.held
   style = Style { ..palette.white_on(palette.piece_color(piece)), bold: is_held }
@@ -136,8 +136,25 @@ fn draw_piece(edit frame: Frame, scale: Scale, app: App, piece: Piece) {
   area = app.party.floor.area(piece)
   cells = grid.cells.filter(cell => area.has(cell))
 
-  // A piece that lies across the picture has room for its name in one run.
-  share = if app.party.floor.placement(piece).is_upright { 2 } else { scale.columns }
+  is_upright = app.party.floor.placement(piece).is_upright
+  if is_upright and scale.rows == 2 {
+    // There's a row for each letter.
+    label = centered(name, cells.size * 2)
+    for at, cell in cells {
+      draw_cell(
+        edit frame,
+        scale,
+        cell,
+        " {Char(label[2 * at])}",
+        " {Char(label[2 * at + 1])}",
+        style,
+      )
+    }
+
+    return
+  }
+
+  share = if is_upright { 2 } else { scale.columns }
   label = centered(name, cells.size * share)
   for at, cell in cells {
     draw_cell(edit frame, scale, cell, label[at * share..(at + 1) * share], "", style)

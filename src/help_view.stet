@@ -9,7 +9,7 @@ const advice = [
   ("1-4 ←↓↑→ r", "Pick a piece, carry it, turn it."),
   ("  sofa", "The shy settle here, if it's somewhere quiet."),
   ("  buffet", "Guests with cake linger here."),
-  ("  band", "Keep it away from the talkers."),
+  ("  band", "Makes noise, and draws the bold to dance."),
   ("  screen", "Muffles the noise from behind it."),
   ("- +", "Loud music drowns talk, but silence is awkward."),
   ("c", "Cake breaks the ice, and makes the shyest brave."),
@@ -33,8 +33,8 @@ pub fn show(state: Party) {
     }
   })
 
-  ui.text(
-    "Each colored rug is a conversation: .. murmuring, ~~ chatting, ! raised, !! shouting. The floor glows red where it's noisy.",
-    style: palette.dim,
-  )
+  ui.column(style: palette.dim, () => {
+    ui.label("Each rug is a conversation. The floor glows where it's noisy.")
+    ui.label(".. murmuring    ~~ chatting    ! raised voices    !! shouting")
+  })
 }

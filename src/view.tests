@@ -208,3 +208,16 @@ test "no keys or window size upset the screen" (choices: List<u8>, columns: u8, 
     expect player.wait(250ms).lines().size <= rows % 64
   }
 }
+
+test "the chart's cursor starts on the two hobbyists' square" {
+  var player = Player.new()
+  row = player.run_until(state => state.is_over()).lines()[2].char_list()
+  at = 5 + 2 * player.app.party.invited.kindred
+  expect row[at - 1] == '[' and row[at + 1] == ']'
+}
+
+test "an upright piece's name runs down it" {
+  var player = Player.new((140, 40))
+  rows = player.press("r").lines()[13..17].map(line => line.char_list())
+  expect rows.map(row => "{row[82]}").join("") == "SOFA"
+}
