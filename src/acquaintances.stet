@@ -5,6 +5,8 @@ import ./guests { GuestId, are_old_friends }
 pub data Handshake { first: GuestId, second: GuestId, introducer: GuestId, time: Tick }
 
 pub fn Handshake.is_between(self, a: GuestId, b: GuestId) -> Bool {
+  claim result == (min(@first, @second) == min(a, b) and max(@first, @second) == max(a, b))
+
   (@first == a and @second == b) or (@first == b and @second == a)
 }
 

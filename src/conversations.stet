@@ -101,8 +101,8 @@ fn Party.introduction_chance(self, members: [GuestId], voice: Voice) -> F64 {
   var ease = if @volume == :silent { 0.4 } else { 1.0 }
   if members.any(id => @is_eating(id)) { ease *= 2.0 }
   ease * match voice {
-    :murmuring | :chatting => 0.05
-    :raised => 0.025
+    :murmuring | :chatting => 0.07
+    :raised => 0.02
     :shouting => 0.01
   }
 }
@@ -133,6 +133,12 @@ fn Party.make_introduction(edit self, spot: Cell, scape: Soundscape) {
   handshake = possible[@rng.weighted(urges) else return]
   if not @known.introduce(handshake) { panic("only proper introductions were considered") }
   @report(:introduced(handshake))
+
+  // Two who find that they have the same hobby can talk of nothing else.
+  hobby = @guest(handshake.first).hobby
+  if hobby == @guest(handshake.second).hobby {
+    @conversations[spot] = Conversation { ..@conversation(spot), topic: hobby, topic_since: @now }
+  }
 }
 
 // The bolder a member is, the likelier she is to get the group onto her hobby.

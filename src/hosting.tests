@@ -54,7 +54,7 @@ fn record_of(host: Host, evenings: u32) -> (Int, Int) {
   (handshakes, found)
 }
 
-// Over 200 evenings, an attentive host brought them together in 67% and an idle one in 6%. A much
+// Over 200 evenings, an attentive host brought them together in 75% and an idle one in 14%. A much
 // smaller sample than these would fail by chance after any change to the tuning.
 test "an attentive host usually brings the two hobbyists together" {
   set_time_limit(120s)
@@ -74,7 +74,7 @@ test "soft music is better for introductions than none, or than loud music" {
 
 test "cake leads to more introductions" {
   set_time_limit(120s)
-  expect record_of(:baking, 4).0 > record_of(:idle, 4).0
+  expect record_of(:baking, 12).0 > record_of(:idle, 12).0
 }
 
 test "the same seed and the same moves give the same evening" {

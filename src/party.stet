@@ -73,6 +73,9 @@ pub type Party {
 
 // The same seed and the same moves give the same evening.
 pub fn Party.new(seed: u32) -> Party {
+  // The evening starts at eight, and nobody knows anyone but her old friends.
+  claim result.now == 0 and result.known.handshakes.is_empty()
+
   var rng = random.new(seed)
   invited = guests.invite(edit rng)
   Party { floor: Floor.new(), invited, known: Acquaintances.new(), rng }
@@ -106,6 +109,9 @@ pub fn Party.soundscape(self) -> Soundscape {
 pub fn Party.tick(edit self) {
   // The clock moves on until midnight, and after that nothing happens.
   claim if old @now < midnight { @now == old @now + 1 } else { identical(self, old self) }
+
+  // No handshake is ever forgotten, so none can be repeated later in the evening.
+  claim @known.handshakes.first_items((old @known.handshakes).size) == old @known.handshakes
 
   if @is_over() { return }
   scape = @soundscape()

@@ -85,6 +85,16 @@ test "a friend introduces two strangers in her conversation" {
   expect party.known.handshakes is [Handshake { first: 3, second: 5, introducer: 4, .. }]
 }
 
+test "the talk turns to a hobby when two who share it are introduced" {
+  var party = empty_party(:soft)
+  party.invited.guests[3].hobby = :cats
+  party.invited.guests[5].hobby = each(:cats, :films)
+  party.gather([3, 4, 5], west)
+  party.make_introduction(west, party.soundscape())
+  expect party.conversation(west).topic
+    == if party.guest(5).hobby == :cats { :cats } else { :weather }
+}
+
 test "strangers with no friend between them stay strangers" {
   var party = empty_party(:soft)
   party.gather([3, 6, 9], west)
