@@ -15,3 +15,21 @@
 5. The host can't direct anyone. Nothing that the host does moves a guest or changes who knows whom.
 6. Nobody ends up on top of another guest or inside the furniture.
 7. The party ends at midnight, and the chart tells the truth about it.
+
+## Other rules
+- Friends arrive in twos during the first half hour, and nobody goes home early.
+- Guests who came as friends don't shake hands.
+- The shyest guest has one friend, and is 7 to 10 friendships away from the one who shares her hobby.
+- An introduction happens inside one conversation, among three who can all hear. It comes sooner in
+  easy talk, with cake, and with some music than with none.
+- The shyest guest won't be introduced where she has to strain to hear, unless she's eating cake.
+- Two with the same hobby are introduced first, and the talk then turns to it.
+- A guest thinks about leaving every minute or two, and stays twice as long if she has a seat.
+- Where a group stands counts too: the shy favor the sofa, and anyone with a plate the buffet.
+- A conversation holds eight. One of six or more may split.
+- A piece is carried past whatever is in its way. The sofa is moved from under anyone sitting on it.
+- A cake has twelve slices, and the next can't come out until they've gone. A slice lasts twenty minutes.
+- The bold dance while the band is lively or louder.
+- The host can still move things during a pause. The clock stops while the help is open or the
+  window is too small.
+- `n` starts the party with the next seed.
