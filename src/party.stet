@@ -97,12 +97,12 @@ pub fn Party.is_over(self) -> Bool { @now == midnight }
 
 pub fn Party.soundscape(self) -> Soundscape {
   band = Source { cell: @floor.placement(:band).middle, power: @volume.power }
-  var sources: List<Source> = [band]
+  var groups = List<Source>()
   for spot, talk in @conversations {
-    if @members(spot).size >= 2 { sources.push(Source { cell: spot, power: talk.voice.power }) }
+    if @members(spot).size >= 2 { groups.push(Source { cell: spot, power: talk.voice.power }) }
   }
 
-  Soundscape { sources, screen: @floor.area(:screen) }
+  Soundscape { band, groups, screen: @floor.area(:screen) }
 }
 
 // Lets one tick go by.

@@ -70,6 +70,23 @@ test "the band drowns out a conversation, and its members leave" {
   expect party.members(by_the_band).is_empty()
 }
 
+test "the band drowns out a conversation that it's put down in the middle of" {
+  var party = empty_party(:deafening)
+  spot = Cell { x: 21, y: 10 }
+  party.gather([3, 4, 5], spot)
+
+  // They line up on one side, which leaves room for the band.
+  for (id, x) in [(3, 22), (4, 21), (5, 20)] {
+    while party.head_for(id, cell => cell == Cell { x, y: 11 }) == :on_the_way {}
+  }
+
+  while party.floor.placement(:band).middle != spot { party.host(:shift(:band, :down)) }
+  party.make_introduction(spot, party.soundscape())
+  expect party.known.handshakes.is_empty()
+  party.run_until(evening.minutes(3))
+  expect party.members(spot).is_empty()
+}
+
 test "the shyest guest heads for the sofa, but only if it's quiet" {
   volume: Volume = each(:silent, :deafening)
   var party = empty_party(volume)

@@ -15,24 +15,28 @@ pub fn Volume.softer(self) -> Volume? { Volume.all.get(Int(self) - 1) }
 
 pub data Source { cell: Cell, power: F64 }
 
-// Everything that's making a noise at one moment.
-pub data Soundscape { sources: List<Source>, screen: Area }
+// Everything that's making a noise at one moment. The band is kept apart from the groups, since
+// the host can put it down on the very cell that a group stands around.
+pub data Soundscape { band: Source, groups: List<Source>, screen: Area }
 
 // The share of a sound that gets past the screen.
 const through_screen = 0.25
 
-// Returns the noise at a cell. It leaves out any source at `except`, since the conversation that a
+// Returns the noise at a cell. It leaves out any group at `except`, since the conversation that a
 // guest is listening to isn't noise to her.
 pub fn Soundscape.noise_at(self, cell: Cell, except: Cell? = none) -> F64 {
-  var total = 0.0
-  for source in @sources {
-    if source.cell == except { continue }
-    (dx, dy) = (source.cell.x - cell.x, source.cell.y - cell.y)
-    heard = source.power / (1.0 + F64(dx * dx + dy * dy) / 8.0)
-    total += if is_between(@screen, source.cell, cell) { heard * through_screen } else { heard }
+  var total = @noise_from(@band, cell)
+  for group in @groups {
+    if group.cell != except { total += @noise_from(group, cell) }
   }
 
   total
+}
+
+fn Soundscape.noise_from(self, source: Source, cell: Cell) -> F64 {
+  (dx, dy) = (source.cell.x - cell.x, source.cell.y - cell.y)
+  heard = source.power / (1.0 + F64(dx * dx + dy * dy) / 8.0)
+  if is_between(@screen, source.cell, cell) { heard * through_screen } else { heard }
 }
 
 fn is_between(screen: Area, a: Cell, b: Cell) -> Bool {

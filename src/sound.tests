@@ -1,7 +1,8 @@
 const middle = Cell { x: 10, y: 7 }
 
 fn with_screen(screen: Area) -> Soundscape {
-  Soundscape { sources: [Source { cell: middle, power: 90.0 }], screen }
+  band = Source { cell: grid.door, power: 0.0 }
+  Soundscape { band, groups: [Source { cell: middle, power: 90.0 }], screen }
 }
 
 test "noise fades with distance" {
@@ -10,6 +11,13 @@ test "noise fades with distance" {
   expect scape.noise_at(Cell { x: 14, y: 7 }) == 30.0
   expect scape.noise_at(Cell { x: 18, y: 7 }) == 10.0
   expect scape.noise_at(Cell { x: 18, y: 7 }, except: middle) == 0.0
+}
+
+test "a guest who listens to a group still hears the band, even from the same cell" {
+  band = Source { cell: middle, power: 30.0 }
+  scape = Soundscape { ..with_screen(Area { left: 1, right: 5, top: 1, bottom: 1 }), band }
+  expect scape.noise_at(Cell { x: 14, y: 7 }) == 40.0
+  expect scape.noise_at(Cell { x: 14, y: 7 }, except: middle) == 10.0
 }
 
 test "the screen muffles what's behind it, whichever way it's turned" {
