@@ -184,62 +184,3 @@ test "the bold dance to a loud band, and stop when it's turned down" {
   party.tick()
   expect party.minds[5].activity != :dancing
 }
-
-// Runs a tick, and checks what a guest could and couldn't have done in it.
-fn Party.checked_tick(edit self) {
-  before = copy self
-  scape = @soundscape()
-  @tick()
-  for id in guests.ids {
-    here = @floor.place_of(id) else continue
-    expect (before.floor.place_of(id) else grid.door).steps_to(here) <= 1
-    match @minds[id].activity {
-      :talking(spot) => expect here.steps_to(spot) == 1
-      :joining(spot) if before.minds[id].activity != :joining(spot) => {
-        expect scape.noise_at(spot, except: spot) <= Voice.shouting.carries
-      }
-      else => {}
-    }
-
-    // Nobody spends the evening stuck on the way somewhere.
-    if @minds[id].activity is not :talking(_) { expect @minutes_at_it(id) < 15 }
-  }
-
-  for shake in @known.handshakes[before.known.handshakes.size..] {
-    // A split in the same tick may already have sent them on their way, but they haven't moved.
-    three = [shake.first, shake.second, shake.introducer].map(id => @place(id))
-    expect @conversations.any((spot, _) => three.all(cell => {
-      cell.steps_to(spot) == 1 and scape.noise_at(cell, except: spot) <= Voice.shouting.carries
-    }))
-  }
-}
-
-fn meddle(seed: u32, moves: [Move]) {
-  var party = Party.new(seed)
-  while not party.is_over() {
-    // A refused move is part of the meddling.
-    if not moves.is_empty() {
-      party.host(moves[party.now % moves.size]) catch _ {}
-    }
-
-    party.checked_tick()
-  }
-
-  expect not party.floor.places.has(none)
-}
-
-test "guests behave all evening if they're left alone" { meddle(u32(each(0..3)), []) }
-
-test "guests behave all evening, however much the host meddles" {
-  set_time_limit(120s)
-  seed = u32(each(0..12))
-  var rng = random.new(seed), moves = List<Move>()
-  for _ in 0..rng.between(1, 60) {
-    piece = Piece.all[rng.below(Piece.all.size)]
-    shift = Move.shift(piece, Direction.all[rng.below(Direction.all.size)])
-    moves += List.filled(rng.below(12), shift)
-    moves.push([Move.turn(piece), :louder, :softer, :cake][rng.below(4)])
-  }
-
-  meddle(seed, moves)
-}

@@ -1,3 +1,6 @@
+import ./floor { Piece, Placement }
+import ./model
+
 const middle = Cell { x: 10, y: 7 }
 
 fn with_screen(screen: Area) -> Soundscape {
@@ -33,6 +36,17 @@ test "the screen muffles what's behind it, whichever way it's turned" {
 test "sound passes by the end of the screen" {
   scape = with_screen(Area { left: 12, right: 12, top: 8, bottom: 12 })
   expect scape.noise_at(Cell { x: 14, y: 7 }) == 30.0
+}
+
+test "a sound carries as the model says, from every cell to every other" {
+  screen = Placement { middle: Cell { x: 13, y: 7 }, is_upright: each(false, true) }
+  for from in grid.cells {
+    band = Source { cell: from, power: 90.0 }
+    scape = Soundscape { band, groups: [], screen: Piece.screen.area(screen) }
+    for to in grid.cells {
+      expect scape.noise_at(to, except: from) == model.heard(90.0, from, to, screen)
+    }
+  }
 }
 
 test "a group raises its voice a step at a time, and lowers it when it can" {

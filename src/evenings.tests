@@ -1,0 +1,176 @@
+// Plays whole evenings, and checks after every tick that the guests kept the rules in it. What they
+// could hear is worked out by model.tests.
+import random { Rng }
+import ./acquaintances { Handshake }
+import ./evening
+import ./floor { Piece }
+import ./grid { Cell, Direction }
+import ./guests { GuestId }
+import ./model
+import ./party { Activity, Event, Move, Party }
+
+// The party on each side of one tick. In a tick the guests take their turns in order, and then each
+// conversation may have an introduction, and then split.
+data Step {
+  before: read Party,
+  after: read Party,
+  events: List<Event>,
+  settled: List<Activity>,  // what each guest was doing once all had had their turns
+}
+
+fn Step.new(before: Party, after: Party) -> Step {
+  events = after.news[before.news.size..].map(news => news.event)
+  var settled = after.minds[..].map(mind => mind.activity)
+  for event in events {
+    :split(leader, _) = event else continue
+
+    // Those who split off haven't moved yet.
+    for id in guests.ids.filter(id => after.minds[id].activity == after.minds[leader].activity) {
+      spot = after.conversations.keys().first_where(spot => spot.steps_to(after.place(id)) == 1)
+      settled[id] = :talking(spot else panic("she split off from a group"))
+    }
+  }
+
+  Step { before, after, events, settled }
+}
+
+// What each guest was doing when it came to this one's turn.
+fn Step.seen_by(self, id: GuestId) -> List<Activity> {
+  guests.ids.map(other => if other < id { @settled[other] } else { @before.minds[other].activity })
+}
+
+fn talkers(activities: [Activity], spot: Cell) -> Int {
+  activities.count(activity => activity == :talking(spot))
+}
+
+fn Step.check_walking(self, id: GuestId) {
+  here = @after.floor.place_of(id) else return
+  expect (@before.floor.place_of(id) else grid.door).steps_to(here) <= 1
+  mind = @after.minds[id]
+  if mind.activity is :talking(spot) {
+    expect here.steps_to(spot) == 1
+  } else {
+    // Nobody spends the evening stuck on the way somewhere.
+    expect @after.now - mind.since < evening.minutes(15)
+  }
+}
+
+fn Step.check_setting_off(self, id: GuestId) {
+  :joining(spot) = @after.minds[id].activity else return
+  if @before.minds[id].activity == :joining(spot) { return }
+  expect model.hearing(@before, spot, spot, talkers(@seen_by(id), spot)) != :drowned
+}
+
+fn Step.check_introduction(self, shake: Handshake) {
+  :talking(spot) = @settled[shake.introducer] else panic("the introducer was in no conversation")
+  for id in [shake.first, shake.second, shake.introducer] {
+    expect @settled[id] == :talking(spot)
+    hearing = model.hearing(@before, spot, @after.place(id), talkers(@settled, spot))
+    expect hearing != :drowned
+
+    // Whatever the sums say, nobody could catch a name right in front of a deafening band.
+    expect @before.volume != :deafening or not @before.floor.is_near(:band, @after.place(id))
+    if id == guests.shyest and hearing == :strained {
+      expect @after.minds[id].served is some(time) and @before.now - time < evening.minutes(20)
+    }
+  }
+}
+
+fn check_hearing(state: Party) {
+  scape = state.soundscape()
+  for id in guests.ids {
+    :talking(spot) = state.minds[id].activity else continue
+    members = state.minds.count(mind => mind.activity == :talking(spot))
+    expect state.hearing_at(spot, state.place(id), scape)
+      == model.hearing(state, spot, state.place(id), members)
+  }
+}
+
+fn checked_tick(edit state: Party) {
+  before = copy state
+  state.tick()
+  step = Step.new(before, state)
+  for id in guests.ids {
+    step.check_walking(id)
+    step.check_setting_off(id)
+  }
+
+  for shake in state.known.handshakes[before.known.handshakes.size..] {
+    step.check_introduction(shake)
+  }
+
+  if state.now % evening.ticks_per_minute == 0 { check_hearing(state) }
+}
+
+// Plays an evening. Before each tick, the host tries the moves that `meddle` returns.
+fn play(seed: u32, meddle: fn(Party) -> List<Move>) -> Party {
+  var state = Party.new(seed)
+  while not state.is_over() {
+    // A refused move is part of the meddling.
+    for move in meddle(state) {
+      state.host(move) catch _ {}
+    }
+
+    checked_tick(edit state)
+  }
+
+  expect not state.floor.places.has(none)
+  state
+}
+
+test "guests behave all evening if they're left alone" {
+  set_time_limit(120s)
+  state = play(u32(each(0..3)), _ => [])
+  expect not state.known.handshakes.is_empty()
+}
+
+fn random_moves(edit rng: Rng) -> List<Move> {
+  var moves = List<Move>()
+  for _ in 0..rng.between(1, 60) {
+    piece = Piece.all[rng.below(Piece.all.size)]
+    shift = Move.shift(piece, Direction.all[rng.below(Direction.all.size)])
+    moves += List.filled(rng.below(12), shift)
+    moves.push([Move.turn(piece), :louder, :softer, :cake][rng.below(4)])
+  }
+
+  moves
+}
+
+test "guests behave all evening, however much the host meddles" {
+  set_time_limit(120s)
+  seed = u32(each(0..12))
+  var rng = random.new(seed)
+  moves = random_moves(edit rng)
+  _ = play(seed, state => [moves[state.now % moves.size]])
+}
+
+// Returns moves that carry a piece toward the middle of a group, and now and then turn it.
+fn chase(state: Party, piece: Piece) -> List<Move> {
+  middle = state.floor.placement(piece).middle
+  groups = state.conversations.keys().filter(spot => state.members(spot).size >= 2)
+  spot = groups.min_by(spot => spot.steps_to(middle)) else return []
+  var moves = List<Move>()
+  if spot.x != middle.x {
+    moves.push(:shift(piece, if spot.x < middle.x { :left } else { :right }))
+  }
+
+  if spot.y != middle.y {
+    moves.push(:shift(piece, if spot.y < middle.y { :up } else { :down }))
+  }
+
+  if spot != middle and state.now % 5 == 0 { moves.push(:turn(piece)) }
+  moves
+}
+
+test "guests behave all evening while the host puts the band or the screen in their midst" {
+  set_time_limit(120s)
+  piece = each(Piece.band, :screen)
+  dial: List<Move> = each([:softer], [], [:louder])
+  var ticks_in_midst = 0
+  _ = play(1, state => {
+    if state.members(state.floor.placement(piece).middle).size >= 2 { ticks_in_midst += 1 }
+    if state.now == 0 { dial } else { chase(state, piece) }
+  })
+
+  expect ticks_in_midst > 0
+}

@@ -1,0 +1,47 @@
+// A slow, plain account of who can hear, for other tests to compare the party with. It reads where
+// things are and how loud they are, and mustn't call the code that it checks.
+import ./floor { Placement }
+import ./grid { Cell }
+import ./party { Party }
+import ./sound { Hearing }
+
+// Which side of the line from a to b the point is on, as -1, 0 or 1.
+fn side(a: (Int, Int), b: (Int, Int), point: (Int, Int)) -> Int {
+  ((b.0 - a.0) * (point.1 - a.1) - (b.1 - a.1) * (point.0 - a.0)).sign()
+}
+
+// The screen is a wall five cells long. This measures in half cells, so that its ends are whole.
+pub fn is_screened(screen: Placement, from: Cell, to: Cell) -> Bool {
+  (x, y) = (2 * screen.middle.x, 2 * screen.middle.y)
+  start = if screen.is_upright { (x, y - 5) } else { (x - 5, y) }
+  end = if screen.is_upright { (x, y + 5) } else { (x + 5, y) }
+  a = (2 * from.x, 2 * from.y)
+  b = (2 * to.x, 2 * to.y)
+  side(start, end, a) * side(start, end, b) < 0 and side(a, b, start) * side(a, b, end) <= 0
+}
+
+// How much of a sound reaches a cell.
+pub fn heard(power: F64, from: Cell, to: Cell, screen: Placement) -> F64 {
+  in_the_open = 8.0 * power / F64(8 + (from.x - to.x).pow(2) + (from.y - to.y).pow(2))
+  if is_screened(screen, from, to) { in_the_open / 4.0 } else { in_the_open }
+}
+
+// The noise at a cell from the band, and from every group but the one at `spot`.
+pub fn noise(state: Party, spot: Cell, cell: Cell) -> F64 {
+  screen = state.floor.placement(:screen)
+  var total = heard(state.volume.power, state.floor.placement(:band).middle, cell, screen)
+  for other, talk in state.conversations {
+    if other != spot and state.minds.count(mind => mind.activity == :talking(other)) >= 2 {
+      total += heard(talk.voice.power, other, cell, screen)
+    }
+  }
+
+  total
+}
+
+// How well someone at `cell` can hear the group at `spot`, when it has this many members.
+pub fn hearing(state: Party, spot: Cell, cell: Cell, members: Int) -> Hearing {
+  asides = if members > 3 { 2.0 * F64(members - 3) } else { 0.0 }
+  din = noise(state, spot, cell) + asides
+  if din > 36.0 { :drowned } else if din > 12.0 { :strained } else { :easy }
+}
