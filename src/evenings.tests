@@ -6,6 +6,7 @@ import ./evening
 import ./floor { Piece }
 import ./grid { Cell, Direction }
 import ./guests { GuestId }
+import ./manners { Impression }
 import ./model
 import ./party { Activity, Event, Move, Party }
 
@@ -43,6 +44,22 @@ fn talkers(activities: [Activity], spot: Cell) -> Int {
   activities.count(activity => activity == :talking(spot))
 }
 
+// How a group should have looked to a guest at her turn, if she listened from `cell`.
+fn Step.impression(self, id: GuestId, spot: Cell, cell: Cell) -> Impression {
+  seen = @seen_by(id)
+  var acquaintances = 0, strangers = 0
+  for other, activity in seen {
+    if other == id or (activity != :talking(spot) and activity != :joining(spot)) { continue }
+    has_met = @before.known.handshakes.any(shake => shake.is_between(id, other))
+    if has_met or (id - other).abs() == 1 { acquaintances += 1 } else { strangers += 1 }
+  }
+
+  // A group that began in this tick is still on its first topic at the end of it.
+  talk = @before.conversations.get(spot) else @after.conversation(spot)
+  hearing = model.hearing(@before, spot, cell, talkers(seen, spot))
+  Impression { acquaintances, strangers, topic: talk.topic, hearing }
+}
+
 fn Step.check_walking(self, id: GuestId) {
   here = @after.floor.place_of(id) else return
   expect (@before.floor.place_of(id) else grid.door).steps_to(here) <= 1
@@ -58,7 +75,41 @@ fn Step.check_walking(self, id: GuestId) {
 fn Step.check_setting_off(self, id: GuestId) {
   :joining(spot) = @after.minds[id].activity else return
   if @before.minds[id].activity == :joining(spot) { return }
-  expect model.hearing(@before, spot, spot, talkers(@seen_by(id), spot)) != :drowned
+  group = @impression(id, spot, spot)
+  expect group.hearing != :drowned
+  expect group.acquaintances + group.strangers < 8
+  if group.strangers > 0 and group.acquaintances == 0 { expect @before.guest(id).shyness <= 3 }
+}
+
+// A guest only leaves when she thinks about it, and then for cake or as the rule for leaving says.
+fn Step.check_leaving(self, id: GuestId) {
+  mind = @before.minds[id]
+  :talking(spot) = mind.activity else return
+  has_stayed = @settled[id] == :talking(spot)
+  if @before.now < mind.rethinks {
+    expect has_stayed
+    return
+  }
+
+  expect evening.minutes(1) <= @after.minds[id].rethinks - @before.now <= evening.minutes(2)
+  if @settled[id] == :fetching_cake {
+    expect @before.buffet.slices > 0
+    return
+  }
+
+  group = @impression(id, spot, @before.place(id))
+  minutes = (@before.now - mind.since) / evening.ticks_per_minute
+  if group.hearing == :drowned {
+    expect not has_stayed and @events.has(:left(id, :cannot_hear))
+  } else if group.acquaintances + group.strangers == 0 {
+    // She waits for company for two to five minutes.
+    expect if has_stayed { minutes < 5 } else { minutes >= 2 }
+  } else {
+    is_seated = @before.floor.piece_at(@before.place(id)) == :sofa
+    complaint = manners.complaint(@before.guest(id), group, minutes / if is_seated { 2 } else { 1 })
+    expect has_stayed == (complaint is none)
+    if complaint is some(reason) { expect @events.has(:left(id, reason)) }
+  }
 }
 
 fn Step.check_introduction(self, shake: Handshake) {
@@ -93,6 +144,7 @@ fn checked_tick(edit state: Party) {
   for id in guests.ids {
     step.check_walking(id)
     step.check_setting_off(id)
+    step.check_leaving(id)
   }
 
   for shake in state.known.handshakes[before.known.handshakes.size..] {

@@ -33,13 +33,35 @@ fn Party.minutes_at_it(self, id: GuestId) -> Int {
   (@now - @minds[id].since) / evening.ticks_per_minute
 }
 
+// Whether `other` would be company for a guest in this conversation.
+spec fn Party.is_company(self, id: GuestId, other: GuestId, spot: Cell) -> Bool {
+  other != id
+    and (@minds[other].activity == :talking(spot) or @minds[other].activity == :joining(spot))
+}
+
 // How a conversation looks to a guest who would be listening from `cell`.
 fn Party.impression(self, id: GuestId, spot: Cell, cell: Cell, scape: Soundscape) -> Impression {
-  others = @takers(spot).filter(other => other != id)
-  acquaintances = others.count(other => @known.know(id, other))
+  // She sees who is really there or on the way, what they're discussing, and how well she'd hear.
+  claim result.acquaintances == range_list(0, guests.count).count(other => {
+    @is_company(id, other, spot) and acquaintances.acquainted(@known.handshakes, id, other)
+  })
+
+  claim result.strangers == range_list(0, guests.count).count(other => {
+    @is_company(id, other, spot) and not acquaintances.acquainted(@known.handshakes, id, other)
+  })
+
+  claim @conversations.get(spot) is some(talk) and result.topic == talk.topic
+  claim result.hearing == @hearing_at(spot, cell, scape)
+
+  var familiar = 0, strangers = 0
+  for other in 0..guests.count {
+    if other == id or @minds[other].activity.spot() != spot { continue }
+    if @known.know(id, other) { familiar += 1 } else { strangers += 1 }
+  }
+
   Impression {
-    acquaintances,
-    strangers: others.size - acquaintances,
+    acquaintances: familiar,
+    strangers,
     topic: @conversation(spot).topic,
     hearing: @hearing_at(spot, cell, scape),
   }

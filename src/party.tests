@@ -47,6 +47,60 @@ test "two friends who arrive together start talking" {
   expect party.minds[3].activity is :talking(spot) and party.members(spot) == [3, 4]
 }
 
+// Two places that are equally far from the door.
+const north = Cell { x: 4, y: 9 }
+const south = Cell { x: 4, y: 13 }
+
+// Lets a guest in, and returns the spot that she sets off for.
+fn Party.welcome(edit self, id: GuestId) -> Cell? {
+  @invited.guests[id].arrives = @now
+  @live(id, @soundscape())
+  @minds[id].activity.spot()
+}
+
+test "a guest joins the group that's discussing her hobby" {
+  var party = empty_party()
+  party.rng = random.new(u32(each(0..8)))
+  party.gather([3, 4], north)
+  party.gather([6, 7], south)
+  spot = each(north, south)
+  party.start_conversation(spot, party.guest(5).hobby)
+  expect party.welcome(5) == spot
+}
+
+test "a shy guest joins the group where she knows someone, even if the other has her hobby" {
+  var party = empty_party()
+  party.rng = random.new(u32(each(0..8)))
+  party.invited.guests[5].shyness = 4
+  spot = each(north, south)
+  other = if spot == north { south } else { north }
+  party.gather([3, 4], spot)
+  party.gather([8, 9], other)
+  party.start_conversation(other, party.guest(5).hobby)
+  expect party.welcome(5) == spot
+}
+
+test "a guest joins her friends only if she could hear them" {
+  volume: Volume = each(:silent, :deafening)
+  var party = empty_party(volume)
+  party.invited.guests[5].shyness = 4
+  by_the_band = Cell { x: 17, y: 3 }
+  party.gather([4, 6], by_the_band)
+  party.start_conversation(by_the_band, party.guest(5).hobby)
+  expect (party.welcome(5) == by_the_band) == (volume == :silent)
+}
+
+test "a guest stays on for her hobby, when she'd have had enough of the weather" {
+  var party = empty_party()
+  party.invited.guests[4].hobby = :cats
+  party.gather([3, 4, 5], west)
+  topic: Topic = each(:cats, :weather)
+  party.start_conversation(west, topic)
+  party.now = evening.minutes(20)
+  party.live(4, party.soundscape())
+  expect party.members(west).has(4) == (topic == :cats)
+}
+
 test "a group raises its voice when another starts up nearby" {
   var party = empty_party()
   party.gather([1, 2], west)
