@@ -39,8 +39,10 @@ fn Party.is_vacant(self, spot: Cell) -> Bool {
 // Returns the vacant one of these spots that best combines being quiet with being near `here`.
 // It's never one where people couldn't hear.
 fn Party.best_spot(self, spots: [Cell], here: Cell, scape: Soundscape) -> Cell? {
+  claim if result is some(spot) { not @conversations.has(spot) and scape.is_audible(spot) }
+
   spots
-    .filter(spot => @is_vacant(spot) and sound.hearing(scape.noise_at(spot)) != :drowned)
+    .filter(spot => @is_vacant(spot) and scape.is_audible(spot))
     .min_by(spot => scape.noise_at(spot) + F64(here.steps_to(spot)) / 2.0)
 }
 
@@ -51,6 +53,11 @@ fn Party.noise_for(self, spot: Cell, cell: Cell, scape: Soundscape) -> F64 {
 }
 
 pub fn Party.hearing_at(self, spot: Cell, cell: Cell, scape: Soundscape) -> Hearing {
+  // A group's own asides never make it easier to hear.
+  claim if result != :drowned {
+    sound.hearing(scape.noise_at(cell, except: spot)) != :drowned
+  }
+
   sound.hearing(@noise_for(spot, cell, scape))
 }
 

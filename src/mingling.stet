@@ -3,6 +3,13 @@ part of party
 
 // Gives a guest her turn in this tick.
 fn Party.live(edit self, id: GuestId, scape: Soundscape) {
+  // When the time comes to think about it, she leaves a group that she can't hear.
+  claim if (old @minds[id].activity) is :talking(spot) and old @now >= old @minds[id].rethinks {
+    if (old self).hearing_at(spot, (old self).place(id), scape) == :drowned {
+      @minds[id].activity != :talking(spot)
+    }
+  }
+
   is_rethinking = @now >= @minds[id].rethinks
   match @minds[id].activity {
     :expected => if @now >= @guest(id).arrives and @floor.enter(id) {
@@ -33,23 +40,30 @@ fn Party.minutes_at_it(self, id: GuestId) -> Int {
   (@now - @minds[id].since) / evening.ticks_per_minute
 }
 
-// Whether `other` would be company for a guest in this conversation.
+// Everyone else who is in a conversation, or on the way to it.
 spec fn Party.is_company(self, id: GuestId, other: GuestId, spot: Cell) -> Bool {
   other != id
     and (@minds[other].activity == :talking(spot) or @minds[other].activity == :joining(spot))
 }
 
-// How a conversation looks to a guest who would be listening from `cell`.
-fn Party.impression(self, id: GuestId, spot: Cell, cell: Cell, scape: Soundscape) -> Impression {
-  // She sees who is really there or on the way, what they're discussing, and how well she'd hear.
-  claim result.acquaintances == range_list(0, guests.count).count(other => {
+// How many of those a guest knows, and how many she doesn't.
+spec fn Party.familiar_faces(self, id: GuestId, spot: Cell) -> Int {
+  range_list(0, guests.count).count(other => {
     @is_company(id, other, spot) and acquaintances.acquainted(@known.handshakes, id, other)
   })
+}
 
-  claim result.strangers == range_list(0, guests.count).count(other => {
+spec fn Party.new_faces(self, id: GuestId, spot: Cell) -> Int {
+  range_list(0, guests.count).count(other => {
     @is_company(id, other, spot) and not acquaintances.acquainted(@known.handshakes, id, other)
   })
+}
 
+// How a conversation looks to a guest who would be listening from `cell`.
+fn Party.impression(self, id: GuestId, spot: Cell, cell: Cell, scape: Soundscape) -> Impression {
+  // She sees who is really there, what they're discussing, and how well she'd hear.
+  claim result.acquaintances == @familiar_faces(id, spot)
+  claim result.strangers == @new_faces(id, spot)
   claim @conversations.get(spot) is some(talk) and result.topic == talk.topic
   claim result.hearing == @hearing_at(spot, cell, scape)
 
@@ -69,9 +83,24 @@ fn Party.impression(self, id: GuestId, spot: Cell, cell: Cell, scape: Soundscape
 
 // Decides whether a guest stays in her conversation.
 fn Party.reconsider(edit self, id: GuestId, spot: Cell, scape: Soundscape) {
+  proved require @minds[id].activity == :talking(spot)
+  spec seen = old @impression(id, spot, @place(id), scape)
+  spec felt_minutes = (old @minutes_at_it(id)) / if old @is_seated(id) { 2 } else { 1 }
+
+  // She never stays where she can't hear.
+  claim if (old @hearing_at(spot, @place(id), scape)) == :drowned {
+    @minds[id].activity != :talking(spot)
+  }
+
+  // If she has company, and cake doesn't tempt her, she stays just when she has no complaint.
+  claim if seen.acquaintances + seen.strangers > 0 and @minds[id].activity != :fetching_cake {
+    (@minds[id].activity == :talking(spot))
+      == (manners.complaint(old @guest(id), seen, felt_minutes) is none)
+  }
+
+  group = @impression(id, spot, @place(id), scape)
   @think_later(id)
   if @is_tempted(id, scape) { return @begin(id, :fetching_cake) }
-  group = @impression(id, spot, @place(id), scape)
   if group.acquaintances + group.strangers == 0 and group.hearing != :drowned {
     // She's by herself, and gives the others a few minutes to come over.
     if @minutes_at_it(id) >= 2 + @guest(id).shyness / 3 { @choose(id, scape) }
@@ -88,16 +117,31 @@ fn Party.reconsider(edit self, id: GuestId, spot: Cell, scape: Soundscape) {
 
 type Plan = join(Cell) | start(Cell) | dance
 
-// Lists what a guest could do next, and how much she'd like to.
-fn Party.plans(edit self, id: GuestId, scape: Soundscape) -> List<(Plan, Int)> {
-  anywhere = List.filled_by(4, _ => any_cell(edit @rng))
+// Whether a guest may set off for this spot. If it has a group, she has to be able to hear it, it
+// has to have room, and unless she's bold she has to know someone in it.
+spec fn Party.may_set_off(self, id: GuestId, spot: Cell, scape: Soundscape) -> Bool {
+  if not scape.is_audible(spot) { return false }
+  if not @conversations.has(spot) { return true }
+  @hearing_at(spot, spot, scape) != :drowned
+    and @familiar_faces(id, spot) + @new_faces(id, spot) < 8
+    and (@familiar_faces(id, spot) > 0 or @guest(id).shyness <= 3)
+}
+
+// Lists what a guest could do next, and how much she'd like to. `anywhere` has a few cells where
+// she might start a group.
+fn Party.plans(self, id: GuestId, anywhere: [Cell], scape: Soundscape) -> List<(Plan, Int)> {
+  claim every (plan, _) in result {
+    if plan is :join(spot) | :start(spot) { @may_set_off(id, spot, scape) }
+  }
+
   guest = @guest(id)
   here = @place(id)
   var plans = List<(Plan, Int)>()
   for spot, _ in @conversations {
-    others = @takers(spot).count(other => other != id)
+    group = @impression(id, spot, spot, scape)
+    others = group.acquaintances + group.strangers
     if spot == @minds[id].last_left or not 1 <= others < max_members { continue }
-    liking = manners.appeal(guest, @impression(id, spot, spot, scape)) else continue
+    liking = manners.appeal(guest, group) else continue
     plans.push((:join(spot), liking + @comfort(id, spot) - here.steps_to(spot) / 8))
   }
 
@@ -124,7 +168,12 @@ fn Party.comfort(self, id: GuestId, spot: Cell) -> Int {
 
 // Sets a guest off on whatever she likes best, give or take a whim.
 fn Party.choose(edit self, id: GuestId, scape: Soundscape) {
-  var plans = @plans(id, scape)
+  // She always moves on, and only to a group that the rule for joining allows.
+  claim @minds[id].activity is :joining(_) | :strolling(_) | :dancing
+  claim if @minds[id].activity is :joining(spot) { (old self).may_set_off(id, spot, scape) }
+
+  anywhere = List.filled_by(4, _ => any_cell(edit @rng))
+  var plans = @plans(id, anywhere, scape)
   for edit plan in plans { plan.1 += @rng.below(6) }
   (best, _) = plans.max_by(((_, liking)) => liking) else return @stroll(id)
   match best {

@@ -113,6 +113,11 @@ pub fn Party.tick(edit self) {
   // No handshake is ever forgotten, so none can be repeated later in the evening.
   claim @known.handshakes.first_items((old @known.handshakes).size) == old @known.handshakes
 
+  // Nobody sets off for a group that she couldn't hear, whether by herself or in a split.
+  claim before Party.begin(_, _, activity) {
+    if activity is :joining(spot) { (old self).soundscape().is_audible(spot) }
+  }
+
   if @is_over() { return }
   scape = @soundscape()
   for id in guests.ids { @live(id, scape) }

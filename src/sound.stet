@@ -79,3 +79,8 @@ pub fn hearing(noise: F64) -> Hearing {
   if noise <= Voice.chatting.carries { return :easy }
   if noise <= Voice.shouting.carries { :strained } else { :drowned }
 }
+
+// Whether a group at this spot could be heard over the rest of the room.
+pub fn Soundscape.is_audible(self, spot: Cell) -> Bool {
+  hearing(@noise_at(spot, except: spot)) != :drowned
+}
