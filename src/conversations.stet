@@ -124,18 +124,49 @@ fn Party.is_ready_to_meet(self, id: GuestId, spot: Cell, scape: Soundscape) -> B
   }
 }
 
-// Has a member introduce two others, if any of them can.
-fn Party.make_introduction(edit self, spot: Cell, scape: Soundscape) {
+// Whether a guest is in this conversation, and can hear it.
+spec fn Party.is_listening(self, id: GuestId, spot: Cell, scape: Soundscape) -> Bool {
+  @minds[id].activity == :talking(spot)
+    and @floor.places[id] is some(cell)
+    and @hearing_at(spot, cell, scape) != :drowned
+}
+
+// Whether this introduction is happening now, in this conversation, among three who can all hear.
+spec fn Party.is_in_earshot(self, shake: Handshake, spot: Cell, scape: Soundscape) -> Bool {
+  shake.time == @now
+    and @is_listening(shake.first, spot, scape)
+    and @is_listening(shake.second, spot, scape)
+    and @is_listening(shake.introducer, spot, scape)
+}
+
+fn Party.possible_introductions(self, spot: Cell, scape: Soundscape) -> List<Handshake> {
+  claim every shake in result { @is_in_earshot(shake, spot, scape) }
+
   ready = @members(spot).filter(id => @is_ready_to_meet(id, spot, scape))
+  prove every id in ready { @is_listening(id, spot, scape) }
   var possible = List<Handshake>()
   for at, first in ready {
+    invariant every shake in possible { @is_in_earshot(shake, spot, scape) }
+
     for second in ready[at + 1..] {
+      invariant every shake in possible { @is_in_earshot(shake, spot, scape) }
+
       for introducer in ready.filter(id => @known.can_introduce(id, first, second)) {
+        invariant every shake in possible { @is_in_earshot(shake, spot, scape) }
+
         possible.push(Handshake { first, second, introducer, time: @now })
       }
     }
   }
 
+  possible
+}
+
+// Has a member introduce two others, if any of them can.
+fn Party.make_introduction(edit self, spot: Cell, scape: Soundscape) {
+  claim before Acquaintances.introduce(_, shake) { (old self).is_in_earshot(shake, spot, scape) }
+
+  possible = @possible_introductions(spot, scape)
   urges = possible.map(shake => @urge_to_introduce(shake.first, shake.second))
   handshake = possible[@rng.weighted(urges) else return]
   if not @known.introduce(handshake) { panic("only proper introductions were considered") }

@@ -113,6 +113,7 @@ fn Step.check_leaving(self, id: GuestId) {
 }
 
 fn Step.check_introduction(self, shake: Handshake) {
+  expect shake.time == @before.now and @events.has(:introduced(shake))
   :talking(spot) = @settled[shake.introducer] else panic("the introducer was in no conversation")
   for id in [shake.first, shake.second, shake.introducer] {
     expect @settled[id] == :talking(spot)

@@ -70,6 +70,10 @@ pub type Party {
   pub readonly news: List<News> = [],
   rng: Rng,
 }
+  // Nobody shakes hands before she has arrived, so she arrives knowing only her old friends.
+  claim every shake in @known.handshakes {
+    @floor.places[shake.first] is not none and @floor.places[shake.second] is not none
+  }
 
 // The same seed and the same moves give the same evening.
 pub fn Party.new(seed: u32) -> Party {
@@ -112,6 +116,12 @@ pub fn Party.tick(edit self) {
 
   // No handshake is ever forgotten, so none can be repeated later in the evening.
   claim @known.handshakes.first_items((old @known.handshakes).size) == old @known.handshakes
+
+  // Each handshake is recorded with the time at which it happened.
+  claim before Acquaintances.introduce(_, shake) { shake.time == old @now }
+
+  // Nobody's name, hobby or shyness changes.
+  claim identical(@invited, old @invited)
 
   // Nobody sets off for a group that she couldn't hear, whether by herself or in a split.
   claim before Party.begin(_, _, activity) {
