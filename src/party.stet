@@ -143,9 +143,49 @@ pub fn Party.tick(edit self) {
 }
 
 pub fn Party.host(edit self, move: Move) fails Refusal {
-  // The host can't direct anyone.
-  claim @floor.places == old @floor.places and identical(@minds, old @minds)
-  claim identical(@known, old @known) and identical(@conversations, old @conversations)
+  // The host can't direct anyone. This lists what may change, so that it covers any new field.
+  claim identical(self, Party {
+    ..old self,
+    floor: @floor,
+    volume: @volume,
+    buffet: @buffet,
+    news: @news,
+  })
+
+  claim @floor.places == old @floor.places
+
+  // A move that's refused changes nothing, and after midnight they all are.
+  claim if fails { identical(self, old self) }
+  claim if old @now == midnight { fails }
+
+  // Until then, the volume and the cake are only refused for a reason.
+  claim if old @now < midnight {
+    match move {
+      :louder => fails == (old @volume == :deafening)
+      :softer => fails == (old @volume == :silent)
+      :cake => fails == (old @buffet.slices > 0 or old @buffet.cakes == 0)
+      :shift(_, _) | :turn(_) => true
+    }
+  }
+
+  // Each move changes only what it's about.
+  claim every piece: Piece {
+    if @floor.placement(piece) != old @floor.placement(piece) {
+      move is :shift(moved, _) | :turn(moved) and moved == piece
+    }
+  }
+
+  claim Int(@volume) - Int(old @volume) == match move {
+    :louder if succeeds => 1
+    :softer if succeeds => -1
+    else => 0
+  }
+
+  claim if move == :cake and succeeds {
+    @buffet.slices == 12 and @buffet.cakes == (old @buffet.cakes) - 1
+  } else {
+    @buffet == old @buffet and @news == old @news
+  }
 
   if @is_over() { fail Refusal.too_late }
   match move {

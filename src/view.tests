@@ -209,6 +209,32 @@ test "no keys or window size upset the screen" (choices: List<u8>, columns: u8, 
   }
 }
 
+test "during a pause, no key moves or changes a guest, or moves the clock" {
+  var player = Player.new()
+  _ = player.press(" ")
+  _ = player.run_until(state => state.now == evening.minutes(45))
+  before = copy player.app.party
+
+  // Try each piece with every key that the screen listens for, and undo any that leave the pause.
+  for digit in ["1", "2", "3", "4"] {
+    for event in player.session.active_events() {
+      _ = player.press(digit)
+      player.session.send_event(event)
+      _ = player.screen()
+      player.app.is_paused = true
+      player.app.is_reading_help = false
+      if player.session.has_quit() { player.session = ui.Session.new((80, 24)) }
+      after = player.app.party
+      expect after.now == before.now and after.invited == before.invited
+      expect after.floor.places == before.floor.places and after.minds == before.minds
+      expect after.known == before.known and after.conversations == before.conversations
+    }
+  }
+
+  // The keys did reach the party.
+  expect player.app.party.buffet.slices == 12
+}
+
 test "the chart's cursor starts on the two hobbyists' square" {
   var player = Player.new()
   row = player.run_until(state => state.is_over()).lines()[2].char_list()
