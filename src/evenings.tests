@@ -128,6 +128,21 @@ fn Step.check_introduction(self, shake: Handshake) {
   }
 }
 
+// A group of six or more loses its leader and some who know her, but never more than half.
+fn Step.check_split(self, leader: GuestId) {
+  :talking(spot) = @settled[leader] else panic("the leader was in no conversation")
+  members = guests.ids.filter(id => @settled[id] == :talking(spot))
+  leavers = members.filter(id => @after.minds[id].activity != :talking(spot))
+  expect members.size >= 6 and 2 <= leavers.size <= members.size / 2
+
+  :joining(new_spot) = @after.minds[leader].activity else panic("the leader has nowhere to go")
+  expect new_spot != spot and @after.conversation(new_spot).topic == @after.guest(leader).hobby
+  for id in leavers {
+    expect @after.minds[id].activity == :joining(new_spot)
+    expect id == leader or @after.known.know(id, leader)
+  }
+}
+
 fn check_hearing(state: Party) {
   scape = state.soundscape()
   for id in guests.ids {
@@ -150,6 +165,10 @@ fn checked_tick(edit state: Party) {
 
   for shake in state.known.handshakes[before.known.handshakes.size..] {
     step.check_introduction(shake)
+  }
+
+  for event in step.events {
+    if event is :split(leader, _) { step.check_split(leader) }
   }
 
   if state.now % evening.ticks_per_minute == 0 { check_hearing(state) }
@@ -175,6 +194,22 @@ test "guests behave all evening if they're left alone" {
   set_time_limit(120s)
   state = play(u32(each(0..3)), _ => [])
   expect not state.known.handshakes.is_empty()
+}
+
+test "groups grow, raise their voices and split, even with no band" {
+  set_time_limit(120s)
+  var largest = 0, has_raised_voices = false
+  state = play(u32(each(0..3)), state => {
+    for spot, talk in state.conversations {
+      largest = max(largest, state.members(spot).size)
+      if talk.voice is :raised | :shouting { has_raised_voices = true }
+    }
+
+    [:softer]
+  })
+
+  expect 6 <= largest <= 8 and has_raised_voices
+  expect state.news.any(news => news.event is :split(_, _))
 }
 
 fn random_moves(edit rng: Rng) -> List<Move> {

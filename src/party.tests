@@ -205,6 +205,23 @@ test "a big group splits, and its boldest member's friends follow her" {
   expect party.conversation(spot).topic == party.guest(3).hobby
 }
 
+test "as time goes by, a group of six or more splits, and a smaller one doesn't" {
+  size = each(4..=8)
+  var party = empty_party()
+  for edit guest in party.invited.guests { guest.hobby = :moths }
+  party.gather(guests.ids[1..=size], west)
+
+  // Nobody thinks of leaving by herself, and the talk never gets round to moths.
+  for edit mind in party.minds { mind.rethinks = midnight }
+  while party.members(west).size == size and not party.is_over() {
+    party.start_conversation(west, :weather)
+    party.tick()
+  }
+
+  expect party.news.any(news => news.event is :split(_, _)) == (size >= 6)
+  expect party.is_over() or party.now <= evening.minutes(60)
+}
+
 test "there are three cakes, and only one is out at a time" {
   var party = empty_party()
   for _ in 0..3 {
