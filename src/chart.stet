@@ -1,5 +1,5 @@
 // What the chart at midnight says.
-import ./acquaintances { Acquaintances, Handshake }
+import ./acquaintances { Acquaintances, Handshake, acquainted }
 import ./guests { GuestId }
 
 // One square of the chart.
@@ -9,7 +9,7 @@ pub fn square(known: Acquaintances, a: GuestId, b: GuestId) -> Square {
   // It shows a meeting exactly where there was a handshake, and gives that handshake.
   claim (result is :met(_)) == known.handshakes.any(shake => shake.is_between(a, b))
   claim if result is :met(shake) { known.handshakes.has(shake) and shake.is_between(a, b) }
-  claim (result is :strangers) == (a != b and not acquaintances.acquainted(known.handshakes, a, b))
+  claim (result is :strangers) == (a != b and not acquainted(known.handshakes, a, b))
 
   if known.handshakes.first_where(shake => shake.is_between(a, b)) is some(shake) {
     return :met(shake)
@@ -18,23 +18,105 @@ pub fn square(known: Acquaintances, a: GuestId, b: GuestId) -> Square {
   if a == b { :oneself } else if guests.are_old_friends(a, b) { :old_friends } else { :strangers }
 }
 
+// Whether these guests lead from one to another, with each knowing the next.
+pub spec fn is_chain(known: Acquaintances, links: [GuestId], from: GuestId, to: GuestId) -> Bool {
+  links.size > 0
+    and links[0] == from
+    and links[links.size - 1] == to
+    and every at in 1..links.size { acquainted(known.handshakes, links[at - 1], links[at]) }
+}
+
 // Returns the guests along a shortest chain of acquaintances from one guest to another, including
 // both. There always is one, since their friendships join them all up.
 pub fn chain(known: Acquaintances, from: GuestId, to: GuestId) -> List<GuestId> {
-  var is_reached = [false; guests.count], chains = Deque<List<GuestId>>()
-  is_reached[from] = true
-  chains.push_back([from])
-  while chains.pop_front() is some(links) {
-    last = links[links.size - 1]
-    if last == to { return links }
-    for next in guests.ids {
-      if is_reached[next] or not known.know(last, next) { continue }
-      is_reached[next] = true
-      chains.push_back(links + [next])
+  claim is_chain(known, result, from, to)
+  claim every other: List<GuestId> {
+    if is_chain(known, other, from, to) { result.size <= other.size }
+  }
+
+  steps = steps_to(known, to)
+  var links: List<GuestId> = [from], last = from
+  while last != to {
+    invariant is_chain(known, links, from, last)
+    invariant links.size + steps[last] <= steps[from] + 1
+
+    next = guests.ids.first_where(id => known.know(last, id) and steps[id] < steps[last])
+      else panic("the guests' friendships form one chain")
+    links.push(next)
+    last = next
+  }
+
+  prove every other: List<GuestId> {
+    if is_chain(known, other, from, to) { steps[from] < other.size }
+  } by {
+    no_shortcut(known, steps, other, from, to)
+  }
+
+  links
+}
+
+type Steps = [Size; guests.count]
+
+// Whether nobody is more than one step further away than anyone she knows.
+spec fn is_gradual(known: Acquaintances, steps: Steps) -> Bool {
+  every a in 0..guests.count { is_in_step(known, steps, a, guests.count) }
+}
+
+// The same for one guest, and her acquaintances among the first few.
+spec fn is_in_step(known: Acquaintances, steps: Steps, a: GuestId, few: Int) -> Bool {
+  every b: GuestId {
+    if b < few and acquainted(known.handshakes, a, b) { steps[a] <= steps[b] + 1 }
+  }
+}
+
+// Returns how many acquaintances each guest is away from this one.
+fn steps_to(known: Acquaintances, to: GuestId) -> Steps {
+  claim result[to] == 0 and is_gradual(known, result)
+
+  var steps: Steps = [guests.count; guests.count]
+  steps[to] = 0
+  while shorten(known, edit steps) {
+    invariant steps[to] == 0
+  }
+
+  steps
+}
+
+// Lowers each guest's count to one more than an acquaintance's. Returns whether any changed.
+fn shorten(known: Acquaintances, edit steps: Steps) -> Bool {
+  claim every id: GuestId { steps[id] <= (old steps)[id] }
+  claim result or is_gradual(known, steps)
+
+  var has_changed = false
+  for a in 0..guests.count {
+    invariant has_changed or every done in 0..a { is_in_step(known, steps, done, guests.count) }
+
+    for b in 0..guests.count {
+      invariant has_changed or every done in 0..a { is_in_step(known, steps, done, guests.count) }
+      invariant has_changed or is_in_step(known, steps, a, b)
+
+      if steps[a] > steps[b] + 1 and known.know(a, b) {
+        steps[a] = steps[b] + 1
+        has_changed = true
+      }
     }
   }
 
-  panic("the guests' friendships form one chain")
+  has_changed
+}
+
+proof fn no_shortcut(
+  known: Acquaintances,
+  steps: Steps,
+  links: [GuestId],
+  from: GuestId,
+  to: GuestId,
+) {
+  claim if is_gradual(known, steps) and is_chain(known, links, from, to) {
+    steps[from] < steps[to] + links.size
+  }
+
+  if links.size > 1 { no_shortcut(known, steps, links[1..], links[1], to) }
 }
 
 test "an introduction fills two squares, and shortens the chain" {
@@ -47,4 +129,20 @@ test "an introduction fills two squares, and shortens the chain" {
   expect square(known, 1, 2) == :old_friends
   expect square(known, 1, 4) == :strangers
   expect chain(known, 0, 4) == [0, 1, 3, 4]
+}
+
+test "the chain doubles back if that's shorter" {
+  var known = Acquaintances.new()
+  for second in 2..=9 {
+    expect known.introduce(Handshake { first: 0, second, introducer: second - 1, time: 0 })
+  }
+
+  expect chain(known, 1, 11) == [1, 0, 9, 10, 11]
+  expect chain(known, 19, 19) == [19]
+}
+
+test "there's always a chain" (tries: List<Handshake>, from: GuestId, to: GuestId) {
+  var known = Acquaintances.new()
+  for shake in tries { _ = known.introduce(shake) }
+  expect chain(known, from, to).size <= (from - to).abs() + 1
 }
