@@ -10,12 +10,67 @@ pub fn square(known: Acquaintances, a: GuestId, b: GuestId) -> Square {
   claim (result is :met(_)) == known.handshakes.any(shake => shake.is_between(a, b))
   claim if result is :met(shake) { known.handshakes.has(shake) and shake.is_between(a, b) }
   claim (result is :strangers) == (a != b and not acquainted(known.handshakes, a, b))
+  claim (result is :old_friends) == guests.are_old_friends(a, b)
 
   if known.handshakes.first_where(shake => shake.is_between(a, b)) is some(shake) {
     return :met(shake)
   }
 
   if a == b { :oneself } else if guests.are_old_friends(a, b) { :old_friends } else { :strangers }
+}
+
+// The total at the end of a guest's row.
+pub fn people_met(known: Acquaintances, id: GuestId) -> Int {
+  claim result == range_list(0, guests.count)
+    .count(other => { known.handshakes.any(shake => shake.is_between(id, other)) })
+
+  var total = 0
+  for other in 0..guests.count {
+    if square(known, id, other) is :met(_) { total += 1 }
+  }
+
+  total
+}
+
+pub data Matchmaker { id: GuestId, introductions: Int }
+
+// Returns a guest who made the most introductions, or none if there weren't any.
+pub fn matchmaker(known: Acquaintances) -> Matchmaker? {
+  claim (result is none) == known.handshakes.is_empty()
+  claim if result is some(best) {
+    best.introductions == known.handshakes.count(shake => shake.introducer == best.id)
+      and every id: GuestId {
+        known.handshakes.count(shake => shake.introducer == id) <= best.introductions
+      }
+  }
+
+  if known.handshakes.is_empty() { return none }
+  made = List.filled_by(guests.count, id => known.handshakes.count(shake => shake.introducer == id))
+  id = made.find_max_by(count => count) else panic("there are guests")
+  Matchmaker { id, introductions: made[id] }
+}
+
+// How the evening ended for two guests who came as strangers.
+pub type Outcome =
+  | met(Handshake)
+  | mutual_friend(GuestId)
+  | apart(Int)  // by this many introductions
+
+pub fn outcome(known: Acquaintances, a: GuestId, b: GuestId) -> Outcome {
+  require (a - b).abs() > 1
+  claim (result is :met(_)) == known.handshakes.any(shake => shake.is_between(a, b))
+  claim match result {
+    :met(shake) => known.handshakes.has(shake) and shake.is_between(a, b)
+    :mutual_friend(id) =>
+      acquainted(known.handshakes, a, id) and acquainted(known.handshakes, id, b)
+
+    // It takes one introduction for each guest who stands between them.
+    :apart(introductions) => introductions >= 2 and introductions == chain(known, a, b).size - 2
+  }
+
+  if square(known, a, b) is :met(shake) { return :met(shake) }
+  links = chain(known, a, b)
+  if links is [_, friend, _] { :mutual_friend(friend) } else { :apart(links.size - 2) }
 }
 
 // Whether these guests lead from one to another, with each knowing the next.

@@ -1,6 +1,7 @@
 // The chart at midnight: who met whom, and how the shyest guest got on.
 import extra/term_ui as ui
 import extra/tui { Color, Frame, Run, Style }
+import ./acquaintances { Handshake }
 import ./app { App }
 import ./chart { Square }
 import ./evening
@@ -42,7 +43,7 @@ fn draw_grid(edit frame: Frame, state: App) {
     style = if state.party.invited.is_of_pair(id) { palette.pair } else { palette.bold }
     frame.put(name_columns + 2 * id, 0, name[..1], style)
     frame.put(1, 1 + id, name, style)
-    total = "{new_acquaintances(state.party, id)}"
+    total = "{chart.people_met(state.party.known, id)}"
     frame.put(grid_columns - 3, 1 + id, total.pad_start(3), palette.dim)
     for other in guests.ids {
       is_pair = state.party.invited.is_of_pair(id) and state.party.invited.is_of_pair(other)
@@ -61,50 +62,45 @@ fn mark(square: Square, is_pair: Bool) -> Run {
     :oneself => Run { text: " " }
     :old_friends => Run { text: "=" }
     :met(_) if is_pair => Run { text: "♥", style: palette.pair }
-    :met(shake) => Run {
-      text: "■",
-      style: Style { color: hour_colors[shake.time / evening.minutes(60)] },
-    }
+    :met(shake) => Run { text: "■", style: Style { color: hour_colors[evening.hour(shake.time)] } }
     :strangers => Run { text: "·", style: if is_pair { palette.pair } else { palette.dim } }
   }
 }
 
-fn new_acquaintances(state: Party, id: GuestId) -> Int {
-  state.known.handshakes.count(shake => shake.first == id or shake.second == id)
-}
-
 fn verdict(state: Party) {
-  kindred = state.invited.kindred
-  (her, other, hobby) = (state.name(guests.shyest), state.name(kindred), state.guest(kindred).hobby)
-  ui.column(() => {
-    if chart.square(state.known, guests.shyest, kindred) is :met(shake) {
-      ui.label(" ♥ {her} found {other}! ", style: palette.pair, width: :fit)
-      time = evening.clock_face(shake.time)
-      ui.text(
-        "At {time}, {state.name(shake.introducer)} introduced the shyest guest to the only other person here who loves {hobby}."
-      )
-    } else {
-      ui.label("{her} never found {other}.", style: palette.bold)
-      ui.text(
-        "The shyest guest goes home without meeting the only other person here who loves {hobby}. {near_miss(state)}"
-      )
-    }
+  ui.column(() => match chart.outcome(state.known, guests.shyest, state.invited.kindred) {
+    :met(shake) => happy_ending(state, shake)
+    :mutual_friend(friend) => near_miss(state, "{state.name(friend)} knew them both.")
+    :apart(count) => near_miss(state, "They were still {count} introductions apart.")
   })
 }
 
-fn near_miss(state: Party) -> Text {
-  links = chart.chain(state.known, guests.shyest, state.invited.kindred)
-  if links is [_, friend, _] { return "{state.name(friend)} knew them both." }
-  "They were still {links.size - 2} introductions apart."
+fn happy_ending(state: Party, shake: Handshake) {
+  kindred = state.guest(state.invited.kindred)
+  ui.label(
+    " ♥ {state.name(guests.shyest)} found {kindred.name}! ",
+    style: palette.pair,
+    width: :fit,
+  )
+  time = evening.clock_face(shake.time)
+  ui.text(
+    "At {time}, {state.name(shake.introducer)} introduced the shyest guest to the only other person here who loves {kindred.hobby}."
+  )
+}
+
+fn near_miss(state: Party, how_near: Str) {
+  kindred = state.guest(state.invited.kindred)
+  ui.label("{state.name(guests.shyest)} never found {kindred.name}.", style: palette.bold)
+  ui.text(
+    "The shyest guest goes home without meeting the only other person here who loves {kindred.hobby}. {how_near}"
+  )
 }
 
 fn summary(state: Party) -> Text {
-  handshakes = state.known.handshakes
-  if handshakes.is_empty() { return "Nobody met anyone new." }
-  made = guests.ids.map(id => handshakes.count(shake => shake.introducer == id))
-  best = made.find_max_by(count => count) else panic("there are guests")
-  introductions = made[best].with_noun("introduction", "introductions")
-  "{handshakes.size.with_noun("pair", "pairs")} shook hands. {state.name(best)} made {introductions}."
+  best = chart.matchmaker(state.known) else return "Nobody met anyone new."
+  pairs = state.known.handshakes.size.with_noun("pair", "pairs")
+  introductions = best.introductions.with_noun("introduction", "introductions")
+  "{pairs} shook hands. {state.name(best.id)} made {introductions}."
 }
 
 fn legend() {
@@ -128,7 +124,7 @@ fn story(state: Party, a: GuestId, b: GuestId) -> Text {
   both = "{state.name(a)} and {state.name(b)}"
   match chart.square(state.known, a, b) {
     :oneself => {
-      people = new_acquaintances(state, a).with_noun("new person", "new people")
+      people = chart.people_met(state.known, a).with_noun("new person", "new people")
       "{state.name(a)} loves {state.guest(a).hobby}, and met {people}."
     }
     :old_friends => "{both} came as friends."

@@ -9,6 +9,13 @@ pub type Tick = Int where 0 <= it <= midnight
 
 pub fn minutes(count: Int) -> Int { count * ticks_per_minute }
 
+// Which hour of the evening it is, counting from 0 for the one that starts at eight.
+pub fn hour(time: Tick) -> Int {
+  claim result * 360 <= time < (result + 1) * 360
+
+  time / minutes(60)
+}
+
 pub fn clock_face(time: Tick) -> Text {
   elapsed = time / ticks_per_minute
   "{8 + elapsed / 60}:{(elapsed % 60).zero_pad(2)}"
