@@ -255,3 +255,20 @@ test "the bold dance to a loud band, and stop when it's turned down" {
   party.tick()
   expect party.minds[5].activity != :dancing
 }
+
+// Returns a party at midnight, in which these were all the handshakes. The shyest guest is Ada, who
+// loves moths as guest 7 does, and the rest are named in alphabetical order.
+pub fn staged(handshakes: [Handshake]) -> Party {
+  var party = empty_party()
+  names = party.invited.guests.map(guest => guest.name).sorted()
+  for id in guests.ids {
+    hobby: Topic = if id == guests.shyest or id == 7 { :moths } else { :cats }
+    party.invited.guests[id] = Guest { ..party.guest(id), name: names[id], hobby }
+    party.gather([id], Cell { x: 4 + 4 * (id / 4), y: 10 })
+  }
+
+  party.invited.kindred = 7
+  for shake in handshakes { expect party.known.introduce(shake) }
+  party.now = midnight
+  party
+}

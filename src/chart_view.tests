@@ -1,0 +1,149 @@
+// Reads the chart off the screen, at the smallest size, and compares it with what happened.
+import ./party
+
+// One character on the screen.
+data Glyph { char: Char, color: Color }
+
+type Screen { rows: List<List<Glyph>> }
+
+// Draws the chart with its cursor on a square.
+fn Screen.new(state: Party, row: GuestId = 0, column: GuestId = 0) -> Screen {
+  var app = App.new(1), session = ui.Session.new((80, 24))
+  app.party = state
+  for _ in guests.ids { app.move_cursor(:left) }
+  for _ in 0..row { app.move_cursor(:down) }
+  for _ in 0..column { app.move_cursor(:right) }
+  frame = session.render((edit provider) => with ui.View = edit provider { show(app) })
+  Screen { rows: frame.runs().map(runs => runs.flat_map(run => glyphs(run))) }
+}
+
+fn glyphs(run: Run) -> List<Glyph> {
+  run.text.char_list().map(char => Glyph { char, color: run.style.color })
+}
+
+fn Screen.text(self, row: Int, from: Int = 0, to: Int = 80) -> Text {
+  copy @rows[row].first_items(to)[min(from, @rows[row].size)..]
+    .map(it => "{it.char}")
+    .join("")
+    .trim()
+}
+
+fn Screen.square(self, row: GuestId, column: GuestId) -> Glyph { @rows[2 + row][5 + 2 * column] }
+
+// All that's written beside the grid, as one line.
+fn Screen.beside(self) -> Text {
+  List.filled_by(21, row => @text(1 + row, from: 48)).filter(line => not line.is_empty()).join(" ")
+}
+
+fn Screen.story(self) -> Text { @text(22) }
+
+// The color that the legend gives for an hour, such as "9pm".
+fn Screen.legend_color(self, hour: Str) -> Color {
+  for row, line in @rows {
+    for at in 48..line.size {
+      if @text(row, from: at).starts_with("■ {hour}") and line[at].char == '■' {
+        return line[at].color
+      }
+    }
+  }
+
+  panic("the legend has no {hour}")
+}
+
+fn shake(introducer: GuestId, first: GuestId, second: GuestId, time: Int) -> Handshake {
+  Handshake { first, second, introducer, time }
+}
+
+// Ada is passed along the chain toward Hal, with a handshake on each side of 9, 10 and 11 o'clock.
+// Her fourth introducer, Eve, also introduces two others.
+const toward_hal = [
+  shake(1, 0, 2, 359),
+  shake(2, 3, 0, 360),
+  shake(4, 3, 5, 719),
+  shake(3, 0, 4, 720),
+  shake(4, 0, 5, 1079),
+  shake(5, 0, 6, 1080),
+  shake(6, 7, 0, 1439),
+]
+
+test "the verdict says how far the shyest guest got, and who made the most introductions" {
+  missed = "Ada never found Hal. The shyest guest goes home without meeting the only other person here who loves moths."
+  (handshakes, words) = each(
+    (0, "{missed} They were still 6 introductions apart. Nobody met anyone new."),
+    (
+      1,
+      "{missed} They were still 5 introductions apart. 1 pair shook hands. Ben made 1 introduction.",
+    ),
+    (
+      5,
+      "{missed} They were still 2 introductions apart. 5 pairs shook hands. Eve made 2 introductions.",
+    ),
+    (6, "{missed} Gus knew them both. 6 pairs shook hands. Eve made 2 introductions."),
+    (
+      7,
+      "♥ Ada found Hal! At 11:59, Gus introduced the shyest guest to the only other person here who loves moths. 7 pairs shook hands. Eve made 2 introductions.",
+    ),
+  )
+
+  (before_legend, _) = Screen.new(party.staged(toward_hal[..handshakes])).beside().cut_text(" ■")
+  expect before_legend == words
+}
+
+test "each square tells its own story" {
+  (row, column, story) = each(
+    (0, 0, "Ada loves moths, and met 6 new people."),
+    (2, 2, "Cat loves cats, and met 1 new person."),
+    (19, 19, "Tom loves cats, and met 0 new people."),
+    (1, 2, "Ben and Cat came as friends."),
+    (0, 2, "Ada and Cat met at 8:59, thanks to Ben."),
+    (0, 3, "Ada and Dot met at 9:00, thanks to Cat."),
+    (5, 3, "Fay and Dot met at 9:59, thanks to Eve."),
+    (7, 0, "Hal and Ada met at 11:59, thanks to Gus."),
+    (1, 3, "Ben and Dot never met."),
+  )
+
+  screen = Screen.new(party.staged(toward_hal), row, column)
+  expect screen.story() == story
+  expect screen.text(2 + row, 4 + 2 * column, 7 + 2 * column)
+    == "[{screen.square(row, column).char}]"
+}
+
+test "a meeting has the color that the legend gives for its hour" {
+  screen = Screen.new(party.staged(toward_hal))
+  hours = ["8pm", "9pm", "10pm", "11pm"].map(hour => screen.legend_color(hour))
+  expect hours.all(color => hours.count(other => other == color) == 1)
+  for at, hour in [0, 1, 1, 2, 2, 3] {
+    Handshake { first, second, .. } = toward_hal[at]
+    expect screen.square(first, second) == Glyph { char: '■', color: hours[hour] }
+    expect screen.square(second, first) == screen.square(first, second)
+  }
+}
+
+// The news is a second record of the evening, which the chart doesn't read.
+test "after a real evening, the grid agrees with the news" {
+  var state = Party.new(u32(each(1..=3)))
+  state.host(:softer)
+  while not state.is_over() { state.tick() }
+  shakes =
+    state.news.filter_map(news => if news.event is :introduced(shake) { shake } else { none })
+  screen = Screen.new(state)
+  for a in guests.ids {
+    met = shakes.filter_map(shake => {
+      if shake.first == a { shake.second } else if shake.second == a { shake.first } else { none }
+    })
+
+    expect screen.text(1, 5 + 2 * a, 6 + 2 * a) == state.name(a)[..1]
+    expect screen.text(2 + a, 0, 4) == state.name(a)
+    expect screen.text(2 + a, 45, 48) == "{met.size}"
+    for b in guests.ids {
+      is_pair = min(a, b) == guests.shyest and max(a, b) == state.invited.kindred
+      expect screen.square(a, b).char == match (a - b).abs() {
+        0 => ' '
+        1 => '='
+        _ if not met.has(b) => '·'
+        _ if is_pair => '♥'
+        else => '■'
+      }
+    }
+  }
+}
