@@ -166,15 +166,17 @@ fn Party.possible_introductions(self, spot: Cell, scape: Soundscape) -> List<Han
 fn Party.make_introduction(edit self, spot: Cell, scape: Soundscape) {
   claim before Acquaintances.introduce(_, shake) { (old self).is_in_earshot(shake, spot, scape) }
 
-  possible = @possible_introductions(spot, scape)
-  urges = possible.map(shake => @urge_to_introduce(shake.first, shake.second))
+  // "You two must meet!" comes before anything else, if they have the same hobby.
+  var possible = @possible_introductions(spot, scape)
+  if possible.any(shake => @is_match(shake)) { possible.retain(shake => @is_match(shake)) }
+  urges = possible.map(shake => urge_to_introduce(shake))
   handshake = possible[@rng.weighted(urges) else return]
   if not @known.introduce(handshake) { panic("only proper introductions were considered") }
   @report(:introduced(handshake))
 
   // Two who find that they have the same hobby can talk of nothing else.
-  hobby = @guest(handshake.first).hobby
-  if hobby == @guest(handshake.second).hobby {
+  if @is_match(handshake) {
+    hobby = @guest(handshake.first).hobby
     @conversations[spot] = Conversation { ..@conversation(spot), topic: hobby, topic_since: @now }
   }
 }
@@ -187,9 +189,11 @@ fn Party.next_topic(edit self, members: [GuestId], voice: Voice) -> Topic {
   @guest(members[speaker]).hobby
 }
 
-// "You two must meet!" comes to mind far sooner if they have the same hobby, and people also look
-// out for the shyest guest.
-fn Party.urge_to_introduce(self, a: GuestId, b: GuestId) -> F64 {
-  kinship = if @guest(a).hobby == @guest(b).hobby { 6.0 } else { 1.0 }
-  if a == guests.shyest or b == guests.shyest { 4.0 * kinship } else { kinship }
+fn Party.is_match(self, shake: Handshake) -> Bool {
+  @guest(shake.first).hobby == @guest(shake.second).hobby
+}
+
+// People look out for the shyest guest.
+fn urge_to_introduce(shake: Handshake) -> F64 {
+  if shake.first == guests.shyest or shake.second == guests.shyest { 4.0 } else { 1.0 }
 }

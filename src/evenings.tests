@@ -72,8 +72,9 @@ fn Step.check_walking(self, id: GuestId) {
   }
 }
 
+// This is about a guest's own turn. Those who set off later, in a split, are left to check_split.
 fn Step.check_setting_off(self, id: GuestId) {
-  :joining(spot) = @after.minds[id].activity else return
+  :joining(spot) = @settled[id] else return
   if @before.minds[id].activity == :joining(spot) { return }
   group = @impression(id, spot, spot)
   expect group.hearing != :drowned
@@ -137,6 +138,8 @@ fn Step.check_split(self, leader: GuestId) {
 
   :joining(new_spot) = @after.minds[leader].activity else panic("the leader has nowhere to go")
   expect new_spot != spot and @after.conversation(new_spot).topic == @after.guest(leader).hobby
+  expect @settled.all(activity => activity != :talking(new_spot) and activity != :joining(new_spot))
+  expect model.hearing(@before, new_spot, new_spot, 0) != :drowned
   for id in leavers {
     expect @after.minds[id].activity == :joining(new_spot)
     expect id == leader or @after.known.know(id, leader)

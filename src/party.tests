@@ -166,6 +166,18 @@ test "the talk turns to a hobby when two who share it are introduced" {
     == if party.guest(5).hobby == :cats { :cats } else { :weather }
 }
 
+test "two with the same hobby are introduced first" {
+  var party = empty_party(:soft)
+  party.rng = random.new(u32(each(0..20)))
+  for (id, hobby) in [(0, Topic.moths), (1, :films), (2, :cats), (3, :travel), (4, :cats)] {
+    party.invited.guests[id].hobby = hobby
+  }
+
+  party.gather([0, 1, 2, 3, 4], west)
+  party.make_introduction(west, party.soundscape())
+  expect party.known.handshakes is [Handshake { first: 2, second: 4, introducer: 3, .. }]
+}
+
 test "strangers with no friend between them stay strangers" {
   var party = empty_party(:soft)
   party.gather([3, 6, 9], west)
