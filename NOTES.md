@@ -25,6 +25,7 @@
 - The shyest guest won't be introduced where she has to strain to hear, unless she's eating cake.
 - Two with the same hobby are introduced first, and the talk then turns to it.
 - A guest thinks about leaving every minute or two, and stays twice as long if she has a seat.
+- A guest who has been on her way somewhere for ten minutes gives up.
 - Where a group stands counts too: the shy favor the sofa, and anyone with a plate the buffet.
 - A conversation holds eight. One of six or more may split.
 - A piece is carried past whatever is in its way. The sofa is moved from under anyone sitting on it.

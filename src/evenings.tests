@@ -265,3 +265,10 @@ test "guests behave all evening while the host puts the band or the screen in th
 
   expect ticks_in_midst > 0
 }
+
+// The screen swings from one side of a group to the other, which once kept a guest from reaching
+// it.
+test "a guest gives up on a way that keeps changing" {
+  set_time_limit(120s)
+  _ = play(2, state => if state.now == 0 { [:softer] } else { chase(state, :screen) })
+}

@@ -208,9 +208,14 @@ fn Party.approach(edit self, id: GuestId, spot: Cell) -> Progress {
   @head_for(id, cell => cell.steps_to(spot) == 1)
 }
 
+// Crossing the hall takes about five minutes. But a host who swings a piece to and fro can change
+// the shortest way at every step, and so keep a guest dithering for good.
+const minutes_to_give_up = 10
+
 // Takes a step toward the nearest cell that `is_goal` accepts.
 fn Party.head_for(edit self, id: GuestId, is_goal: fn(Cell) -> Bool) -> Progress {
   if is_goal(@place(id)) { return :there }
+  if @minutes_at_it(id) >= minutes_to_give_up { return :blocked }
   next = routes.first_step(@floor, @place(id), is_goal) else return :blocked
   if not @floor.walk(id, next) { panic("a route starts with a step to a free cell") }
   :on_the_way

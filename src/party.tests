@@ -101,6 +101,19 @@ test "a guest stays on for her hobby, when she'd have had enough of the weather"
   expect party.members(west).has(4) == (topic == :cats)
 }
 
+test "a guest gives up on a group after ten minutes on the way" {
+  var party = empty_party()
+  far_end = Cell { x: 24, y: 9 }
+  party.gather([3, 4], far_end)
+  expect party.floor.enter(5)
+  party.begin(5, :joining(far_end))
+  party.now = evening.minutes(10) - 1
+  party.tick()
+  expect party.minds[5].activity == :joining(far_end)
+  party.tick()
+  expect party.minds[5].activity is :strolling(_)
+}
+
 test "a group raises its voice when another starts up nearby" {
   var party = empty_party()
   party.gather([1, 2], west)
