@@ -61,7 +61,12 @@ fn Step.impression(self, id: GuestId, spot: Cell, cell: Cell) -> Impression {
 }
 
 fn Step.check_walking(self, id: GuestId) {
-  here = @after.floor.place_of(id) else return
+  here = @after.floor.place_of(id) else {
+    // She's only absent until she's due, or just after if the doorway is busy.
+    expect @before.floor.place_of(id) is none and @after.now < evening.minutes(30)
+    return
+  }
+
   expect (@before.floor.place_of(id) else grid.door).steps_to(here) <= 1
   mind = @after.minds[id]
   if mind.activity is :talking(spot) {

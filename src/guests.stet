@@ -99,6 +99,22 @@ test "the shyest guest shares her hobby with just one other, who is a stranger" 
   expect kindred != shyest and not are_old_friends(kindred, shyest)
 }
 
+test "the shyest guest has one friend, and is 7 to 10 friendships from her match" (seed: u32) {
+  var rng = random.new(seed)
+  expect ids.filter(id => are_old_friends(shyest, id)) == [1]
+  expect 7 <= invite(edit rng).kindred <= 10
+}
+
+test "friends are due in twos, during the first half hour" (seed: u32) {
+  var rng = random.new(seed)
+  times = invite(edit rng).guests.map(guest => guest.arrives)
+  for id in ids {
+    with_her = ids.filter(other => other != id and (times[other] - times[id]).abs() <= 1)
+    expect with_her is [friend] and are_old_friends(id, friend)
+    expect times[id] < evening.minutes(30)
+  }
+}
+
 test "everyone has an initial of their own" (seed: u32) {
   var rng = random.new(seed)
   expect Set.of(invite(edit rng).guests.map(guest => guest.name[0])).size == count

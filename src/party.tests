@@ -269,6 +269,35 @@ test "cake draws guests to the buffet, and each takes one slice" {
   expect eating >= 6 and eating + party.buffet.slices == 12
 }
 
+test "a slice lasts twenty minutes" {
+  var party = empty_party()
+  party.minds[3].served = 100
+  party.now = 100 + evening.minutes(20) - 1
+  expect party.is_eating(3)
+  party.tick()
+  expect not party.is_eating(3)
+}
+
+test "a guest with a plate joins the group by the buffet, rather than a nearer one" {
+  var party = empty_party()
+  party.rng = random.new(u32(each(0..8)))
+  by_the_buffet = Cell { x: 6, y: 4 }
+  party.gather([3, 4], by_the_buffet)
+  party.gather([6, 7], south)
+  party.minds[5].served = 0
+  expect party.welcome(5) == by_the_buffet
+}
+
+test "introductions come sooner in easy talk, with cake, and with some music" {
+  var party = empty_party(each(:soft, :lively, :deafening))
+  members: List<GuestId> = [3, 4, 5]
+  easy = party.introduction_chance(members, :chatting)
+  expect party.introduction_chance(members, each(:raised, :shouting)) < easy
+  expect empty_party(:silent).introduction_chance(members, :chatting) < easy
+  party.minds[4].served = 0
+  expect party.introduction_chance(members, :chatting) > easy
+}
+
 test "the bold dance to a loud band, and stop when it's turned down" {
   var party = empty_party(:deafening)
   party.invited.guests[5].shyness = 0
