@@ -5,6 +5,8 @@
   can't: every handshake is an introduction, so the guests' friendships form one chain, along which
   anyone could be introduced to anyone.
 - When has the shyest guest "found" the person who shares her hobby? Here, when they shake hands.
+- Where does a guest judge whether she could hear a group? Here, at its middle, at the moment she sets
+  off. So she may get there and find that she can't, and then she leaves when she next thinks about it.
 
 ## Rules that must always hold
 1. Each pair shakes hands at most once.
@@ -12,7 +14,8 @@
 3. Every guest arrives knowing only one or two others.
 4. A guest joins or leaves a group according to who is in it, what it's discussing and whether she
    can hear. She never sets off for a group that she couldn't hear.
-5. The host can't direct anyone. Nothing that the host does moves a guest or changes who knows whom.
+5. The host can't direct anyone. Nothing that the host does moves a guest, changes her hobby or
+   her shyness, changes who knows whom or moves the clock.
 6. Nobody ends up on top of another guest or inside the furniture.
 7. The party ends at midnight, and the chart tells the truth about it.
 
@@ -27,8 +30,11 @@
 - A guest thinks about leaving every minute or two, and stays twice as long if she has a seat.
 - A guest who has been on her way somewhere for ten minutes gives up.
 - Where a group stands counts too: the shy favor the sofa, and anyone with a plate the buffet.
-- A conversation holds eight. One of six or more may split.
+- A conversation holds eight. One of six or more may split. Its leader takes some who know her, up
+  to half of the group in all, whether or not they like the new topic.
 - A piece is carried past whatever is in its way. The sofa is moved from under anyone sitting on it.
+- A piece can be put down in the middle of a group, which carries on around it. The band is as loud
+  there as anywhere.
 - A cake has twelve slices, and the next can't come out until they've gone. A slice lasts twenty minutes.
 - The bold dance while the band is lively or louder.
 - The host can still move things during a pause. The clock stops while the help is open or the
