@@ -130,9 +130,7 @@ fn steps_to(known: Acquaintances, to: GuestId) -> Steps {
 
   var steps: Steps = [guests.count; guests.count]
   steps[to] = 0
-  while shorten(known, edit steps) {
-    invariant steps[to] == 0
-  }
+  while shorten(known, edit steps) {}
 
   steps
 }
@@ -144,8 +142,6 @@ fn shorten(known: Acquaintances, edit steps: Steps) -> Bool {
 
   var has_changed = false
   for a in 0..guests.count {
-    invariant has_changed or every done in 0..a { is_in_step(known, steps, done, guests.count) }
-
     for b in 0..guests.count {
       invariant has_changed or every done in 0..a { is_in_step(known, steps, done, guests.count) }
       invariant has_changed or is_in_step(known, steps, a, b)

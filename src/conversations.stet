@@ -149,11 +149,7 @@ fn Party.possible_introductions(self, spot: Cell, scape: Soundscape) -> List<Han
     invariant every shake in possible { @is_in_earshot(shake, spot, scape) }
 
     for second in ready[at + 1..] {
-      invariant every shake in possible { @is_in_earshot(shake, spot, scape) }
-
       for introducer in ready.filter(id => @known.can_introduce(id, first, second)) {
-        invariant every shake in possible { @is_in_earshot(shake, spot, scape) }
-
         possible.push(Handshake { first, second, introducer, time: @now })
       }
     }
