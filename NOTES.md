@@ -36,7 +36,7 @@
 - A piece can be put down in the middle of a group, which carries on around it. The band is as loud
   there as anywhere.
 - A cake has twelve slices, and the next can't come out until they've gone. A slice lasts twenty minutes.
-- The bold dance while the band is lively or louder.
+- The bold dance while the band is lively or louder. Nobody dances in the doorway.
 - The host can still move things during a pause. The clock stops while the help is open or the
   window is too small.
 - `n` starts the party with the next seed.

@@ -232,9 +232,12 @@ fn random_moves(edit rng: Rng) -> List<Move> {
   moves
 }
 
+// With 419, the band goes beside the door, where its dancers once kept the last guests out.
+const meddling_seeds = [0, 1, 2, 3, 4, 5, 6, 7, 8, 9, 10, 11, 419]
+
 test "guests behave all evening, however much the host meddles" {
   set_time_limit(120s)
-  seed = u32(each(0..12))
+  seed = u32(each(meddling_seeds))
   var rng = random.new(seed)
   moves = random_moves(edit rng)
   _ = play(seed, state => [moves[state.now % moves.size]])

@@ -4,7 +4,7 @@ part conversations, mingling, treats
 import random { Rng }
 import ./acquaintances { Acquaintances, Handshake }
 import ./evening { Tick, midnight }
-import ./floor { Floor, Piece }
+import ./floor { Area, Floor, Piece }
 import ./grid { Cell, Direction }
 import ./guests { Guest, GuestId, GuestList, Topic }
 import ./manners { Complaint, Impression }

@@ -310,6 +310,20 @@ test "the bold dance to a loud band, and stop when it's turned down" {
   expect party.minds[5].activity != :dancing
 }
 
+test "nobody dances in the doorway, even if the band is beside it" {
+  var party = empty_party(:deafening)
+  while party.floor.placement(:band).middle.x > 2 { party.host(:shift(:band, :left)) }
+  while party.floor.placement(:band).middle.y < grid.door.y { party.host(:shift(:band, :down)) }
+  expect party.floor.is_near(:band, grid.door)
+  party.invited.guests[5].shyness = 0
+  _ = party.welcome(5)
+  party.run_until(evening.minutes(1))
+  while party.now < evening.minutes(7) {
+    party.tick()
+    expect party.minds[5].activity == :dancing and party.place(5).steps_to(grid.door) > 2
+  }
+}
+
 // Returns a party at midnight, in which these were all the handshakes. The shyest guest is Ada, who
 // loves moths as guest 7 does, and the rest are named in alphabetical order.
 pub fn staged(handshakes: [Handshake]) -> Party {

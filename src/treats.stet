@@ -61,13 +61,18 @@ fn Party.urge_to_dance(self, id: GuestId) -> Int? {
   beat - 3 * @guest(id).shyness
 }
 
+// People dance around the band, but not where they'd keep latecomers out.
+fn is_dance_floor(band: Area, cell: Cell) -> Bool {
+  band.widened(2).has(cell) and cell.steps_to(grid.door) > 2
+}
+
 // She makes for the band, and then shuffles about in front of it for a few numbers.
 fn Party.dance(edit self, id: GuestId, scape: Soundscape) {
   if @urge_to_dance(id) is none or @minutes_at_it(id) >= 8 { return @choose(id, scape) }
-  dance_floor = @floor.area(:band).widened(2)
-  if @head_for(id, cell => dance_floor.has(cell)) != :there { return }
+  band = @floor.area(:band)
+  if @head_for(id, cell => is_dance_floor(band, cell)) != :there { return }
   next = @place(id).offset(@rng.between(-1, 1), @rng.between(-1, 1)) else return
 
   // If someone is in the way, she dances on the spot.
-  if dance_floor.has(next) { _ = @floor.walk(id, next) }
+  if is_dance_floor(band, next) { _ = @floor.walk(id, next) }
 }
