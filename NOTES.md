@@ -1,16 +1,8 @@
 # Notes
 
-## Open questions
-- Can two strangers introduce themselves? The spec only says what an introduction needs. Here they
-  can't: every handshake is an introduction, so the guests' friendships form one chain, along which
-  anyone could be introduced to anyone.
-- When has the shyest guest "found" the person who shares her hobby? Here, when they shake hands.
-- Where does a guest judge whether she could hear a group? Here, at its middle, at the moment she sets
-  off. So she may get there and find that she can't, and then she leaves when she next thinks about it.
-
 ## Rules that must always hold
 1. Each pair shakes hands at most once.
-2. An introduction needs someone who already knows both people.
+2. An introduction needs someone who already knows both people. Strangers never introduce themselves.
 3. Every guest arrives knowing only one or two others.
 4. A guest joins or leaves a group according to who is in it, what it's discussing and whether she
    can hear. She never sets off for a group that she couldn't hear.
@@ -18,15 +10,20 @@
    her shyness, changes who knows whom or moves the clock.
 6. Nobody ends up on top of another guest or inside the furniture.
 7. The party ends at midnight, and the chart tells the truth about it.
+8. An attentive host usually brings the two hobbyists together, and an idle one seldom does.
 
 ## Other rules
 - Friends arrive in twos during the first half hour, and nobody goes home early.
+- The guests' friendships form one chain, along which anyone could be introduced to anyone.
 - Guests who came as friends don't shake hands.
 - The shyest guest has one friend, and is 7 to 10 friendships away from the one who shares her hobby.
+- She has "found" that guest when they shake hands.
 - An introduction happens inside one conversation, among three who can all hear. It comes sooner in
   easy talk, with cake, and with some music than with none.
 - The shyest guest won't be introduced where she has to strain to hear, unless she's eating cake.
 - Two with the same hobby are introduced first, and the talk then turns to it.
+- A guest judges whether she could hear a group at its middle, as she sets off. So she may get there
+  and find that she can't, and then she leaves when she next thinks about it.
 - A guest thinks about leaving every minute or two, and stays twice as long if she has a seat.
 - A guest who has been on her way somewhere for ten minutes gives up.
 - Where a group stands counts too: the shy favor the sofa, and anyone with a plate the buffet.
