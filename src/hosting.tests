@@ -62,8 +62,8 @@ test "an attentive host usually brings the two hobbyists together" {
 }
 
 test "an idle host seldom does" {
-  set_time_limit(120s)
-  expect record_of(:idle, 24).1 <= 6
+  set_time_limit(300s)
+  expect record_of(:idle, 144).1 <= 144 / 4
 }
 
 test "soft music is better for introductions than none, or than loud music" {
