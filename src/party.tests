@@ -310,6 +310,33 @@ test "the bold dance to a loud band, and stop when it's turned down" {
   expect party.minds[5].activity != :dancing
 }
 
+test "a shy guest with nowhere that she could hear wanders about, until the band is turned down" {
+  var party = empty_party(:deafening)
+  party.rng = random.new(u32(each(0..8)))
+  party.invited.guests[5].shyness = each(6, 7, 10)
+
+  // From the middle, the band drowns out all but the ends of the hall, and strangers have those.
+  while party.floor.placement(:band).middle.x > 13 { party.host(:shift(:band, :left)) }
+  while party.floor.placement(:band).middle.y < 7 { party.host(:shift(:band, :down)) }
+  for at, (x, y) in [(3, 3), (3, 7), (3, 12), (23, 3), (23, 7), (23, 12)] {
+    party.gather([8 + 2 * at, 9 + 2 * at], Cell { x, y })
+  }
+
+  by_the_band = Cell { x: 13, y: 10 }
+  party.gather([4, 5], by_the_band)
+  party.now = evening.minutes(2)
+  party.live(5, party.soundscape())
+  expect party.news.last()?.event == :left(5, :cannot_hear)
+  expect party.minds[5].activity is :strolling(_)
+
+  for _ in 0..2 { party.host(:softer) }
+  while party.minds[5].activity is :strolling(_) and party.now < evening.minutes(12) {
+    party.tick()
+  }
+
+  expect party.minds[5].activity is :joining(_)
+}
+
 test "nobody dances in the doorway, even if the band is beside it" {
   var party = empty_party(:deafening)
   while party.floor.placement(:band).middle.x > 2 { party.host(:shift(:band, :left)) }

@@ -247,3 +247,85 @@ test "an upright piece's name runs down it" {
   rows = player.press("r").lines()[13..17].map(line => line.char_list())
   expect rows.map(row => "{row[82]}").join("") == "SOFA"
 }
+
+// Tabs to a guest, and returns the screen with her in the panel.
+fn Player.watch(edit self, id: guests.GuestId) -> Text {
+  while @app.watched != id { _ = @press("\t") }
+  @screen()
+}
+
+// Returns the names of the guests whom the panel calls this, in alphabetical order.
+fn Player.guests_called(edit self, temperament: Str) -> List<Text> {
+  var names = List<Text>()
+  for id in guests.ids {
+    name = copy @app.party.name(id)
+    if @watch(id).contains("{name} {temperament}, knows") { names.push(name) }
+  }
+
+  names.sorted()
+}
+
+fn dancers(state: party.Party) -> List<guests.GuestId> {
+  guests.ids.filter(id => state.minds[id].activity == :dancing)
+}
+
+// Plays on until midnight, and returns the names of all who danced.
+fn Player.dancers_until_midnight(edit self) -> Set<Text> {
+  var names = Set<Text>()
+  _ = @run_until(state => {
+    for id in dancers(state) { names.add(state.name(id)) }
+    state.is_over()
+  })
+
+  names
+}
+
+test "the polite, the shy and the shyest don't dance to a lively band" {
+  var player = Player.new(seed: 3)
+  expect player.guests_called("shyest") == ["Kim"]
+  expect player.guests_called("shy").has("Eve")
+  expect Set.of(player.guests_called("polite")).has_all(Set.of<Text>(["Ada", "Oda", "Ray"]))
+  bold = Set.of(player.guests_called("bold"))
+  danced = player.dancers_until_midnight()
+  expect not danced.is_empty() and danced.difference(bold).keys() == []
+}
+
+test "only the bold dance to a deafening band" {
+  var player = Player.new(seed: 12)
+  expect player.press("+").contains("deafening")
+  expect player.guests_called("shyest") == ["Eve"]
+  bold = Set.of(player.guests_called("bold"))
+  expect bold.size == 11
+  danced = player.dancers_until_midnight()
+  expect not danced.is_empty() and danced.difference(bold).keys() == []
+}
+
+test "the dancing stops within a minute of the band going soft, and doesn't start again" {
+  var player = Player.new(seed: 15)
+  _ = player.run_until(state => not dancers(state).is_empty())
+  screen = player.watch(dancers(player.app.party)[0])
+  expect screen.contains("bold, knows") and screen.contains("Dancing")
+  expect player.press("-").contains("soft")
+  a_minute_later = player.app.party.now + evening.minutes(1)
+  expect not player.run_until(state => state.now == a_minute_later).contains("Dancing")
+  expect player.dancers_until_midnight().is_empty()
+}
+
+// Returns a shy guest who has just left a group that she couldn't hear, and isn't off to another.
+fn shy_guest_at_a_loss(state: party.Party) -> guests.GuestId? {
+  :left(id, :cannot_hear) = (try state.news.last()).event else return none
+  if state.guest(id).shyness >= 6 and state.minds[id].activity.spot() is none { id } else { none }
+}
+
+test "the panel shows a shy guest wandering in a din, and settling once the band is soft" {
+  var player = Player.new(seed: 12)
+  _ = player.press("+")
+  _ = player.run_until(state => shy_guest_at_a_loss(state) is not none)
+  id = shy_guest_at_a_loss(player.app.party) else panic("she was just found")
+  expect player.watch(id).contains("Wandering about")
+  expect player.press("--").contains("soft")
+  turned_down = player.app.party.now
+  screen = player.run_until(state => state.minds[id].activity is not :strolling(_))
+  expect screen.contains("Going over to talk") or screen.contains("Finding a place")
+  expect player.app.party.now - turned_down <= evening.minutes(10)
+}
