@@ -118,6 +118,11 @@ fn Step.check_leaving(self, id: GuestId) {
   }
 }
 
+fn Step.check_dancing(self, id: GuestId) {
+  if @after.minds[id].activity != :dancing { return }
+  expect @after.guest(id).shyness <= 3 and @after.volume is :lively | :deafening
+}
+
 fn Step.check_introduction(self, shake: Handshake) {
   expect shake.time == @before.now and @events.has(:introduced(shake))
   :talking(spot) = @settled[shake.introducer] else panic("the introducer was in no conversation")
@@ -169,6 +174,7 @@ fn checked_tick(edit state: Party) {
     step.check_walking(id)
     step.check_setting_off(id)
     step.check_leaving(id)
+    step.check_dancing(id)
   }
 
   for shake in state.known.handshakes[before.known.handshakes.size..] {

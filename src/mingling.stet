@@ -29,6 +29,8 @@ fn Party.live(edit self, id: GuestId, scape: Soundscape) {
 }
 
 fn Party.begin(edit self, id: GuestId, activity: Activity) {
+  proved require if activity == :dancing { manners.is_bold(@guest(id)) }
+
   @minds[id].activity = activity
   @minds[id].since = @now
   @think_later(id)

@@ -75,6 +75,11 @@ pub type Party {
     @floor.places[shake.first] is not none and @floor.places[shake.second] is not none
   }
 
+  // Only the bold ever dance.
+  claim every id: GuestId {
+    if @minds[id].activity == :dancing { manners.is_bold(@invited.guests[id]) }
+  }
+
 // The same seed and the same moves give the same evening.
 pub fn Party.new(seed: u32) -> Party {
   // The evening starts at eight, and nobody knows anyone but her old friends.
@@ -126,6 +131,11 @@ pub fn Party.tick(edit self) {
   // Nobody sets off for a group that she couldn't hear, whether by herself or in a split.
   claim before Party.begin(_, _, activity) {
     if activity is :joining(spot) { (old self).soundscape().is_audible(spot) }
+  }
+
+  // Once a tick has gone by, nobody is dancing unless the band is lively or louder.
+  claim if old @now < midnight and @volume is :silent | :soft {
+    every id: GuestId { @minds[id].activity != :dancing }
   }
 
   if @is_over() { return }

@@ -4,6 +4,7 @@ import extra/tui { Run }
 import ./app { App }
 import ./chart
 import ./guests { GuestId }
+import ./manners
 import ./palette
 import ./party { Party }
 
@@ -52,6 +53,11 @@ table temperament(shyness: guests.Shyness) -> Str {
   4..=5 => "polite"
   6..=9 => "shy"
   10    => "shyest"
+}
+
+// The panel calls a guest bold just when the party's rules treat her as bold.
+claim every guest: guests.Guest {
+  (temperament(guest.shyness) == "bold") == manners.is_bold(guest)
 }
 
 fn doing(state: Party, id: GuestId) -> Text {
