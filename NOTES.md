@@ -10,7 +10,8 @@
    her shyness, changes who knows whom or moves the clock.
 6. Nobody ends up on top of another guest or inside the furniture.
 7. The party ends at midnight, and the chart tells the truth about it.
-8. An attentive host usually brings the two hobbyists together, and an idle one seldom does.
+8. Only a guest whom the panel calls "bold" ever dances, and only while the band is lively or louder.
+9. An attentive host usually brings the two hobbyists together, and an idle one seldom does.
 
 ## Other rules
 - Friends arrive in twos during the first half hour, and nobody goes home early.
@@ -33,7 +34,10 @@
 - A piece can be put down in the middle of a group, which carries on around it. The band is as loud
   there as anywhere.
 - A cake has twelve slices, and the next can't come out until they've gone. A slice lasts twenty minutes.
-- The bold dance while the band is lively or louder. Nobody dances in the doorway.
+- Dancers stop at their next step after the band goes soft, so during a pause they wait for the clock.
+- Nobody dances in the doorway.
+- A guest who finds no group or place where she could hear, and doesn't dance, wanders to somewhere in
+  the hall, and looks again when she gets there or gives up.
 - The host can still move things during a pause. The clock stops while the help is open or the
   window is too small.
 - `n` starts the party with the next seed.

@@ -63,6 +63,11 @@ pub fn Party.hearing_at(self, spot: Cell, cell: Cell, scape: Soundscape) -> Hear
 
 // Gives a conversation its turn in this tick.
 fn Party.converse(edit self, spot: Cell, scape: Soundscape) {
+  // It sets nobody dancing.
+  claim every id: GuestId {
+    if @minds[id].activity == :dancing { (old @minds[id].activity) == :dancing }
+  }
+
   members = @members(spot)
   var talk = @conversation(spot)
 

@@ -10,6 +10,10 @@ fn Party.live(edit self, id: GuestId, scape: Soundscape) {
     }
   }
 
+  // She doesn't dance without the music for it, and her turn changes nobody else's mind.
+  claim if @volume is :silent | :soft { @minds[id].activity != :dancing }
+  claim every other: GuestId { other == id or @minds[other] == old @minds[other] }
+
   is_rethinking = @now >= @minds[id].rethinks
   match @minds[id].activity {
     :expected => if @now >= @guest(id).arrives and @floor.enter(id) {
@@ -134,6 +138,12 @@ spec fn Party.may_set_off(self, id: GuestId, spot: Cell, scape: Soundscape) -> B
 fn Party.plans(self, id: GuestId, anywhere: [Cell], scape: Soundscape) -> List<(Plan, Int)> {
   claim every (plan, _) in result {
     if plan is :join(spot) | :start(spot) { @may_set_off(id, spot, scape) }
+  }
+
+  claim every (plan, _) in result {
+    if plan == :dance {
+      manners.is_bold(@guest(id)) and @volume is :lively | :deafening
+    }
   }
 
   guest = @guest(id)

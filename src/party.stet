@@ -140,8 +140,19 @@ pub fn Party.tick(edit self) {
 
   if @is_over() { return }
   scape = @soundscape()
-  for id in guests.ids { @live(id, scape) }
+  for id in 0..guests.count {
+    invariant if @volume is :silent | :soft {
+      every earlier in 0..id { @minds[earlier].activity != :dancing }
+    }
+
+    @live(id, scape)
+  }
+
   for spot in @conversations.keys() {
+    invariant if @volume is :silent | :soft {
+      every id: GuestId { @minds[id].activity != :dancing }
+    }
+
     if @takers(spot).is_empty() {
       _ = @conversations.swap_remove(spot)
     } else {

@@ -300,7 +300,7 @@ test "introductions come sooner in easy talk, with cake, and with some music" {
 
 test "the bold dance to a loud band, and stop when it's turned down" {
   var party = empty_party(:deafening)
-  party.invited.guests[5].shyness = 0
+  party.invited.guests[5].shyness = each(0, 1, 2, 3)
   party.invited.guests[5].arrives = 0
   party.run_until(evening.minutes(5))
   expect party.minds[5].activity == :dancing

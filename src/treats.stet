@@ -52,6 +52,7 @@ fn Party.fetch_cake(edit self, id: GuestId, scape: Soundscape) {
 
 // Returns how much a guest would like to dance, or none if she wouldn't.
 fn Party.urge_to_dance(self, id: GuestId) -> Int? {
+  if not manners.is_bold(@guest(id)) { return none }
   beat = match @volume {
     :silent | :soft => return none
     :lively => 16
