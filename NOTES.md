@@ -36,8 +36,8 @@
 - A cake has twelve slices, and the next can't come out until they've gone. A slice lasts twenty minutes.
 - Dancers stop at their next step after the band goes soft, so during a pause they wait for the clock.
 - Nobody dances in the doorway.
-- A guest who finds no group or place where she could hear, and doesn't dance, wanders to somewhere in
-  the hall, and looks again when she gets there or gives up.
+- A guest who finds no group to join and no place to settle, and doesn't dance, wanders to somewhere
+  in the hall. She looks again when she gets there or gives up.
 - The host can still move things during a pause. The clock stops while the help is open or the
   window is too small.
 - `n` starts the party with the next seed.

@@ -54,8 +54,8 @@ fn record_of(host: Host, evenings: u32) -> (Int, Int) {
   (handshakes, found)
 }
 
-// Over 400 evenings, an attentive host brought them together in 78% and an idle one in 20%. A much
-// smaller sample than these would fail by chance after any change to the tuning.
+// Over 1,000 evenings, an attentive host brought them together in 74% and an idle one in 17%. A
+// much smaller sample than these would fail by chance after any change to the tuning.
 test "an attentive host usually brings the two hobbyists together" {
   set_time_limit(120s)
   expect record_of(:attentive, 48).1 >= 28
