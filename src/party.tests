@@ -101,6 +101,22 @@ test "a guest stays on for her hobby, when she'd have had enough of the weather"
   expect party.members(west).has(4) == (topic == :cats)
 }
 
+test "a guest doesn't go straight back to a group, but holds nothing against it later" {
+  var party = empty_party()
+  party.rng = random.new(u32(each(0..8)))
+  party.gather([3, 4, 5], west)
+  party.now = evening.minutes(30)
+  party.live(4, party.soundscape())
+  expect party.news.last()?.event == :left(4, :bored)
+
+  // Her two friends are now the only group in the hall, and they're discussing her hobby.
+  wait = each(1, evening.minutes(2) - 1, evening.minutes(2), evening.minutes(90))
+  party.now += wait
+  party.start_conversation(west, party.guest(4).hobby)
+  party.choose(4, party.soundscape())
+  expect (party.minds[4].activity == :joining(west)) == (wait >= evening.minutes(2))
+}
+
 test "a guest gives up on a group after ten minutes on the way" {
   var party = empty_party()
   far_end = Cell { x: 24, y: 9 }
