@@ -117,7 +117,7 @@ fn Party.reconsider(edit self, id: GuestId, spot: Cell, scape: Soundscape) {
   minutes = if @is_seated(id) { @minutes_at_it(id) / 2 } else { @minutes_at_it(id) }
   complaint = manners.complaint(@guest(id), group, minutes) else return
   @report(:left(id, complaint))
-  @minds[id].last_left = spot
+  @minds[id].last_left = (spot, @now)
   @choose(id, scape)
 }
 
@@ -133,11 +133,28 @@ spec fn Party.may_set_off(self, id: GuestId, spot: Cell, scape: Soundscape) -> B
     and (@familiar_faces(id, spot) > 0 or @guest(id).shyness <= 3)
 }
 
+// Whether there's a group at this spot that a guest has no reason to pass over.
+spec fn Party.is_open_to(self, id: GuestId, spot: Cell, scape: Soundscape) -> Bool {
+  @conversations.has(spot)
+    and @familiar_faces(id, spot) + @new_faces(id, spot) > 0
+    and @may_set_off(id, spot, scape)
+    and not (@minds[id].last_left is some((left, time)) and left == spot and @now - time < 12)
+}
+
+spec fn offers(plans: [(Plan, Int)], spot: Cell) -> Bool {
+  plans.any(((plan, _)) => plan == :join(spot))
+}
+
 // Lists what a guest could do next, and how much she'd like to. `anywhere` has a few cells where
 // she might start a group.
 fn Party.plans(self, id: GuestId, anywhere: [Cell], scape: Soundscape) -> List<(Plan, Int)> {
   claim every (plan, _) in result {
     if plan is :join(spot) | :start(spot) { @may_set_off(id, spot, scape) }
+  }
+
+  // She considers every group that's open to her.
+  claim every spot: Cell {
+    if @is_open_to(id, spot, scape) { offers(result, spot) }
   }
 
   claim every (plan, _) in result {
@@ -150,15 +167,23 @@ fn Party.plans(self, id: GuestId, anywhere: [Cell], scape: Soundscape) -> List<(
   here = @place(id)
   var plans = List<(Plan, Int)>()
   for spot, _ in @conversations {
+    invariant every done: Cell {
+      if @is_open_to(id, done, scape) and not _rest.has(done) { offers(plans, done) }
+    }
+
     group = @impression(id, spot, spot, scape)
     others = group.acquaintances + group.strangers
-    if spot == @minds[id].last_left or not 1 <= others < max_members { continue }
+    if spot == @minds[id].last_left?.0 or not 1 <= others < max_members { continue }
     liking = manners.appeal(guest, group) else continue
     plans.push((:join(spot), liking + @comfort(id, spot) - here.steps_to(spot) / 8))
   }
 
   // She can also find somewhere to stand or sit, and wait for company.
   for spots in [anywhere, @floor.beside(:sofa), @floor.beside(:buffet)] {
+    invariant every done: Cell {
+      if @is_open_to(id, done, scape) { offers(plans, done) }
+    }
+
     spot = @best_spot(spots, here, scape) else continue
     din = (scape.noise_at(spot) / 3.0).to_int() else panic("noise is finite")
     plans.push((:start(spot), 5 + @comfort(id, spot) - din))

@@ -42,8 +42,8 @@ pub data Mind {
   since: Tick = 0,
   // The tick at which she'll next think about doing something else.
   rethinks: Int = 0,
-  // The conversation that she last walked out of, and won't go straight back to.
-  last_left: Cell? = none,
+  // The conversation that she last walked out of, and when. She won't go straight back to it.
+  last_left: (Cell, Tick)? = none,
   // When she last took a slice of cake.
   served: Tick? = none,
 }
