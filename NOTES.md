@@ -26,6 +26,7 @@
 - A guest judges whether she could hear a group at its middle, as she sets off. So she may get there
   and find that she can't, and then she leaves when she next thinks about it.
 - A guest thinks about leaving every minute or two, and stays twice as long if she has a seat.
+- For two minutes after she walks out of a group, a guest won't set off for the place where it stood.
 - A guest who has been on her way somewhere for ten minutes gives up.
 - Where a group stands counts too: the shy favor the sofa, and anyone with a plate the buffet.
 - A conversation holds eight. One of six or more may split. Its leader takes some who know her, up

@@ -173,7 +173,7 @@ fn Party.plans(self, id: GuestId, anywhere: [Cell], scape: Soundscape) -> List<(
 
     group = @impression(id, spot, spot, scape)
     others = group.acquaintances + group.strangers
-    if spot == @minds[id].last_left?.0 or not 1 <= others < max_members { continue }
+    if @has_just_left(id, spot) or not 1 <= others < max_members { continue }
     liking = manners.appeal(guest, group) else continue
     plans.push((:join(spot), liking + @comfort(id, spot) - here.steps_to(spot) / 8))
   }
@@ -194,6 +194,13 @@ fn Party.plans(self, id: GuestId, anywhere: [Cell], scape: Soundscape) -> List<(
   }
 
   plans
+}
+
+const minutes_to_stay_away = 2
+
+fn Party.has_just_left(self, id: GuestId, spot: Cell) -> Bool {
+  (left, time) = @minds[id].last_left else return false
+  left == spot and @now - time < evening.minutes(minutes_to_stay_away)
 }
 
 // The shyer a guest is, the more she likes to be by the sofa. Anyone with a plate likes to stay by
