@@ -304,6 +304,32 @@ test "a guest with a plate joins the group by the buffet, rather than a nearer o
   expect party.welcome(5) == by_the_buffet
 }
 
+// The buffet takes up three of the eight places around this spot.
+const at_the_buffet = Cell { x: 6, y: 3 }
+
+test "a guest sets off for a group only if it has a place for her" {
+  var party = empty_party()
+  party.rng = random.new(u32(each(0..8)))
+  size = each(4, 5)
+  party.gather(guests.ids[6 - size..6], at_the_buffet)
+  party.gather([7, 8], south)
+  party.start_conversation(at_the_buffet, party.guest(6).hobby)
+  party.minds[6].served = 0
+  expect party.welcome(6) == if size < 5 { at_the_buffet } else { south }
+}
+
+test "a guest who is beaten to the last place in a group joins another" {
+  var party = empty_party()
+  party.rng = random.new(u32(each(0..8)))
+  party.gather([1, 2, 3, 4, 5], at_the_buffet)
+  party.gather([7, 8], south)
+  party.start_conversation(south, party.guest(6).hobby)
+  expect party.floor.enter(6)
+  party.begin(6, :joining(at_the_buffet))
+  party.live(6, party.soundscape())
+  expect party.minds[6].activity == :joining(south)
+}
+
 test "introductions come sooner in easy talk, with cake, and with some music" {
   var party = empty_party(each(:soft, :lively, :deafening))
   members: List<GuestId> = [3, 4, 5]
