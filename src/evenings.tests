@@ -60,6 +60,17 @@ fn Step.impression(self, id: GuestId, spot: Cell, cell: Cell) -> Impression {
   Impression { acquaintances, strangers, topic: talk.topic, hearing }
 }
 
+// Whether a guest could walk to a place in a group, from where she stood at the end of her turn.
+fn Step.has_way_into(self, id: GuestId, spot: Cell) -> Bool {
+  taken = guests.ids.filter_map(other => if other <= id {
+    @after.floor.place_of(other)
+  } else {
+    @before.floor.place_of(other)
+  })
+
+  model.walkable(@before, @after.place(id), taken).any(cell => cell.steps_to(spot) == 1)
+}
+
 fn Step.check_walking(self, id: GuestId) {
   here = @after.floor.place_of(id) else {
     // She's only absent until she's due, or just after if the doorway is busy.
@@ -85,6 +96,22 @@ fn Step.check_setting_off(self, id: GuestId) {
   expect group.hearing != :drowned
   expect group.acquaintances + group.strangers < 8
   if group.strangers > 0 and group.acquaintances == 0 { expect @before.guest(id).shyness <= 3 }
+  if group.acquaintances + group.strangers > 0 { expect @has_way_into(id, spot) }
+}
+
+// A guest only wanders off if she has a reason to pass over every group in the hall.
+fn Step.check_wandering(self, id: GuestId) {
+  mind = @after.minds[id]
+  if mind.activity is not :strolling(_) or mind.since != @before.now { return }
+  for spot, _ in @before.conversations {
+    group = @impression(id, spot, spot)
+    expect group.hearing == :drowned
+      or not 1 <= group.acquaintances + group.strangers < 8
+      or (group.acquaintances == 0 and @before.guest(id).shyness > 3)
+      or @before.minds[id].activity.spot() == spot
+      or (mind.last_left is some((left, time)) and left == spot and @before.now - time < 12)
+      or not @has_way_into(id, spot)
+  }
 }
 
 // A guest only leaves when she thinks about it, and then for cake or as the rule for leaving says.
@@ -173,6 +200,7 @@ fn checked_tick(edit state: Party) {
   for id in guests.ids {
     step.check_walking(id)
     step.check_setting_off(id)
+    step.check_wandering(id)
     step.check_leaving(id)
     step.check_dancing(id)
   }

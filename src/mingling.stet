@@ -10,6 +10,13 @@ fn Party.live(edit self, id: GuestId, scape: Soundscape) {
     }
   }
 
+  // She only wanders off if there's no group that's open to her.
+  claim before Party.begin(party, guest, activity) {
+    if activity is :strolling(_) {
+      every spot: Cell { not party.is_open_to(guest, spot, scape) }
+    }
+  }
+
   // She doesn't dance without the music for it, and her turn changes nobody else's mind.
   claim if @volume is :silent | :soft { @minds[id].activity != :dancing }
   claim every other: GuestId { other == id or @minds[other] == old @minds[other] }
@@ -124,20 +131,23 @@ fn Party.reconsider(edit self, id: GuestId, spot: Cell, scape: Soundscape) {
 type Plan = join(Cell) | start(Cell) | dance
 
 // Whether a guest may set off for this spot. If it has a group, she has to be able to hear it, it
-// has to have room, and unless she's bold she has to know someone in it.
+// has to have a place that she can get to, and unless she's bold she has to know someone in it.
 spec fn Party.may_set_off(self, id: GuestId, spot: Cell, scape: Soundscape) -> Bool {
   if not scape.is_audible(spot) { return false }
   if not @conversations.has(spot) { return true }
   @hearing_at(spot, spot, scape) != :drowned
     and @familiar_faces(id, spot) + @new_faces(id, spot) < 8
+    and routes.has_way_in(@floor, @place(id), spot)
     and (@familiar_faces(id, spot) > 0 or @guest(id).shyness <= 3)
 }
 
-// Whether there's a group at this spot that a guest has no reason to pass over.
+// Whether there's a group at this spot that a guest has no reason to pass over. She never picks the
+// one that she's in or has given up on reaching, or one that she left in the last two minutes.
 spec fn Party.is_open_to(self, id: GuestId, spot: Cell, scape: Soundscape) -> Bool {
   @conversations.has(spot)
     and @familiar_faces(id, spot) + @new_faces(id, spot) > 0
     and @may_set_off(id, spot, scape)
+    and @minds[id].activity.spot() != spot
     and not (@minds[id].last_left is some((left, time)) and left == spot and @now - time < 12)
 }
 

@@ -1,6 +1,7 @@
-// A slow, plain account of who can hear, for other tests to compare the party with. It reads where
-// things are and how loud they are, and mustn't call the code that it checks.
-import ./floor { Placement }
+// A slow, plain account of who can hear and where they can walk, for other tests to compare the
+// party with. It reads where things are and how loud they are, and mustn't call the code that it
+// checks.
+import ./floor { Piece, Placement }
 import ./grid { Cell }
 import ./party { Party }
 import ./sound { Hearing }
@@ -44,4 +45,30 @@ pub fn hearing(state: Party, spot: Cell, cell: Cell, members: Int) -> Hearing {
   asides = if members > 3 { 2.0 * F64(members - 3) } else { 0.0 }
   din = noise(state, spot, cell) + asides
   if din > 36.0 { :drowned } else if din > 12.0 { :strained } else { :easy }
+}
+
+// Returns every cell that someone could walk to from this one, with guests standing at `taken`.
+pub fn walkable(state: Party, from: Cell, taken: [Cell]) -> List<Cell> {
+  var is_closed = [[false; grid.width]; grid.height]
+  for cell in taken + [from] { is_closed[cell.y][cell.x] = true }
+  for (piece, reach) in [(Piece.buffet, 1), (:band, 1), (:screen, 2)] {
+    Placement { middle, is_upright } = state.floor.placement(piece)
+    for along in -reach..=reach {
+      (dx, dy) = if is_upright { (0, along) } else { (along, 0) }
+      is_closed[middle.y + dy][middle.x + dx] = true
+    }
+  }
+
+  var found: List<Cell> = [from], done = 0
+  while done < found.size {
+    Cell { x: column, y: row } = found[done]
+    done += 1
+    for y in max(row - 1, 0)..min(row + 2, grid.height) {
+      for x in max(column - 1, 0)..min(column + 2, grid.width) {
+        if not replace(edit is_closed[y][x], true) { found.push(Cell { x, y }) }
+      }
+    }
+  }
+
+  found
 }

@@ -24,6 +24,11 @@ pub fn first_step(layout: Floor, from: Cell, is_goal: fn(Cell) -> Bool) -> Cell?
   none
 }
 
+// Whether a guest is at one of the places around a spot, or could walk to one.
+pub fn has_way_in(layout: Floor, from: Cell, spot: Cell) -> Bool {
+  from.steps_to(spot) == 1 or first_step(layout, from, cell => cell.steps_to(spot) == 1) is not none
+}
+
 // The straight steps come first, so that nobody zigzags without a reason.
 const steps = [(1, 0), (-1, 0), (0, 1), (0, -1), (1, 1), (-1, 1), (1, -1), (-1, -1)]
 
