@@ -27,10 +27,12 @@
   and find that she can't, and then she leaves when she next thinks about it.
 - A guest thinks about leaving every minute or two, and stays twice as long if she has a seat.
 - For two minutes after she walks out of a group, a guest won't set off for the place where it stood.
-- A guest who has been on her way somewhere for ten minutes gives up.
+- A guest only sets off for a group if she could walk to a free place in it. If that place is taken
+  or cut off, or she has been on her way somewhere for ten minutes, she gives up and chooses again.
 - Where a group stands counts too: the shy favor the sofa, and anyone with a plate the buffet.
-- A conversation holds eight. One of six or more may split. Its leader takes some who know her, up
-  to half of the group in all, whether or not they like the new topic.
+- A conversation holds eight, or fewer where furniture is in the way, so five beside the buffet.
+- A group of six or more may split. Its leader takes some who know her, up to half of the group in
+  all, whether or not they like the new topic.
 - A piece is carried past whatever is in its way. The sofa is moved from under anyone sitting on it.
 - A piece can be put down in the middle of a group, which carries on around it. The band is as loud
   there as anywhere.

@@ -31,7 +31,7 @@ fn Party.live(edit self, id: GuestId, scape: Soundscape) {
     :joining(spot) => match @approach(id, spot) {
       :there => @begin(id, :talking(spot))
       :on_the_way => {}
-      :blocked => @stroll(id)
+      :blocked => @choose(id, scape)
     }
     :talking(spot) => if is_rethinking { @reconsider(id, spot, scape) }
     :fetching_cake => @fetch_cake(id, scape)
@@ -183,8 +183,9 @@ fn Party.plans(self, id: GuestId, anywhere: [Cell], scape: Soundscape) -> List<(
 
     group = @impression(id, spot, spot, scape)
     others = group.acquaintances + group.strangers
-    if @has_just_left(id, spot) or not 1 <= others < max_members { continue }
+    if @is_moving_on(id, spot) or not 1 <= others < max_members { continue }
     liking = manners.appeal(guest, group) else continue
+    if not routes.has_way_in(@floor, here, spot) { continue }
     plans.push((:join(spot), liking + @comfort(id, spot) - here.steps_to(spot) / 8))
   }
 
@@ -208,7 +209,9 @@ fn Party.plans(self, id: GuestId, anywhere: [Cell], scape: Soundscape) -> List<(
 
 const minutes_to_stay_away = 2
 
-fn Party.has_just_left(self, id: GuestId, spot: Cell) -> Bool {
+// Whether a guest is giving up on the group at this spot, or has just walked out of it.
+fn Party.is_moving_on(self, id: GuestId, spot: Cell) -> Bool {
+  if @minds[id].activity.spot() == spot { return true }
   (left, time) = @minds[id].last_left else return false
   left == spot and @now - time < evening.minutes(minutes_to_stay_away)
 }

@@ -127,7 +127,9 @@ test "a guest gives up on a group after ten minutes on the way" {
   party.tick()
   expect party.minds[5].activity == :joining(far_end)
   party.tick()
-  expect party.minds[5].activity is :strolling(_)
+
+  // There's no other group, so she finds a place to settle.
+  expect party.minds[5].activity is :joining(spot) and party.takers(spot) == [5]
 }
 
 test "a group raises its voice when another starts up nearby" {
