@@ -120,6 +120,14 @@ test "each conversation is listed with its topic and its members" {
   }
 }
 
+test "two who shake hands are marked in a wide, low window too" {
+  var player = Player.new((120, 30))
+  screen = player.run_until(state => not state.known.handshakes.is_empty())
+  state = player.app.party
+  shake = state.known.handshakes[0]
+  for id in [shake.first, shake.second] { expect screen.contains("{state.name(id)[..2]}*") }
+}
+
 test "an introduction makes the news, and the two are marked in the hall" {
   var player = Player.new()
   screen = player.run_until(state => not state.known.handshakes.is_empty())
