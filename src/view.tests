@@ -138,6 +138,47 @@ test "an introduction makes the news, and the two are marked in the hall" {
   expect screen.contains("{first[..1]}*") and screen.contains("{second[..1]}*")
 }
 
+// Returns what's drawn in one cell of the hall, with its rows joined.
+fn drawn_at(screen: Str, scale: Scale, cell: grid.Cell) -> Text {
+  var text = ""
+  for line in screen.lines()[2 + cell.y * scale.rows..][..scale.rows] {
+    for char in line.char_list()[1 + cell.x * scale.columns..][..scale.columns] {
+      text.push_char(char)
+    }
+  }
+
+  text
+}
+
+test "at every size, the hall shows each guest, and whether she's shaking hands, dancing or eating" {
+  (columns, rows) = (each(80, 106, 107, 133, 134, 200), each(24, 38, 39, 60))
+  scale = hall_view.scale_within(columns - side_columns, rows - other_rows) else panic("it fits")
+  var player = Player.new((columns, rows)), seen = Set<Text>()
+  _ = player.press("c")
+  for minute in 20..60 {
+    screen = player.run_until(state => state.now == evening.minutes(minute))
+    state = player.app.party
+    recent = state.known.handshakes.filter(shake => state.now - shake.time <= evening.minutes(1))
+    for id in guests.ids.filter(id => state.floor.place_of(id) is not none) {
+      drawn = drawn_at(screen, scale, state.place(id))
+      is_shaking = recent.any(shake => shake.first == id or shake.second == id)
+      is_dancing = not is_shaking and state.minds[id].activity == :dancing
+      is_eating = not is_shaking and not is_dancing and state.is_eating(id)
+      expect drawn.contains(state.name(id)[..1])
+      for (mark, is_due) in [
+        (if scale.rows == 1 { "*" } else { "\\o/" }, is_shaking),
+        ("♪", is_dancing),
+        ("▴", is_eating),
+      ] {
+        expect drawn.contains(mark) == is_due
+        if is_due { seen.add(mark) }
+      }
+    }
+  }
+
+  expect seen.size == 3
+}
+
 test "c brings out a cake" {
   var player = Player.new()
   expect player.screen().contains("cake (3 left)")
