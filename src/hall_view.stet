@@ -97,11 +97,18 @@ fn draw_guest(edit frame: Frame, scale: Scale, app: App, scape: Soundscape, id: 
     ("", " o")
   }
 
-  if scale.columns < 3 {
-    draw_cell(edit frame, scale, cell, "{name[..1]}{sign}", "", style)
-  } else {
-    draw_cell(edit frame, scale, cell, figure, name, style)
+  if scale.rows > 1 {
+    return draw_cell(edit frame, scale, cell, figure, name, style)
   }
+
+  // With no row for a figure, a sign goes in the cell's last column.
+  letters = if sign.is_empty() and scale.columns >= name.size {
+    name.size
+  } else {
+    scale.columns - 1
+  }
+
+  draw_cell(edit frame, scale, cell, "{name[..letters]}{sign}", "", style)
 }
 
 fn is_shaking_hands(state: Party, id: GuestId) -> Bool {
@@ -165,10 +172,10 @@ fn centered(word: Str, columns: Int) -> Text {
   word.pad_start((columns + word.size) / 2).pad_end(columns)
 }
 
-// Fills a cell. If the scale gives it only one row, that shows `lower` unless it's empty.
+// Fills a cell. `lower` is only shown if the scale gives it a second row.
 fn draw_cell(edit frame: Frame, scale: Scale, cell: Cell, upper: Str, lower: Str, style: Style) {
   for row in 0..scale.rows {
-    text = if row == 0 and (scale.rows > 1 or lower.is_empty()) { upper } else { lower }
+    text = if row == 0 { upper } else { lower }
     column = 1 + cell.x * scale.columns
     frame.put(column, 1 + cell.y * scale.rows + row, text.pad_end(scale.columns), style)
   }
