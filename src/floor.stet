@@ -36,10 +36,20 @@ pub fn Area.widened(self, margin: Int) -> Area {
 }
 
 fn Area.is_clear_of_walls(self) -> Bool {
+  // It covers no cell that's beside a wall.
+  claim every cell: Cell {
+    if result and @has(cell) { 0 < cell.x < grid.width - 1 and 0 < cell.y < grid.height - 1 }
+  }
+
   @left > 0 and @right < grid.width - 1 and @top > 0 and @bottom < grid.height - 1
 }
 
 fn Area.is_clear_of(self, other: Area) -> Bool {
+  // No cell of one touches a cell of the other, even at a corner.
+  claim every a: Cell, b: Cell {
+    if result and @has(a) and other.has(b) { a.steps_to(b) > 1 }
+  }
+
   @right + 1 < other.left
     or other.right + 1 < @left
     or @bottom + 1 < other.top
@@ -61,7 +71,7 @@ pub type Floor {
     }
   }
 
-  // There's room to walk all around each piece, so the host can't pen anyone in or block the door.
+  // There's a gap all around each piece, though guests may be standing in it.
   claim every piece: Piece { piece.area(@placements[Int(piece)]).is_clear_of_walls() }
   claim every piece: Piece, other: Piece {
     piece == other

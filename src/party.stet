@@ -125,6 +125,13 @@ pub fn Party.tick(edit self) {
   // Each handshake is recorded with the time at which it happened.
   claim before Acquaintances.introduce(_, shake) { shake.time == old @now }
 
+  // Every handshake comes of an introduction in a conversation, judged by the hall's real noise.
+  claim never uses Acquaintances.introduce except [Party.make_introduction]
+  claim before Party.make_introduction(_, _, heard) { identical(heard, (old self).soundscape()) }
+
+  // Guests judge groups by that noise too.
+  claim before Party.live(_, _, heard) { identical(heard, (old self).soundscape()) }
+
   // Nobody's name, hobby or shyness changes.
   claim identical(@invited, old @invited)
 
