@@ -1,5 +1,17 @@
 # Notes
 
+## Open questions
+- Should the talk of a group at the buffet keep guests from the cake? Today it counts as noise there,
+  even to its own members, and nobody is tempted for about a quarter of the time that a cake is out.
+  The alternative is to leave that group out, so that only the band and other groups put guests off.
+- Should a guest be shown as dancing on her way to the band? Today she is, even in the doorway. The
+  alternative is "Going to dance", with no ♪, until she gets there.
+- Are those on their way to a group "in it"? Today they are, so a guest who is waiting alone may "feel
+  out of place" and leave because a stranger has set off toward her. The alternative is to count only
+  those who have got there when she thinks about leaving.
+- Should a guest follow a split to a topic that she doesn't care for? Today she does, if she knows its
+  leader. The alternative is that she only goes if she'd like the new group better.
+
 ## Rules that must always hold
 1. Each pair shakes hands at most once.
 2. An introduction needs someone who already knows both people. Strangers never introduce themselves.
@@ -22,7 +34,9 @@
 - An introduction happens inside one conversation, among three who can all hear. It comes sooner in
   easy talk, with cake, and with some music than with none.
 - The shyest guest won't be introduced where she has to strain to hear, unless she's eating cake.
-- Two with the same hobby are introduced first, and the talk then turns to it.
+- Two with the same hobby are introduced first, and the talk then turns to it. Among equals, the
+  shyest guest is the likeliest to be introduced.
+- A group that's shouting can only change the subject to small talk, unless two who share a hobby meet.
 - A guest judges whether she could hear a group at its middle, as she sets off. So she may get there
   and find that she can't, and then she leaves when she next thinks about it.
 - A guest thinks about leaving every minute or two, and stays twice as long if she has a seat.
@@ -34,11 +48,14 @@
 - A group of six or more may split. Its leader takes some who know her, up to half of the group in
   all, whether or not they like the new topic.
 - A piece is carried past whatever is in its way. The sofa is moved from under anyone sitting on it.
+  No piece is put down on a guest, so the sofa can't be turned while its middle seat is taken.
 - A piece can be put down in the middle of a group, which carries on around it. The band is as loud
   there as anywhere.
 - A cake has twelve slices, and the next can't come out until they've gone. A slice lasts twenty minutes.
+- Nobody goes for cake while the noise at the buffet would drown out talk. The two hobbyists are more
+  easily tempted than the rest.
 - Dancers stop at their next step after the band goes soft, so during a pause they wait for the clock.
-- Nobody dances in the doorway.
+- A guest counts as dancing from when she sets off for the band. Nobody stops to dance in the doorway.
 - A guest who finds no group to join and no place to settle, and doesn't dance, wanders to somewhere
   in the hall. She looks again when she gets there or gives up.
 - The host can still move things during a pause. The clock stops while the help is open or the
