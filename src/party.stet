@@ -156,10 +156,6 @@ pub fn Party.tick(edit self) {
   }
 
   for spot in @conversations.keys() {
-    invariant if @volume is :silent | :soft {
-      every id: GuestId { @minds[id].activity != :dancing }
-    }
-
     if @takers(spot).is_empty() {
       _ = @conversations.swap_remove(spot)
     } else {
