@@ -117,6 +117,48 @@ test "a guest doesn't go straight back to a group, but holds nothing against it 
   expect (party.minds[4].activity == :joining(west)) == (wait >= evening.minutes(2))
 }
 
+test "a guest doesn't go straight back to a group, even if she has walked out of another since" {
+  var party = empty_party()
+  party.rng = random.new(u32(each(0..8)))
+  party.invited.guests[4].shyness = 7
+  party.gather([3, 4, 5], west)
+  party.gather([8, 9], beside_west)
+  party.now = evening.minutes(30)
+  party.live(4, party.soundscape())
+  expect party.news.last()?.event == :left(4, :bored)
+
+  // A minute later she's among strangers, and her friends have got on to her hobby.
+  party.begin(4, :joining(beside_west))
+  while party.minds[4].activity != :talking(beside_west) { party.live(4, party.soundscape()) }
+  party.now += evening.minutes(1)
+  party.start_conversation(west, party.guest(4).hobby)
+  party.reconsider(4, beside_west, party.soundscape())
+  expect party.news.last()?.event == :left(4, :knows_nobody)
+  expect party.minds[4].activity != :joining(west)
+}
+
+test "a guest doesn't go straight back to settle where the group that she left stood" {
+  var party = empty_party()
+  party.rng = random.new(u32(each(0..8)))
+
+  // Against the top wall, the sofa has only one side where a group can stand.
+  while party.floor.placement(:sofa).middle.x > 12 { party.host(:shift(:sofa, :left)) }
+  while party.floor.placement(:sofa).middle.y > 1 { party.host(:shift(:sofa, :up)) }
+  by_the_sofa = Cell { x: 12, y: 2 }
+  party.gather([guests.shyest, 5], by_the_sofa)
+  party.reconsider(guests.shyest, by_the_sofa, party.soundscape())
+  expect party.news.last()?.event == :left(guests.shyest, :knows_nobody)
+
+  // The stranger goes too, and the shyest guest is looking for somewhere to settle.
+  for id in [guests.shyest, 5] { party.begin(id, :strolling(grid.door)) }
+  party.conversations = Map()
+  wait = each(1, evening.minutes(2) - 1, evening.minutes(2))
+  party.now += wait
+  party.choose(guests.shyest, party.soundscape())
+  has_gone_back = party.minds[guests.shyest].activity == :joining(by_the_sofa)
+  expect has_gone_back == (wait >= evening.minutes(2))
+}
+
 test "a guest gives up on a group after ten minutes on the way" {
   var party = empty_party()
   far_end = Cell { x: 24, y: 9 }
