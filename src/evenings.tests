@@ -10,6 +10,8 @@ import ./manners { Impression }
 import ./model
 import ./party { Activity, Event, Move, Party }
 
+data Walkout { id: GuestId, spot: Cell, time: evening.Tick }
+
 // The party on each side of one tick. In a tick the guests take their turns in order, and then each
 // conversation may have an introduction, and then split.
 data Step {
@@ -17,9 +19,10 @@ data Step {
   after: read Party,
   events: List<Event>,
   settled: List<Activity>,  // what each guest was doing once all had had their turns
+  walkouts: List<Walkout>,  // those of the last two minutes, going by the news
 }
 
-fn Step.new(before: Party, after: Party) -> Step {
+fn Step.new(before: Party, after: Party, earlier: [Walkout]) -> Step {
   events = after.news[before.news.size..].map(news => news.event)
   var settled = after.minds[..].map(mind => mind.activity)
   for event in events {
@@ -32,7 +35,18 @@ fn Step.new(before: Party, after: Party) -> Step {
     }
   }
 
-  Step { before, after, events, settled }
+  var walkouts = earlier.filter(walkout => before.now - walkout.time < evening.minutes(2))
+  for event in events {
+    :left(id, _) = event else continue
+    :talking(spot) = before.minds[id].activity else panic("she was in no conversation")
+    walkouts.push(Walkout { id, spot, time: before.now })
+  }
+
+  Step { before, after, events, settled, walkouts }
+}
+
+fn Step.has_just_left(self, id: GuestId, spot: Cell) -> Bool {
+  @walkouts.any(walkout => walkout.id == id and walkout.spot == spot)
 }
 
 // What each guest was doing when it came to this one's turn.
@@ -99,6 +113,11 @@ fn Step.check_setting_off(self, id: GuestId) {
   if group.acquaintances + group.strangers > 0 { expect @has_way_into(id, spot) }
 }
 
+// Whatever takes her there, she doesn't go back to where she has just walked out.
+fn Step.check_staying_away(self, id: GuestId) {
+  if @after.minds[id].activity.spot() is some(spot) { expect not @has_just_left(id, spot) }
+}
+
 // A guest only wanders off if she has a reason to pass over every group in the hall.
 fn Step.check_wandering(self, id: GuestId) {
   mind = @after.minds[id]
@@ -109,7 +128,7 @@ fn Step.check_wandering(self, id: GuestId) {
       or not 1 <= group.acquaintances + group.strangers < 8
       or (group.acquaintances == 0 and @before.guest(id).shyness > 3)
       or @before.minds[id].activity.spot() == spot
-      or (mind.last_left is some((left, time)) and left == spot and @before.now - time < 12)
+      or @has_just_left(id, spot)
       or not @has_way_into(id, spot)
   }
 }
@@ -193,13 +212,15 @@ fn check_hearing(state: Party) {
   }
 }
 
-fn checked_tick(edit state: Party) {
+fn checked_tick(edit state: Party, edit walkouts: List<Walkout>) {
   before = copy state
   state.tick()
-  step = Step.new(before, state)
+  step = Step.new(before, state, walkouts)
+  walkouts = step.walkouts
   for id in guests.ids {
     step.check_walking(id)
     step.check_setting_off(id)
+    step.check_staying_away(id)
     step.check_wandering(id)
     step.check_leaving(id)
     step.check_dancing(id)
@@ -218,14 +239,14 @@ fn checked_tick(edit state: Party) {
 
 // Plays an evening. Before each tick, the host tries the moves that `meddle` returns.
 fn play(seed: u32, meddle: fn(Party) -> List<Move>) -> Party {
-  var state = Party.new(seed)
+  var state = Party.new(seed), walkouts = List<Walkout>()
   while not state.is_over() {
     // A refused move is part of the meddling.
     for move in meddle(state) {
       state.host(move) catch _ {}
     }
 
-    checked_tick(edit state)
+    checked_tick(edit state, edit walkouts)
   }
 
   expect not state.floor.places.has(none)

@@ -148,7 +148,12 @@ spec fn Party.is_open_to(self, id: GuestId, spot: Cell, scape: Soundscape) -> Bo
     and @familiar_faces(id, spot) + @new_faces(id, spot) > 0
     and @may_set_off(id, spot, scape)
     and @minds[id].activity.spot() != spot
-    and not (@minds[id].last_left is some((left, time)) and left == spot and @now - time < 12)
+    and not @has_just_left(id, spot)
+}
+
+// Whether a guest walked out of a group at this spot in the last two minutes.
+spec fn Party.has_just_left(self, id: GuestId, spot: Cell) -> Bool {
+  @minds[id].last_left is some((left, time)) and left == spot and @now - time < 12
 }
 
 spec fn offers(plans: [(Plan, Int)], spot: Cell) -> Bool {

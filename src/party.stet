@@ -140,6 +140,11 @@ pub fn Party.tick(edit self) {
     if activity is :joining(spot) { (old self).soundscape().is_audible(spot) }
   }
 
+  // Nor does anyone set off for a place where she has just walked out of a group.
+  claim before Party.begin(party, guest, activity) {
+    if activity is :joining(spot) { not party.has_just_left(guest, spot) }
+  }
+
   // Once a tick has gone by, nobody is dancing unless the band is lively or louder.
   claim if old @now < midnight and @volume is :silent | :soft {
     every id: GuestId { @minds[id].activity != :dancing }
