@@ -40,7 +40,8 @@
 - A guest judges whether she could hear a group at its middle, as she sets off. So she may get there
   and find that she can't, and then she leaves when she next thinks about it.
 - A guest thinks about leaving every minute or two, and stays twice as long if she has a seat.
-- For two minutes after she walks out of a group, a guest won't set off for the place where it stood.
+- For two minutes after she walks out of a group, a guest won't set off for the place where it stood,
+  to join, to settle or in a split. Going for cake isn't walking out.
 - A guest only sets off for a group if she could walk to a free place in it. If that place is taken
   or cut off, or she has been on her way somewhere for ten minutes, she gives up and chooses again.
 - Where a group stands counts too: the shy favor the sofa, and anyone with a plate the buffet.

@@ -37,12 +37,14 @@ fn Party.is_vacant(self, spot: Cell) -> Bool {
 }
 
 // Returns the vacant one of these spots that best combines being quiet with being near `here`.
-// It's never one where people couldn't hear.
-fn Party.best_spot(self, spots: [Cell], here: Cell, scape: Soundscape) -> Cell? {
-  claim if result is some(spot) { not @conversations.has(spot) and scape.is_audible(spot) }
+// It's never one where people couldn't hear, or that this guest is staying away from.
+fn Party.best_spot(self, id: GuestId, spots: [Cell], here: Cell, scape: Soundscape) -> Cell? {
+  claim if result is some(spot) {
+    not @conversations.has(spot) and @may_set_off(id, spot, scape)
+  }
 
   spots
-    .filter(spot => @is_vacant(spot) and scape.is_audible(spot))
+    .filter(spot => @is_vacant(spot) and scape.is_audible(spot) and not @is_staying_away(id, spot))
     .min_by(spot => scape.noise_at(spot) + F64(here.steps_to(spot)) / 2.0)
 }
 
@@ -94,13 +96,13 @@ fn Party.split(edit self, spot: Cell, scape: Soundscape) {
   restless = members.filter(id => @guest(id).hobby != @conversation(spot).topic)
   leader = restless.min_by(id => @guest(id).shyness) else return
   topic = @guest(leader).hobby
+  nearby = grid.cells.filter(cell => cell.steps_to(spot) <= 5)
+  new_spot = @best_spot(leader, nearby, spot, scape) else return
   followers = members
-    .filter(id => id != leader and @known.know(leader, id))
+    .filter(id => id != leader and @known.know(leader, id) and not @is_staying_away(id, new_spot))
     .sorted_by(id => @guest(id).hobby != topic)
   if followers.is_empty() { return }
 
-  nearby = grid.cells.filter(cell => cell.steps_to(spot) <= 5)
-  new_spot = @best_spot(nearby, spot, scape) else return
   @start_conversation(new_spot, topic)
   @begin(leader, :joining(new_spot))
   for id in followers.first_items(members.size / 2 - 1) { @begin(id, :joining(new_spot)) }

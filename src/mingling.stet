@@ -124,16 +124,17 @@ fn Party.reconsider(edit self, id: GuestId, spot: Cell, scape: Soundscape) {
   minutes = if @is_seated(id) { @minutes_at_it(id) / 2 } else { @minutes_at_it(id) }
   complaint = manners.complaint(@guest(id), group, minutes) else return
   @report(:left(id, complaint))
-  @minds[id].last_left = (spot, @now)
+  @walkouts[(id, spot)] = @now
   @choose(id, scape)
 }
 
 type Plan = join(Cell) | start(Cell) | dance
 
-// Whether a guest may set off for this spot. If it has a group, she has to be able to hear it, it
-// has to have a place that she can get to, and unless she's bold she has to know someone in it.
+// Whether a guest may set off for this spot. She mustn't have just left it. If it has a group, she
+// has to be able to hear it, it has to have a place that she can get to, and unless she's bold she
+// has to know someone in it.
 spec fn Party.may_set_off(self, id: GuestId, spot: Cell, scape: Soundscape) -> Bool {
-  if not scape.is_audible(spot) { return false }
+  if not scape.is_audible(spot) or @has_just_left(id, spot) { return false }
   if not @conversations.has(spot) { return true }
   @hearing_at(spot, spot, scape) != :drowned
     and @familiar_faces(id, spot) + @new_faces(id, spot) < 8
@@ -142,18 +143,17 @@ spec fn Party.may_set_off(self, id: GuestId, spot: Cell, scape: Soundscape) -> B
 }
 
 // Whether there's a group at this spot that a guest has no reason to pass over. She never picks the
-// one that she's in or has given up on reaching, or one that she left in the last two minutes.
+// one that she's in or has given up on reaching.
 spec fn Party.is_open_to(self, id: GuestId, spot: Cell, scape: Soundscape) -> Bool {
   @conversations.has(spot)
     and @familiar_faces(id, spot) + @new_faces(id, spot) > 0
     and @may_set_off(id, spot, scape)
     and @minds[id].activity.spot() != spot
-    and not @has_just_left(id, spot)
 }
 
 // Whether a guest walked out of a group at this spot in the last two minutes.
 spec fn Party.has_just_left(self, id: GuestId, spot: Cell) -> Bool {
-  @minds[id].last_left is some((left, time)) and left == spot and @now - time < 12
+  @walkouts.get((id, spot)) is some(time) and @now - time < 12
 }
 
 spec fn offers(plans: [(Plan, Int)], spot: Cell) -> Bool {
@@ -188,7 +188,8 @@ fn Party.plans(self, id: GuestId, anywhere: [Cell], scape: Soundscape) -> List<(
 
     group = @impression(id, spot, spot, scape)
     others = group.acquaintances + group.strangers
-    if @is_moving_on(id, spot) or not 1 <= others < max_members { continue }
+    if @minds[id].activity.spot() == spot or @is_staying_away(id, spot) { continue }
+    if not 1 <= others < max_members { continue }
     liking = manners.appeal(guest, group) else continue
     if not routes.has_way_in(@floor, here, spot) { continue }
     plans.push((:join(spot), liking + @comfort(id, spot) - here.steps_to(spot) / 8))
@@ -200,7 +201,7 @@ fn Party.plans(self, id: GuestId, anywhere: [Cell], scape: Soundscape) -> List<(
       if @is_open_to(id, done, scape) { offers(plans, done) }
     }
 
-    spot = @best_spot(spots, here, scape) else continue
+    spot = @best_spot(id, spots, here, scape) else continue
     din = (scape.noise_at(spot) / 3.0).to_int() else panic("noise is finite")
     plans.push((:start(spot), 5 + @comfort(id, spot) - din))
   }
@@ -214,11 +215,10 @@ fn Party.plans(self, id: GuestId, anywhere: [Cell], scape: Soundscape) -> List<(
 
 const minutes_to_stay_away = 2
 
-// Whether a guest is giving up on the group at this spot, or has just walked out of it.
-fn Party.is_moving_on(self, id: GuestId, spot: Cell) -> Bool {
-  if @minds[id].activity.spot() == spot { return true }
-  (left, time) = @minds[id].last_left else return false
-  left == spot and @now - time < evening.minutes(minutes_to_stay_away)
+// A guest doesn't go straight back to where she has walked out of a group.
+fn Party.is_staying_away(self, id: GuestId, spot: Cell) -> Bool {
+  time = @walkouts.get((id, spot)) else return false
+  @now - time < evening.minutes(minutes_to_stay_away)
 }
 
 // The shyer a guest is, the more she likes to be by the sofa. Anyone with a plate likes to stay by

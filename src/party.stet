@@ -42,8 +42,6 @@ pub data Mind {
   since: Tick = 0,
   // The tick at which she'll next think about doing something else.
   rethinks: Int = 0,
-  // The conversation that she last walked out of, and when. She won't go straight back to it.
-  last_left: (Cell, Tick)? = none,
   // When she last took a slice of cake.
   served: Tick? = none,
 }
@@ -68,6 +66,8 @@ pub type Party {
   pub readonly conversations: Map<Cell, Conversation> = Map(),
   pub readonly known: Acquaintances,
   pub readonly news: List<News> = [],
+  // When each guest last walked out of a group at each spot.
+  walkouts: Map<(GuestId, Cell), Tick> = Map(),
   rng: Rng,
 }
   // Nobody shakes hands before she has arrived, so she arrives knowing only her old friends.

@@ -276,18 +276,38 @@ test "cake gives the shyest guest the courage to be introduced over a din" {
   expect party.known.know(guests.shyest, 2)
 }
 
-test "a big group splits, and its boldest member's friends follow her" {
+// Returns a party with a group of six in the west, of whom guest 3 is the boldest.
+fn party_with_big_group() -> Party {
   var party = empty_party()
   for id in 1..=6 {
     party.invited.guests[id].shyness = if id == 3 { 0 } else { 5 }
   }
 
   party.gather([1, 2, 3, 4, 5, 6], west)
+  party
+}
+
+test "a big group splits, and its boldest member's friends follow her" {
+  var party = party_with_big_group()
   party.split(west, party.soundscape())
   expect party.members(west) == [1, 5, 6]
   spot = party.minds[3].activity.spot() else panic("she has somewhere to go")
   expect party.takers(spot) == [2, 3, 4]
   expect party.conversation(spot).topic == party.guest(3).hobby
+}
+
+test "a split takes nobody back to where she has just walked out" {
+  var party = party_with_big_group()
+  var trial = copy party
+  trial.split(west, trial.soundscape())
+  spot = trial.minds[3].activity.spot() else panic("she has somewhere to go")
+  id: GuestId = each(2, 3)
+  party.walkouts[(id, spot)] = party.now
+  party.split(west, party.soundscape())
+
+  // The leader picks another spot, and a follower stays behind.
+  expect party.minds[3].activity is :joining(new_spot) and (new_spot == spot) == (id != 3)
+  expect party.members(west).has(2) == (id == 2)
 }
 
 test "as time goes by, a group of six or more splits, and a smaller one doesn't" {
