@@ -394,6 +394,71 @@ test "a guest who is beaten to the last place in a group joins another" {
   expect party.minds[6].activity == :joining(south)
 }
 
+// Brings guests in, in this order, and stands each on her own cell in the group at `spot`.
+fn Party.arrange(edit self, places: [(GuestId, Int, Int)], spot: Cell) {
+  @start_conversation(spot, :weather)
+  for (id, x, y) in places {
+    expect @floor.enter(id)
+    while @head_for(id, cell => cell == Cell { x, y }) == :on_the_way {}
+    expect @place(id) == Cell { x, y }
+    @begin(id, :talking(spot))
+  }
+}
+
+// Returns a party at which guest 4 is against the wall behind the buffet, with no way out.
+fn party_with_guest_hemmed_in(volume: Volume = :silent) -> Party {
+  var party = empty_party(volume)
+  party.rng = random.new(u32(each(0..8)))
+  party.arrange([(4, 6, 0), (8, 5, 0), (10, 7, 0), (12, 5, 1), (14, 7, 1)], Cell { x: 6, y: 1 })
+  party
+}
+
+test "a guest who is hemmed in doesn't draw her friend to a place that she can't get to" {
+  var party = party_with_guest_hemmed_in()
+  party.invited.guests[4].shyness = 7
+  party.invited.guests[5].shyness = 7
+  party.reconsider(4, Cell { x: 6, y: 1 }, party.soundscape())
+  expect party.news.last()?.event == :left(4, :knows_nobody)
+  expect party.welcome(5) is some(spot) and party.takers(spot) == [5]
+  expect party.minds[4].activity is :strolling(_)
+}
+
+test "a guest who is hemmed in doesn't start dancing, or stops if she was on her way" {
+  var party = party_with_guest_hemmed_in(:deafening)
+  party.invited.guests[4].shyness = 0
+  if each(false, true) {
+    party.begin(4, :dancing)
+    party.live(4, party.soundscape())
+  } else {
+    party.choose(4, party.soundscape())
+  }
+
+  expect party.minds[4].activity != :dancing
+}
+
+test "a guest who is hemmed in doesn't leave her group for cake that she can't get to" {
+  var party = party_with_guest_hemmed_in()
+  party.invited.kindred = 4
+  while party.floor.placement(:buffet).middle.x < 12 { party.host(:shift(:buffet, :right)) }
+  party.arrange([(5, 5, 2), (16, 6, 2), (18, 7, 2)], Cell { x: 6, y: 1 })
+  party.host(:cake)
+  party.reconsider(4, Cell { x: 6, y: 1 }, party.soundscape())
+  expect party.minds[4].activity != :fetching_cake
+}
+
+test "a guest who is hemmed in stays behind when her group splits" {
+  var party = empty_party()
+  for id in 1..=8 {
+    party.invited.guests[id].shyness = if id == 3 { 0 } else { 5 }
+  }
+
+  spot = Cell { x: 13, y: 1 }
+  party.arrange([(2, 13, 0), (1, 12, 0), (5, 14, 0), (6, 12, 1), (7, 14, 1)], spot)
+  party.arrange([(3, 13, 2), (4, 12, 2), (8, 14, 2)], spot)
+  party.split(spot, party.soundscape())
+  expect party.members(spot) == [1, 2, 5, 6, 7, 8]
+}
+
 test "introductions come sooner in easy talk, with cake, and with some music" {
   var party = empty_party(each(:soft, :lively, :deafening))
   members: List<GuestId> = [3, 4, 5]
