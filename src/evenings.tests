@@ -74,15 +74,26 @@ fn Step.impression(self, id: GuestId, spot: Cell, cell: Cell) -> Impression {
   Impression { acquaintances, strangers, topic: talk.topic, hearing }
 }
 
-// Whether a guest could walk to a place in a group, from where she stood at the end of her turn.
-fn Step.has_way_into(self, id: GuestId, spot: Cell) -> Bool {
+// Whether a guest at this cell has got to where an activity takes her. A wanderer has no such
+// place.
+fn Step.is_place_for(self, activity: Activity, cell: Cell) -> Bool {
+  match activity {
+    :joining(spot) | :talking(spot) => cell.steps_to(spot) == 1
+    :fetching_cake => @before.floor.area(:buffet).widened(1).has(cell)
+    :dancing => @before.floor.area(:band).widened(2).has(cell) and cell.steps_to(grid.door) > 2
+    :strolling(_) | :expected => true
+  }
+}
+
+// Whether a guest could walk to such a place, from where she stood at the end of her turn.
+fn Step.has_way_to(self, id: GuestId, activity: Activity) -> Bool {
   taken = guests.ids.filter_map(other => if other <= id {
     @after.floor.place_of(other)
   } else {
     @before.floor.place_of(other)
   })
 
-  model.walkable(@before, @after.place(id), taken).any(cell => cell.steps_to(spot) == 1)
+  model.walkable(@before, @after.place(id), taken).any(cell => @is_place_for(activity, cell))
 }
 
 fn Step.check_walking(self, id: GuestId) {
@@ -110,7 +121,18 @@ fn Step.check_setting_off(self, id: GuestId) {
   expect group.hearing != :drowned
   expect group.acquaintances + group.strangers < 8
   if group.strangers > 0 and group.acquaintances == 0 { expect @before.guest(id).shyness <= 3 }
-  if group.acquaintances + group.strangers > 0 { expect @has_way_into(id, spot) }
+}
+
+// Whatever a guest sets off for, she has a way there. She then keeps moving until she's there.
+fn Step.check_way(self, id: GuestId) {
+  here = @after.floor.place_of(id) else return
+  activity = @settled[id]
+  if @is_place_for(activity, here) { return }
+  if activity != @before.minds[id].activity {
+    expect @has_way_to(id, activity)
+  } else {
+    expect here != @before.place(id)
+  }
 }
 
 // Whatever takes her there, she doesn't go back to where she has just walked out.
@@ -129,7 +151,7 @@ fn Step.check_wandering(self, id: GuestId) {
       or (group.acquaintances == 0 and @before.guest(id).shyness > 3)
       or @before.minds[id].activity.spot() == spot
       or @has_just_left(id, spot)
-      or not @has_way_into(id, spot)
+      or not @has_way_to(id, :joining(spot))
   }
 }
 
@@ -199,6 +221,8 @@ fn Step.check_split(self, leader: GuestId) {
   for id in leavers {
     expect @after.minds[id].activity == :joining(new_spot)
     expect id == leader or @after.known.know(id, leader)
+    taken = @after.floor.places[..].filter_map(place => place)
+    expect model.walkable(@after, @after.place(id), taken).any(cell => cell.steps_to(new_spot) == 1)
   }
 }
 
@@ -220,6 +244,7 @@ fn checked_tick(edit state: Party, edit walkouts: List<Walkout>) {
   for id in guests.ids {
     step.check_walking(id)
     step.check_setting_off(id)
+    step.check_way(id)
     step.check_staying_away(id)
     step.check_wandering(id)
     step.check_leaving(id)

@@ -145,6 +145,16 @@ pub fn Party.tick(edit self) {
     if activity is :joining(spot) { not party.has_just_left(guest, spot) }
   }
 
+  // Unless she's only wandering, she has a way to whatever she sets off for.
+  claim before Party.begin(party, guest, activity) {
+    match activity {
+      :joining(spot) => routes.has_way_in(party.floor, party.place(guest), spot)
+      :fetching_cake => party.has_way_to_cake(guest)
+      :dancing => party.has_way_to_dance(guest)
+      :strolling(_) | :talking(_) | :expected => true
+    }
+  }
+
   // Once a tick has gone by, nobody is dancing unless the band is lively or louder.
   claim if old @now < midnight and @volume is :silent | :soft {
     every id: GuestId { @minds[id].activity != :dancing }

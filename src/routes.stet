@@ -24,9 +24,14 @@ pub fn first_step(layout: Floor, from: Cell, is_goal: fn(Cell) -> Bool) -> Cell?
   none
 }
 
-// Whether a guest is at one of the places around a spot, or could walk to one.
+// Whether a guest is at a cell that `is_goal` accepts, or could walk to one.
+pub fn has_way(layout: Floor, from: Cell, is_goal: fn(Cell) -> Bool) -> Bool {
+  is_goal(from) or first_step(layout, from, is_goal) is not none
+}
+
+// The same for the places around a spot.
 pub fn has_way_in(layout: Floor, from: Cell, spot: Cell) -> Bool {
-  from.steps_to(spot) == 1 or first_step(layout, from, cell => cell.steps_to(spot) == 1) is not none
+  has_way(layout, from, cell => cell.steps_to(spot) == 1)
 }
 
 // The straight steps come first, so that nobody zigzags without a reason.

@@ -27,6 +27,12 @@ pub fn Party.is_eating(self, id: GuestId) -> Bool {
   @minds[id].served is some(time) and @now - time < evening.minutes(minutes_to_eat)
 }
 
+fn is_at_table(buffet: Area, cell: Cell) -> Bool { buffet.widened(1).has(cell) }
+
+fn Party.has_way_to_cake(self, id: GuestId) -> Bool {
+  routes.has_way(@floor, @place(id), cell => is_at_table(@floor.area(:buffet), cell))
+}
+
 // Anyone may be tempted by cake, but nobody will brave a deafening noise for it.
 fn Party.is_tempted(edit self, id: GuestId, scape: Soundscape) -> Bool {
   @buffet.slices > 0
@@ -36,9 +42,9 @@ fn Party.is_tempted(edit self, id: GuestId, scape: Soundscape) -> Bool {
 }
 
 fn Party.fetch_cake(edit self, id: GuestId, scape: Soundscape) {
-  table_edge = @floor.area(:buffet).widened(1)
+  buffet = @floor.area(:buffet)
   if @buffet.slices == 0 { return @choose(id, scape) }
-  match @head_for(id, cell => table_edge.has(cell)) {
+  match @head_for(id, cell => is_at_table(buffet, cell)) {
     :on_the_way => {}
     :blocked => @choose(id, scape)
     :there => {
@@ -65,6 +71,10 @@ fn Party.urge_to_dance(self, id: GuestId) -> Int? {
 // People dance around the band, but not where they'd keep latecomers out.
 fn is_dance_floor(band: Area, cell: Cell) -> Bool {
   band.widened(2).has(cell) and cell.steps_to(grid.door) > 2
+}
+
+fn Party.has_way_to_dance(self, id: GuestId) -> Bool {
+  routes.has_way(@floor, @place(id), cell => is_dance_floor(@floor.area(:band), cell))
 }
 
 // She makes for the band, and then shuffles about in front of it for a few numbers.
