@@ -42,8 +42,11 @@
 - A guest thinks about leaving every minute or two, and stays twice as long if she has a seat.
 - For two minutes after she walks out of a group, a guest won't set off for the place where it stood,
   to join, to settle or in a split. Going for cake isn't walking out.
-- A guest only sets off for a group if she could walk to a free place in it. If that place is taken
-  or cut off, or she has been on her way somewhere for ten minutes, she gives up and chooses again.
+- A guest only sets off for a group, a place to settle, the cake or the dance floor if she could walk
+  to a free place there. If that's taken or cut off, or she has been on her way for ten minutes, she
+  gives up and chooses again.
+- Nobody squeezes past anyone. A guest who is hemmed in stays behind in a split, and if she walks out
+  she stands where she is, "Wandering about", until a way opens or she joins a group beside her.
 - Where a group stands counts too: the shy favor the sofa, and anyone with a plate the buffet.
 - A conversation holds eight, or fewer where furniture is in the way, so five beside the buffet.
 - A group of six or more may split. Its leader takes some who know her, up to half of the group in

@@ -37,15 +37,16 @@ fn Party.is_vacant(self, spot: Cell) -> Bool {
 }
 
 // Returns the vacant one of these spots that best combines being quiet with being near `here`.
-// It's never one where people couldn't hear, or that this guest is staying away from.
+// It's never one where people couldn't hear, or that this guest wouldn't walk to.
 fn Party.best_spot(self, id: GuestId, spots: [Cell], here: Cell, scape: Soundscape) -> Cell? {
   claim if result is some(spot) {
     not @conversations.has(spot) and @may_set_off(id, spot, scape)
   }
 
   spots
-    .filter(spot => @is_vacant(spot) and scape.is_audible(spot) and not @is_staying_away(id, spot))
-    .min_by(spot => scape.noise_at(spot) + F64(here.steps_to(spot)) / 2.0)
+    .filter(spot => @is_vacant(spot) and scape.is_audible(spot))
+    .sorted_by(spot => scape.noise_at(spot) + F64(here.steps_to(spot)) / 2.0)
+    .first_where(spot => @would_walk_to(id, spot))
 }
 
 // The noise that someone at `cell` has to hear a conversation over. In a large group, that includes
@@ -99,7 +100,7 @@ fn Party.split(edit self, spot: Cell, scape: Soundscape) {
   nearby = grid.cells.filter(cell => cell.steps_to(spot) <= 5)
   new_spot = @best_spot(leader, nearby, spot, scape) else return
   followers = members
-    .filter(id => id != leader and @known.know(leader, id) and not @is_staying_away(id, new_spot))
+    .filter(id => id != leader and @known.know(leader, id) and @would_walk_to(id, new_spot))
     .sorted_by(id => @guest(id).hobby != topic)
   if followers.is_empty() { return }
 

@@ -130,15 +130,15 @@ fn Party.reconsider(edit self, id: GuestId, spot: Cell, scape: Soundscape) {
 
 type Plan = join(Cell) | start(Cell) | dance
 
-// Whether a guest may set off for this spot. She mustn't have just left it. If it has a group, she
-// has to be able to hear it, it has to have a place that she can get to, and unless she's bold she
-// has to know someone in it.
+// Whether a guest may set off for this spot. It has to have a place that she can get to, and she
+// mustn't have just left it. If it has a group, she has to be able to hear it, and unless she's
+// bold she has to know someone in it.
 spec fn Party.may_set_off(self, id: GuestId, spot: Cell, scape: Soundscape) -> Bool {
   if not scape.is_audible(spot) or @has_just_left(id, spot) { return false }
+  if not routes.has_way_in(@floor, @place(id), spot) { return false }
   if not @conversations.has(spot) { return true }
   @hearing_at(spot, spot, scape) != :drowned
     and @familiar_faces(id, spot) + @new_faces(id, spot) < 8
-    and routes.has_way_in(@floor, @place(id), spot)
     and (@familiar_faces(id, spot) > 0 or @guest(id).shyness <= 3)
 }
 
@@ -174,7 +174,7 @@ fn Party.plans(self, id: GuestId, anywhere: [Cell], scape: Soundscape) -> List<(
 
   claim every (plan, _) in result {
     if plan == :dance {
-      manners.is_bold(@guest(id)) and @volume is :lively | :deafening
+      manners.is_bold(@guest(id)) and @volume is :lively | :deafening and @has_way_to_dance(id)
     }
   }
 
@@ -188,10 +188,9 @@ fn Party.plans(self, id: GuestId, anywhere: [Cell], scape: Soundscape) -> List<(
 
     group = @impression(id, spot, spot, scape)
     others = group.acquaintances + group.strangers
-    if @minds[id].activity.spot() == spot or @is_staying_away(id, spot) { continue }
-    if not 1 <= others < max_members { continue }
+    if @minds[id].activity.spot() == spot or not 1 <= others < max_members { continue }
     liking = manners.appeal(guest, group) else continue
-    if not routes.has_way_in(@floor, here, spot) { continue }
+    if not @would_walk_to(id, spot) { continue }
     plans.push((:join(spot), liking + @comfort(id, spot) - here.steps_to(spot) / 8))
   }
 
@@ -206,7 +205,9 @@ fn Party.plans(self, id: GuestId, anywhere: [Cell], scape: Soundscape) -> List<(
     plans.push((:start(spot), 5 + @comfort(id, spot) - din))
   }
 
-  if @minds[id].activity != :dancing and @urge_to_dance(id) is some(urge) {
+  if @minds[id].activity != :dancing
+      and @urge_to_dance(id) is some(urge)
+      and @has_way_to_dance(id) {
     plans.push((:dance, urge))
   }
 
@@ -215,10 +216,13 @@ fn Party.plans(self, id: GuestId, anywhere: [Cell], scape: Soundscape) -> List<(
 
 const minutes_to_stay_away = 2
 
-// A guest doesn't go straight back to where she has walked out of a group.
-fn Party.is_staying_away(self, id: GuestId, spot: Cell) -> Bool {
-  time = @walkouts.get((id, spot)) else return false
-  @now - time < evening.minutes(minutes_to_stay_away)
+// A guest needs a way to a spot, and doesn't go straight back to one where she has walked out.
+fn Party.would_walk_to(self, id: GuestId, spot: Cell) -> Bool {
+  if @walkouts.get((id, spot)) is some(time) {
+    if @now - time < evening.minutes(minutes_to_stay_away) { return false }
+  }
+
+  routes.has_way_in(@floor, @place(id), spot)
 }
 
 // The shyer a guest is, the more she likes to be by the sofa. Anyone with a plate likes to stay by

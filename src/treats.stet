@@ -39,6 +39,7 @@ fn Party.is_tempted(edit self, id: GuestId, scape: Soundscape) -> Bool {
     and not @is_eating(id)
     and sound.hearing(scape.noise_at(@floor.placement(:buffet).middle)) != :drowned
     and @rng.chance(if @invited.is_of_pair(id) { 0.5 } else { 0.12 })
+    and @has_way_to_cake(id)
 }
 
 fn Party.fetch_cake(edit self, id: GuestId, scape: Soundscape) {
@@ -81,7 +82,14 @@ fn Party.has_way_to_dance(self, id: GuestId) -> Bool {
 fn Party.dance(edit self, id: GuestId, scape: Soundscape) {
   if @urge_to_dance(id) is none or @minutes_at_it(id) >= 8 { return @choose(id, scape) }
   band = @floor.area(:band)
-  if @head_for(id, cell => is_dance_floor(band, cell)) != :there { return }
+  match @head_for(id, cell => is_dance_floor(band, cell)) {
+    :on_the_way => {}
+    :blocked => @choose(id, scape)
+    :there => @shuffle_about(id, band)
+  }
+}
+
+fn Party.shuffle_about(edit self, id: GuestId, band: Area) {
   next = @place(id).offset(@rng.between(-1, 1), @rng.between(-1, 1)) else return
 
   // If someone is in the way, she dances on the spot.
