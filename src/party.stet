@@ -221,7 +221,9 @@ pub fn Party.host(edit self, move: Move) fails Refusal {
   }
 
   claim if move == :cake and succeeds {
-    @buffet.slices == 12 and @buffet.cakes == (old @buffet.cakes) - 1
+    @buffet.slices == 12
+      and @buffet.cakes == (old @buffet.cakes) - 1
+      and @news == old @news + [News { time: @now, event: :cake_served }]
   } else {
     @buffet == old @buffet and @news == old @news
   }
