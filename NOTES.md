@@ -2,8 +2,9 @@
 
 ## Open questions
 - Should the talk of a group at the buffet keep guests from the cake? Today it counts as noise there,
-  even to its own members, and nobody is tempted for about a quarter of the time that a cake is out.
-  The alternative is to leave that group out, so that only the band and other groups put guests off.
+  even to its own members, and with a soft band nobody is tempted for about a fifth of the time that
+  a cake is out. The alternative is to leave that group out, so that only the band and other groups
+  put guests off.
 - Should a guest be shown as dancing on her way to the band? Today she is, even in the doorway. The
   alternative is "Going to dance", with no ♪, until she gets there.
 - Are those on their way to a group "in it"? Today they are, so a guest who is waiting alone may "feel
@@ -11,6 +12,9 @@
   those who have got there when she thinks about leaving.
 - Should a guest follow a split to a topic that she doesn't care for? Today she does, if she knows its
   leader. The alternative is that she only goes if she'd like the new group better.
+- Should a guest be able to squeeze past others? Today she can't, so one who walks out of a group
+  behind the buffet may stand hemmed in for several minutes, even where she can't hear. The
+  alternative is that she changes places with a neighbor.
 
 ## Rules that must always hold
 1. Each pair shakes hands at most once.
