@@ -12,6 +12,10 @@ const unwieldy = 6
 
 // The guests who are in the conversation now.
 pub fn Party.members(self, spot: Cell) -> List<GuestId> {
+  claim every id: GuestId {
+    if @is_alone_at(id, spot) { result.size == 1 }
+  }
+
   guests.ids.filter(id => @minds[id].activity == :talking(spot))
 }
 
@@ -71,6 +75,11 @@ fn Party.converse(edit self, spot: Cell, scape: Soundscape) {
     if @minds[id].activity == :dancing { (old @minds[id].activity) == :dancing }
   }
 
+  // It takes away nobody who is alone.
+  claim every id: GuestId, at: Cell {
+    if (old self).is_alone_at(id, at) { @minds[id] == old @minds[id] }
+  }
+
   members = @members(spot)
   var talk = @conversation(spot)
 
@@ -93,6 +102,12 @@ fn Party.converse(edit self, spot: Cell, scape: Soundscape) {
 // The boldest member who would rather talk about something else leads up to half of the group a
 // few steps away.
 fn Party.split(edit self, spot: Cell, scape: Soundscape) {
+  // It takes away only members of this group, and sets none of them dancing.
+  claim every id: GuestId {
+    @minds[id] == old @minds[id]
+      or ((old @minds[id].activity) == :talking(spot) and @minds[id].activity is :joining(_))
+  }
+
   members = @members(spot)
   restless = members.filter(id => @guest(id).hobby != @conversation(spot).topic)
   leader = restless.min_by(id => @guest(id).shyness) else return
@@ -103,10 +118,20 @@ fn Party.split(edit self, spot: Cell, scape: Soundscape) {
     .filter(id => id != leader and @known.know(leader, id) and @would_walk_to(id, new_spot))
     .sorted_by(id => @guest(id).hobby != topic)
   if followers.is_empty() { return }
+  prove every id in followers { @minds[id].activity == :talking(spot) }
 
   @start_conversation(new_spot, topic)
   @begin(leader, :joining(new_spot))
-  for id in followers.first_items(members.size / 2 - 1) { @begin(id, :joining(new_spot)) }
+  for id in followers.first_items(members.size / 2 - 1) {
+    invariant every other: GuestId {
+      @minds[other] == old @minds[other]
+        or ((old @minds[other].activity) == :talking(spot)
+          and @minds[other].activity is :joining(_))
+    }
+
+    @begin(id, :joining(new_spot))
+  }
+
   @report(:split(leader, topic))
 }
 

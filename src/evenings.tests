@@ -175,9 +175,15 @@ fn Step.check_leaving(self, id: GuestId) {
   minutes = (@before.now - mind.since) / evening.ticks_per_minute
   if group.hearing == :drowned {
     expect not has_stayed and @events.has(:left(id, :cannot_hear))
-  } else if group.acquaintances + group.strangers == 0 {
-    // She waits for company for two to five minutes.
-    expect if has_stayed { minutes < 5 } else { minutes >= 2 }
+  } else if talkers(@seen_by(id), spot) == 1 {
+    // She's alone. She waits for anyone she knows, and otherwise for two to five minutes.
+    if group.acquaintances > 0 {
+      expect has_stayed
+    } else {
+      expect if has_stayed { minutes < 5 } else { minutes >= 2 }
+    }
+
+    expect not @events.any(event => event is :left(leaver, _) and leaver == id)
   } else {
     is_seated = @before.floor.piece_at(@before.place(id)) == :sofa
     complaint = manners.complaint(@before.guest(id), group, minutes / if is_seated { 2 } else { 1 })
@@ -280,7 +286,7 @@ fn play(seed: u32, meddle: fn(Party) -> List<Move>) -> Party {
 
 test "guests behave all evening if they're left alone" {
   set_time_limit(120s)
-  state = play(u32(each(0..3)), _ => [])
+  state = play(u32(each(0, 1, 2, 15)), _ => [])
   expect not state.known.handshakes.is_empty()
 }
 

@@ -10,6 +10,14 @@ fn Party.live(edit self, id: GuestId, scape: Soundscape) {
     }
   }
 
+  // If she's alone and someone she knows is on the way, only noise or cake can take her away.
+  claim if (old @minds[id].activity) is :talking(spot) and (old self).is_alone_at(id, spot) {
+    if (old self).familiar_faces(id, spot) > 0 and @minds[id].activity != :talking(spot) {
+      @minds[id].activity == :fetching_cake
+        or (old self).hearing_at(spot, (old self).place(id), scape) == :drowned
+    }
+  }
+
   // She only wanders off if there's no group that's open to her.
   claim before Party.begin(party, guest, activity) {
     if activity is :strolling(_) {
@@ -51,6 +59,11 @@ fn Party.think_later(edit self, id: GuestId) { @minds[id].rethinks = @now + @rng
 
 fn Party.minutes_at_it(self, id: GuestId) -> Int {
   (@now - @minds[id].since) / evening.ticks_per_minute
+}
+
+// A guest is alone until somebody else has got to her group.
+spec fn Party.is_alone_at(self, id: GuestId, spot: Cell) -> Bool {
+  every other: GuestId { (@minds[other].activity == :talking(spot)) == (other == id) }
 }
 
 // Everyone else who is in a conversation, or on the way to it.
@@ -98,7 +111,9 @@ fn Party.impression(self, id: GuestId, spot: Cell, cell: Cell, scape: Soundscape
 fn Party.reconsider(edit self, id: GuestId, spot: Cell, scape: Soundscape) {
   proved require @minds[id].activity == :talking(spot)
   spec seen = old @impression(id, spot, @place(id), scape)
-  spec felt_minutes = (old @minutes_at_it(id)) / if old @is_seated(id) { 2 } else { 1 }
+  spec was_alone = old @is_alone_at(id, spot)
+  spec waited = old @minutes_at_it(id)
+  spec felt_minutes = waited / if old @is_seated(id) { 2 } else { 1 }
 
   // She never stays where she can't hear.
   claim if (old @hearing_at(spot, @place(id), scape)) == :drowned {
@@ -106,9 +121,21 @@ fn Party.reconsider(edit self, id: GuestId, spot: Cell, scape: Soundscape) {
   }
 
   // If she has company, and cake doesn't tempt her, she stays just when she has no complaint.
-  claim if seen.acquaintances + seen.strangers > 0 and @minds[id].activity != :fetching_cake {
+  claim if not was_alone and @minds[id].activity != :fetching_cake {
     (@minds[id].activity == :talking(spot))
       == (manners.complaint(old @guest(id), seen, felt_minutes) is none)
+  }
+
+  // If she's alone and can hear, she waits for anyone she knows who is on the way. Otherwise she
+  // waits two to five minutes, by her shyness, whether or not strangers are coming.
+  claim if was_alone and seen.hearing != :drowned and @minds[id].activity != :fetching_cake {
+    (@minds[id].activity == :talking(spot))
+      == (seen.acquaintances > 0 or waited < 2 + (old @guest(id)).shyness / 3)
+  }
+
+  // Moving on from there is no walkout, and makes no news.
+  claim if was_alone and seen.hearing != :drowned {
+    @news == old @news and identical(@walkouts, old @walkouts)
   }
 
   group = @impression(id, spot, @place(id), scape)
