@@ -7,9 +7,6 @@
   put guests off.
 - Should a guest be shown as dancing on her way to the band? Today she is, even in the doorway. The
   alternative is "Going to dance", with no ♪, until she gets there.
-- Are those on their way to a group "in it"? Today they are, so a guest who is waiting alone may "feel
-  out of place" and leave because a stranger has set off toward her. The alternative is to count only
-  those who have got there when she thinks about leaving.
 - Should a guest follow a split to a topic that she doesn't care for? Today she does, if she knows its
   leader. The alternative is that she only goes if she'd like the new group better.
 - Should a guest be able to squeeze past others? Today she can't, so one who walks out of a group
@@ -28,6 +25,8 @@
 7. The party ends at midnight, and the chart tells the truth about it.
 8. Only a guest whom the panel calls "bold" ever dances, and only while the band is lively or louder.
 9. An attentive host usually brings the two hobbyists together, and an idle one seldom does.
+10. A guest who is alone never leaves while someone she knows is on the way, unless she can't hear or
+    goes for cake.
 
 ## Other rules
 - Friends arrive in twos during the first half hour, and nobody goes home early.
@@ -43,7 +42,13 @@
 - A group that's shouting can only change the subject to small talk, unless two who share a hobby meet.
 - A guest judges whether she could hear a group at its middle, as she sets off. So she may get there
   and find that she can't, and then she leaves when she next thinks about it.
-- A guest thinks about leaving every minute or two, and stays twice as long if she has a seat.
+- A guest thinks about leaving every minute or two. In company, she stays twice as long if she has a
+  seat.
+- A guest is alone until somebody else has got to her group. With nobody she knows on the way, she
+  waits two to five minutes, by her shyness, whether or not strangers are coming, and then moves on.
+  That's no walkout, and makes no news.
+- Those on their way to a group count as in it for a guest who has company, for one who is choosing a
+  group, and toward the limit of eight.
 - For two minutes after she walks out of a group, a guest won't set off for the place where it stood,
   to join, to settle or in a split. Going for cake isn't walking out.
 - A guest only sets off for a group, a place to settle, the cake or the dance floor if she could walk

@@ -141,8 +141,9 @@ fn Party.reconsider(edit self, id: GuestId, spot: Cell, scape: Soundscape) {
   group = @impression(id, spot, @place(id), scape)
   @think_later(id)
   if @is_tempted(id, scape) { return @begin(id, :fetching_cake) }
-  if group.acquaintances + group.strangers == 0 and group.hearing != :drowned {
-    // She's by herself, and gives the others a few minutes to come over.
+  if @members(spot).size == 1 and group.hearing != :drowned {
+    // She's alone. She waits for anyone she knows who is on the way, or else for a few minutes.
+    if group.acquaintances > 0 { return }
     if @minutes_at_it(id) >= 2 + @guest(id).shyness / 3 { @choose(id, scape) }
     return
   }
