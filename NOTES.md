@@ -1,17 +1,7 @@
 # Notes
 
 ## Open questions
-- Should the talk of a group at the buffet keep guests from the cake? Today it counts as noise there,
-  even to its own members, and with a soft band nobody is tempted for about a fifth of the time that
-  a cake is out. The alternative is to leave that group out, so that only the band and other groups
-  put guests off.
-- Should a guest be shown as dancing on her way to the band? Today she is, even in the doorway. The
-  alternative is "Going to dance", with no ♪, until she gets there.
-- Should a guest follow a split to a topic that she doesn't care for? Today she does, if she knows its
-  leader. The alternative is that she only goes if she'd like the new group better.
-- Should a guest be able to squeeze past others? Today she can't, so one who walks out of a group
-  behind the buffet may stand hemmed in for several minutes, even where she can't hear. The
-  alternative is that she changes places with a neighbor.
+None.
 
 ## Rules that must always hold
 1. Each pair shakes hands at most once.
@@ -23,7 +13,8 @@
    her shyness, changes who knows whom or moves the clock.
 6. Nobody ends up on top of another guest or inside the furniture.
 7. The party ends at midnight, and the chart tells the truth about it.
-8. Only a guest whom the panel calls "bold" ever dances, and only while the band is lively or louder.
+8. Only a guest whom the panel calls "bold" ever dances or goes to dance, and only while the band is
+   lively or louder.
 9. An attentive host usually brings the two hobbyists together, and an idle one seldom does.
 10. A guest who is alone never leaves while someone she knows is on the way, unless she can't hear or
     goes for cake.
@@ -59,16 +50,21 @@
 - Where a group stands counts too: the shy favor the sofa, and anyone with a plate the buffet.
 - A conversation holds eight, or fewer where furniture is in the way, so five beside the buffet.
 - A group of six or more may split. Its leader takes some who know her, up to half of the group in
-  all, whether or not they like the new topic.
+  all. A guest may follow a split to a topic that she doesn't care for.
 - A piece is carried past whatever is in its way. The sofa is moved from under anyone sitting on it.
   No piece is put down on a guest, so the sofa can't be turned while its middle seat is taken.
 - A piece can be put down in the middle of a group, which carries on around it. The band is as loud
   there as anywhere.
 - A cake has twelve slices, and the next can't come out until they've gone. A slice lasts twenty minutes.
-- Nobody goes for cake while the noise at the buffet would drown out talk. The two hobbyists are more
-  easily tempted than the rest.
-- Dancers stop at their next step after the band goes soft, so during a pause they wait for the clock.
-- A guest counts as dancing from when she sets off for the band. Nobody stops to dance in the doorway.
+- Nobody goes for cake while the noise at the buffet would drown out talk, though one who has already
+  set off carries on. That noise leaves out every group whose middle is within two steps of the
+  buffet's. The band counts wherever it is, and so do all other groups.
+- The two hobbyists are more easily tempted by cake than the rest.
+- The dance floor is whatever is within two steps of the band, and more than two from the door. A guest
+  who is heading for it is "Going to dance", and is drawn like anyone who is walking. On it she's
+  "Dancing", with a ♪. That changes at once if the band is carried off, even during a pause.
+- Those who are dancing or going to dance stop at their next step after the band goes soft, so during
+  a pause they wait for the clock.
 - A guest who finds no group to join and no place to settle, and doesn't dance, wanders to somewhere
   in the hall. She looks again when she gets there or gives up.
 - The host can still move things during a pause. The clock stops while the help is open or the
