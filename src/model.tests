@@ -47,6 +47,22 @@ pub fn hearing(state: Party, spot: Cell, cell: Cell, members: Int) -> Hearing {
   if din > 36.0 { :drowned } else if din > 12.0 { :strained } else { :easy }
 }
 
+// Whether the buffet is too noisy for anyone to go for cake. The band counts, and so does each
+// group whose middle is more than two steps from the buffet's.
+pub fn is_too_noisy_for_cake(state: Party) -> Bool {
+  screen = state.floor.placement(:screen)
+  buffet = state.floor.placement(:buffet).middle
+  var total = heard(state.volume.power, state.floor.placement(:band).middle, buffet, screen)
+  for spot, talk in state.conversations {
+    is_far = (spot.x - buffet.x).abs() > 2 or (spot.y - buffet.y).abs() > 2
+    if is_far and state.minds.count(mind => mind.activity == :talking(spot)) >= 2 {
+      total += heard(talk.voice.power, spot, buffet, screen)
+    }
+  }
+
+  total > 36.0
+}
+
 // Returns every cell that someone could walk to from this one, with guests standing at `taken`.
 pub fn walkable(state: Party, from: Cell, taken: [Cell]) -> List<Cell> {
   var is_closed = [[false; grid.width]; grid.height]

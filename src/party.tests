@@ -1,3 +1,5 @@
+import ./model
+
 fn Party.run_until(edit self, time: Tick) {
   while @now < time { @tick() }
 }
@@ -422,6 +424,70 @@ test "a guest with a plate joins the group by the buffet, rather than a nearer o
 
 // The buffet takes up three of the eight places around this spot.
 const at_the_buffet = Cell { x: 6, y: 3 }
+
+fn Party.gather_shouting(edit self, ids: [GuestId], spot: Cell) {
+  @gather(ids, spot)
+  @conversations[spot] = Conversation { ..@conversation(spot), voice: :shouting }
+}
+
+// Whether a guest would ever go for cake, if she kept thinking about it with the hall as it is.
+fn Party.can_be_tempted(self, id: GuestId) -> Bool {
+  spot = @minds[id].activity.spot() else panic("she's in a conversation")
+  for seed in 0..100 {
+    var trial = Party { ..self, rng: random.new(u32(seed)) }
+    trial.reconsider(id, spot, @soundscape())
+    if trial.minds[id].activity == :fetching_cake { return true }
+  }
+
+  false
+}
+
+test "a group that's shouting at the buffet keeps nobody from the cake" {
+  var party = empty_party(:soft)
+  party.gather_shouting([3, 4, 5], at_the_buffet)
+  party.gather([9], south)
+  party.host(:cake)
+  expect party.can_be_tempted(each(3, 4, 5, 9))
+
+  // It's still noise to any other group there.
+  middle = party.floor.placement(:buffet).middle
+  expect party.hearing_at(middle, middle, party.soundscape()) == :drowned
+}
+
+test "two groups that are shouting three steps from the buffet keep everyone from the cake" {
+  var party = empty_party()
+  steps = each(2, 3)
+  party.gather_shouting([3, 4], Cell { x: 6 - steps, y: 2 })
+  party.gather_shouting([6, 7], Cell { x: 6 + steps, y: 2 })
+  party.gather([9], south)
+  party.host(:cake)
+  expect party.can_be_tempted(each(3, 4, 6, 7, 9)) == (steps == 2)
+}
+
+test "the band keeps guests from the cake, even from the middle of a group at the buffet" {
+  volume: Volume = each(:soft, :lively)
+  var party = empty_party(volume)
+  spot = Cell { x: 6, y: 4 }
+  while party.floor.placement(:band).middle.y < spot.y { party.host(:shift(:band, :down)) }
+  while party.floor.placement(:band).middle != spot { party.host(:shift(:band, :left)) }
+  party.gather_shouting([3, 4], spot)
+  party.host(:cake)
+  expect party.can_be_tempted(3) == (volume == :soft)
+}
+
+test "the noise that puts guests off cake is as the model says, wherever a group is shouting" {
+  var party = empty_party(each(Volume.all))
+  party.gather_shouting([3, 4], Cell { x: 3, y: 3 })
+  party.gather_shouting([6, 7], south)
+  talk = party.conversation(south)
+  for spot in grid.cells.filter(cell => cell != Cell { x: 3, y: 3 }) {
+    var trial = copy party
+    trial.conversations[spot] = talk
+    for id in [6, 7] { trial.minds[id].activity = :talking(spot) }
+    expect (trial.hearing_at_buffet(trial.soundscape()) == :drowned)
+      == model.is_too_noisy_for_cake(trial)
+  }
+}
 
 test "a guest sets off for a group only if it has a place for her" {
   var party = empty_party()

@@ -33,11 +33,18 @@ fn Party.has_way_to_cake(self, id: GuestId) -> Bool {
   routes.has_way(@floor, @place(id), cell => is_at_table(@floor.area(:buffet), cell))
 }
 
+// How well a guest who went for cake would hear at the buffet. She doesn't mind the talk of the
+// groups beside it, since it's the cake that gathers them.
+fn Party.hearing_at_buffet(self, scape: Soundscape) -> Hearing {
+  groups = scape.groups.filter(group => not @floor.is_near(:buffet, group.cell))
+  sound.hearing(Soundscape { ..scape, groups }.noise_at(@floor.placement(:buffet).middle))
+}
+
 // Anyone may be tempted by cake, but nobody will brave a deafening noise for it.
 fn Party.is_tempted(edit self, id: GuestId, scape: Soundscape) -> Bool {
   @buffet.slices > 0
     and not @is_eating(id)
-    and sound.hearing(scape.noise_at(@floor.placement(:buffet).middle)) != :drowned
+    and @hearing_at_buffet(scape) != :drowned
     and @rng.chance(if @invited.is_of_pair(id) { 0.5 } else { 0.12 })
     and @has_way_to_cake(id)
 }
