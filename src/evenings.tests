@@ -167,7 +167,7 @@ fn Step.check_leaving(self, id: GuestId) {
 
   expect evening.minutes(1) <= @after.minds[id].rethinks - @before.now <= evening.minutes(2)
   if @settled[id] == :fetching_cake {
-    expect @before.buffet.slices > 0
+    expect @before.buffet.slices > 0 and not model.is_too_noisy_for_cake(@before)
     return
   }
 

@@ -140,6 +140,11 @@ pub fn Party.tick(edit self) {
     if activity is :joining(spot) { (old self).soundscape().is_audible(spot) }
   }
 
+  // Nobody sets off for cake while the noise at the buffet would drown out talk.
+  claim before Party.begin(party, _, activity) {
+    if activity == :fetching_cake { party.hearing_at_buffet((old self).soundscape()) != :drowned }
+  }
+
   // Nor does anyone set off for a place where she has just walked out of a group.
   claim before Party.begin(party, guest, activity) {
     if activity is :joining(spot) { not party.has_just_left(guest, spot) }

@@ -186,6 +186,22 @@ test "c brings out a cake" {
   expect screen.contains("cake12") and screen.contains("cake (2 left)")
 }
 
+test "nobody goes for cake beside a deafening band, until it's turned down" {
+  var player = Player.new(seed: 1)
+  expect player.press("3" + "h".repeat(10) + "+").contains("deafening")
+  _ = player.run_until(state => state.now == evening.minutes(60))
+  _ = player.press("c")
+  screen = player.run_until(state => {
+    expect state.minds.all(mind => mind.activity != :fetching_cake)
+    state.now == evening.minutes(90)
+  })
+
+  expect screen.contains("9:30") and screen.contains("cake12")
+  expect player.press("--").contains("soft")
+  _ = player.run_until(state => state.now == evening.minutes(120))
+  expect player.app.party.buffet.slices < 12
+}
+
 test "at midnight the chart shows every handshake, and whether the two found each other" {
   var player = Player.new(seed: u32(each(1..=6)))
   screen = player.run_until(state => state.is_over())
