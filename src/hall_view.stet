@@ -89,7 +89,7 @@ fn draw_guest(edit frame: Frame, scale: Scale, app: App, scape: Soundscape, id: 
   name = state.name(id)
   (sign, figure) = if is_shaking {
     ("*", "\\o/")
-  } else if state.minds[id].activity == :dancing {
+  } else if state.is_dancing(id) {
     ("♪", if (state.now + id) % 2 == 0 { "\\o♪" } else { "♪o/" })
   } else if state.is_eating(id) {
     ("▴", " o▴")

@@ -63,6 +63,15 @@ pub fn is_too_noisy_for_cake(state: Party) -> Bool {
   total > 36.0
 }
 
+// The dance floor is within two steps of one of the band's three cells, and clear of the doorway.
+pub fn is_dance_floor(state: Party, cell: Cell) -> Bool {
+  Placement { middle, is_upright } = state.floor.placement(:band)
+  (across, down) = if is_upright { (2, 3) } else { (3, 2) }
+  (cell.x - middle.x).abs() <= across
+    and (cell.y - middle.y).abs() <= down
+    and cell.steps_to(grid.door) > 2
+}
+
 // Returns every cell that someone could walk to from this one, with guests standing at `taken`.
 pub fn walkable(state: Party, from: Cell, taken: [Cell]) -> List<Cell> {
   var is_closed = [[false; grid.width]; grid.height]

@@ -29,7 +29,7 @@ pub type Activity =
   | joining(Cell)
   | talking(Cell)
   | fetching_cake
-  | dancing
+  | dancing  // or on her way to the dance floor
 
 // The spot of the conversation that she's in, or on her way to.
 pub fn Activity.spot(self) -> Cell? {

@@ -76,7 +76,8 @@ fn doing(state: Party, id: GuestId) -> Text {
       }
     }
     :fetching_cake => "Going for cake"
-    :dancing => "Dancing"
+    :dancing if state.is_dancing(id) => "Dancing"
+    :dancing => "Going to dance"
   }
 }
 

@@ -2,6 +2,7 @@
 import ./chart
 import ./grid
 import ./guests
+import ./model
 import ./party
 
 type Player { app: App, session: ui.Session }
@@ -162,7 +163,9 @@ test "at every size, the hall shows each guest, and whether she's shaking hands,
     for id in guests.ids.filter(id => state.floor.place_of(id) is not none) {
       drawn = drawn_at(screen, scale, state.place(id))
       is_shaking = recent.any(shake => shake.first == id or shake.second == id)
-      is_dancing = not is_shaking and state.minds[id].activity == :dancing
+      is_dancing = not is_shaking
+        and state.minds[id].activity == :dancing
+        and model.is_dance_floor(state, state.place(id))
       is_eating = not is_shaking and not is_dancing and state.is_eating(id)
       expect drawn.contains(state.name(id)[..1])
       for (mark, is_due) in [
@@ -368,12 +371,75 @@ test "only the bold dance to a deafening band" {
 test "the dancing stops within a minute of the band going soft, and doesn't start again" {
   var player = Player.new(seed: 15)
   _ = player.run_until(state => not dancers(state).is_empty())
-  screen = player.watch(dancers(player.app.party)[0])
-  expect screen.contains("bold, knows") and screen.contains("Dancing")
+  id = dancers(player.app.party)[0]
+  doing = each("Going to dance", "Dancing")
+  if doing == "Dancing" { _ = player.run_until(state => state.is_dancing(id)) }
+  screen = player.watch(id)
+  expect screen.contains("bold, knows") and screen.contains(doing)
   expect player.press("-").contains("soft")
   a_minute_later = player.app.party.now + evening.minutes(1)
-  expect not player.run_until(state => state.now == a_minute_later).contains("Dancing")
+  later = player.run_until(state => state.now == a_minute_later)
+  expect not later.contains("Dancing") and not later.contains("Going to dance")
   expect player.dancers_until_midnight().is_empty()
+}
+
+// One window for each size of the hall.
+const windows = [(80, 24), (107, 24), (107, 39), (134, 39)]
+
+// With seed 4, Mae is the first to arrive, and heads for the band. This watches her come in.
+fn player_watching_mae(size: (Int, Int)) -> Player {
+  var player = Player.new(size, seed: 4)
+  player.app.party.tick()
+  mae = guests.ids.first_where(id => player.app.party.name(id) == "Mae") else panic("she's invited")
+  _ = player.watch(mae)
+  player
+}
+
+// Checks that the panel and the hall both show the watched guest dancing, or both on her way.
+fn Player.expect_dancing(edit self, size: (Int, Int), is_dancing: Bool) {
+  scale = hall_view.scale_within(size.0 - side_columns, size.1 - other_rows) else panic("it fits")
+  screen = @screen()
+  drawn = drawn_at(screen, scale, @app.party.place(@app.watched))
+  expect screen.contains("Dancing") == is_dancing
+  expect screen.contains("Going to dance") == not is_dancing
+  expect drawn.contains("♪") == is_dancing
+  if not is_dancing {
+    walker = if scale.rows == 2 { "oMae" } else if scale.columns == 3 { "Mae" } else { "M" }
+    expect drawn.replace(" ", "") == walker
+  }
+}
+
+test "a guest is going to dance, with no ♪, until she reaches the dance floor" {
+  size = each(windows)
+  var player = player_watching_mae(size)
+  mae = player.app.watched
+  expect player.screen().contains("8:00") and player.app.party.place(mae) == grid.door
+  while not model.is_dance_floor(player.app.party, player.app.party.place(mae)) {
+    player.expect_dancing(size, false)
+    player.app.party.tick()
+  }
+
+  player.expect_dancing(size, true)
+}
+
+test "a guest in the doorway is only going to dance, even if the band is beside her" {
+  var player = player_watching_mae((80, 24))
+  _ = player.press("3" + "h".repeat(10) + "j".repeat(9) + "h".repeat(9))
+  expect player.app.party.floor.is_near(:band, player.app.party.place(player.app.watched))
+  player.expect_dancing((80, 24), false)
+}
+
+test "a dancer is at once going to dance if the band is carried off during a pause" {
+  size = each(windows)
+  var player = player_watching_mae(size)
+  mae = player.app.watched
+  _ = player.run_until(state => state.is_dancing(mae))
+  expect player.press(" ").contains("paused")
+  player.expect_dancing(size, true)
+  before = copy player.app.party
+  _ = player.press("3" + "h".repeat(20))
+  player.expect_dancing(size, false)
+  expect player.app.party.place(mae) == before.place(mae) and player.app.party.now == before.now
 }
 
 // Returns a shy guest who has just left a group that she couldn't hear, and isn't off to another.
