@@ -103,7 +103,9 @@ fn Step.check_walking(self, id: GuestId) {
     return
   }
 
+  // She takes one step at most, and doesn't change places with anyone.
   expect (@before.floor.place_of(id) else grid.door).steps_to(here) <= 1
+  expect not @before.floor.places[id + 1..].has(here)
   mind = @after.minds[id]
   if mind.activity is :talking(spot) {
     expect here.steps_to(spot) == 1

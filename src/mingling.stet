@@ -29,6 +29,11 @@ fn Party.live(edit self, id: GuestId, scape: Soundscape) {
   claim if @volume is :silent | :soft { @minds[id].activity != :dancing }
   claim every other: GuestId { other == id or @minds[other] == old @minds[other] }
 
+  // She doesn't squeeze past anyone, since nobody else moves to let her by.
+  claim every other: GuestId {
+    other == id or @floor.places[other] == old @floor.places[other]
+  }
+
   is_rethinking = @now >= @minds[id].rethinks
   match @minds[id].activity {
     :expected => if @now >= @guest(id).arrives and @floor.enter(id) {
@@ -266,6 +271,9 @@ fn Party.choose(edit self, id: GuestId, scape: Soundscape) {
   claim @minds[id].activity is :joining(_) | :strolling(_) | :dancing
   claim if @minds[id].activity is :joining(spot) { (old self).may_set_off(id, spot, scape) }
 
+  // Choosing moves nobody.
+  claim identical(@floor, old @floor)
+
   anywhere = List.filled_by(4, _ => any_cell(edit @rng))
   var plans = @plans(id, anywhere, scape)
   for edit plan in plans { plan.1 += @rng.below(6) }
@@ -308,6 +316,10 @@ const minutes_to_give_up = 10
 
 // Takes a step toward the nearest cell that `is_goal` accepts.
 fn Party.head_for(edit self, id: GuestId, is_goal: fn(Cell) -> Bool) -> Progress {
+  claim every other: GuestId {
+    other == id or @floor.places[other] == old @floor.places[other]
+  }
+
   if is_goal(@place(id)) { return :there }
   if @minutes_at_it(id) >= minutes_to_give_up { return :blocked }
   next = routes.first_step(@floor, @place(id), is_goal) else return :blocked

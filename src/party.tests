@@ -350,6 +350,15 @@ test "a big group splits, and its boldest member's friends follow her" {
   expect party.conversation(spot).topic == party.guest(3).hobby
 }
 
+test "a guest follows a split, even away from her hobby to a topic that she doesn't care for" {
+  var party = party_with_big_group()
+  party.invited.guests[3].hobby = :football
+  party.invited.guests[4].hobby = :cats
+  party.start_conversation(west, :cats)
+  party.split(west, party.soundscape())
+  expect party.minds[4].activity is :joining(spot) and party.conversation(spot).topic == :football
+}
+
 test "a split takes nobody back to where she has just walked out" {
   var party = party_with_big_group()
   var trial = copy party
@@ -539,6 +548,23 @@ test "a guest who is hemmed in doesn't draw her friend to a place that she can't
   expect party.news.last()?.event == :left(4, :knows_nobody)
   expect party.welcome(5) is some(spot) and party.takers(spot) == [5]
   expect party.minds[4].activity is :strolling(_)
+}
+
+test "a guest who is hemmed in squeezes past nobody, and waits until a way opens" {
+  var party = party_with_guest_hemmed_in()
+  party.invited.guests[4].shyness = 7
+  for edit mind in party.minds { mind.rethinks = midnight }
+  places = party.floor.places
+  party.reconsider(4, Cell { x: 6, y: 1 }, party.soundscape())
+  party.run_until(evening.minutes(6))
+
+  // Only her own cell and the middle of the group are open to her.
+  expect party.place(4) is Cell { x: 6, y: 0 | 1 }
+  expect guests.ids.all(id => id == 4 or party.floor.places[id] == places[id])
+
+  while party.floor.placement(:buffet).middle.x < 12 { party.host(:shift(:buffet, :right)) }
+  party.run_until(evening.minutes(7))
+  expect party.place(4).steps_to(Cell { x: 6, y: 0 }) > 1
 }
 
 test "a guest who is hemmed in doesn't start dancing, or stops if she was on her way" {
