@@ -1,7 +1,11 @@
 # Notes
 
 ## Open questions
-None.
+- Should a guest's time in a group start afresh when her first company arrives? Today the minutes that
+  she waited alone count toward her having had enough, and where she has to strain to hear, the
+  shyest guest only puts up with a friend for two. With seeds 1 to 24 and no moves, someone she knows
+  reached her 198 times while she was alone, and 140 times she walked out within two minutes. With
+  seed 15, Kim's friend gets there at 8:27, and Kim has gone by 8:28.
 
 ## Rules that must always hold
 1. Each pair shakes hands at most once.

@@ -54,7 +54,7 @@ fn record_of(host: Host, evenings: u32) -> (Int, Int) {
   (handshakes, found)
 }
 
-// Over 1,000 evenings, an attentive host brought them together in 80% and an idle one in 16%. A
+// Over 1,000 evenings, an attentive host brought them together in 79% and an idle one in 17%. A
 // much smaller sample than these would fail by chance after any change to the tuning.
 test "an attentive host usually brings the two hobbyists together" {
   set_time_limit(120s)
