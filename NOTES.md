@@ -1,27 +1,27 @@
 # Notes
 
 ## Open questions
-- Should a guest's time in a group start afresh when her first company arrives? Today the minutes that
-  she waited alone count toward her having had enough, and where she has to strain to hear, the
-  shyest guest only puts up with a friend for two. With seeds 1 to 24 and no moves, someone she knows
-  reached her 198 times while she was alone, and 140 times she walked out within two minutes. With
-  seed 15, Kim's friend gets there at 8:27, and Kim has gone by 8:28.
+None.
 
 ## Rules that must always hold
 1. Each pair shakes hands at most once.
 2. An introduction needs someone who already knows both people. Strangers never introduce themselves.
 3. Every guest arrives knowing only one or two others.
 4. A guest joins or leaves a group according to who is in it, what it's discussing and whether she
-   can hear. She never sets off for a group that she couldn't hear.
+   can hear. Nobody is introduced, or sets off for a group, where she couldn't hear, whatever makes
+   the noise.
 5. The host can't direct anyone. Nothing that the host does moves a guest, changes her hobby or
    her shyness, changes who knows whom or moves the clock.
 6. Nobody ends up on top of another guest or inside the furniture.
 7. The party ends at midnight, and the chart tells the truth about it.
 8. Only a guest whom the panel calls "bold" ever dances or goes to dance, and only while the band is
    lively or louder.
-9. An attentive host usually brings the two hobbyists together, and an idle one seldom does.
+9. An attentive host who shuts the windows usually brings the two hobbyists together, one who ignores
+   them does clearly worse, and an idle one seldom succeeds.
 10. A guest who is alone never leaves while someone she knows is on the way, unless she can't hear or
     goes for cake.
+11. A racket is heard just during its forty minutes, while its window isn't shut, and always after ten
+    minutes' warning. No move changes when or where it comes.
 
 ## Other rules
 - Friends arrive in twos during the first half hour, and nobody goes home early.
@@ -42,6 +42,9 @@
 - A guest is alone until somebody else has got to her group. With nobody she knows on the way, she
   waits two to five minutes, by her shyness, whether or not strangers are coming, and then moves on.
   That's no walkout, and makes no news.
+- Whenever somebody gets to a guest who is alone, her minutes in that group start afresh. That goes for
+  a stranger too, and for a guest whom the others have left. When she next thinks about leaving is
+  unchanged.
 - Those on their way to a group count as in it for a guest who has company, for one who is choosing a
   group, and toward the limit of eight.
 - For two minutes after she walks out of a group, a guest won't set off for the place where it stood,
@@ -62,7 +65,7 @@
 - A cake has twelve slices, and the next can't come out until they've gone. A slice lasts twenty minutes.
 - Nobody goes for cake while the noise at the buffet would drown out talk, though one who has already
   set off carries on. That noise leaves out every group whose middle is within two steps of the
-  buffet's. The band counts wherever it is, and so do all other groups.
+  buffet's. The band and a racket count wherever they are, and so do all other groups.
 - The two hobbyists are more easily tempted by cake than the rest.
 - The dance floor is whatever is within two steps of the band, and more than two from the door. A guest
   who is heading for it is "Going to dance", and is drawn like anyone who is walking. On it she's
@@ -71,6 +74,27 @@
   a pause they wait for the clock.
 - A guest who finds no group to join and no place to settle, and doesn't dance, wanders to somewhere
   in the hall. She looks again when she gets there or gives up.
+- The six windows are known by the cells just inside them, as (column, row) from 0: top left (8, 0),
+  top right (18, 0), bottom left (8, 14), bottom right (18, 14), left (0, 5) and right (26, 7).
+- An evening has three rackets, at different windows and with different causes. They start on a whole
+  minute, in 8:40–8:55, 9:50–10:05 and 11:00–11:15. The seed alone decides all this.
+- A racket is as loud as a lively band at its window's cell. It spreads, is muffled and makes the floor
+  glow in the same way, and counts wherever noise does. It isn't music: nobody dances to it, and a silent
+  band is as awkward as ever.
+- A window is shut while the screen stands parallel to its wall, one cell from it, with any of its five
+  cells straight in front of the window. Then nobody hears that racket, not even between the screen and
+  the wall. That changes at once when the screen moves, even during a pause.
+- The news warns of a racket, with its window and starting time, and tells of its start and end, shut
+  out or not. Nothing gives a racket away before its warning.
+- From the warning to the end, the window and the side column show whether the racket is coming, heard
+  or shut out, and whether the window is already shut for one that's coming. The side column gives the
+  time of the start or, once it has started, of the end.
+- Midnight adds up the time that the clock ran with a racket on and shut out, and rounds the total down
+  to whole minutes. Muffling a racket doesn't count, and nor does shutting a window early.
+- Two or more lines in a row about guests who can't hear a word are shown as one, with the latest time,
+  which counts each guest once. The two hobbyists keep their own lines, which end such a row.
+- The sofa's name is left out while a sitter would cover any of it.
+- The chart is centered in a big terminal.
 - The host can still move things during a pause. The clock stops while the help is open or the
   window is too small.
-- `n` starts the party with the next seed.
+- On the chart, `n` starts the party with the next seed, and `a` with the same one.
