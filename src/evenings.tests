@@ -157,6 +157,24 @@ fn Step.check_wandering(self, id: GuestId) {
   }
 }
 
+// Whether one of these guests got to a group in this tick, and found just one guest there.
+fn Step.ends_wait(self, comers: [GuestId], spot: Cell) -> Bool {
+  comers.any(id => {
+    @before.minds[id].activity == :joining(spot)
+      and @settled[id] == :talking(spot)
+      and talkers(@seen_by(id), spot) == 1
+  })
+}
+
+// While a guest stays in a group, her minutes start afresh just when somebody finds her alone.
+fn Step.check_minutes(self, id: GuestId) {
+  (mind, later) = (@before.minds[id], @after.minds[id])
+  :talking(spot) = mind.activity else return
+  if later.activity != mind.activity { return }
+  expect later.since == if @ends_wait(guests.ids, spot) { @before.now } else { mind.since }
+  if @before.now < mind.rethinks { expect later.rethinks == mind.rethinks }
+}
+
 // A guest only leaves when she thinks about it, and then for cake or as the rule for leaving says.
 fn Step.check_leaving(self, id: GuestId) {
   mind = @before.minds[id]
@@ -174,7 +192,8 @@ fn Step.check_leaving(self, id: GuestId) {
   }
 
   group = @impression(id, spot, @before.place(id))
-  minutes = (@before.now - mind.since) / evening.ticks_per_minute
+  since = if @ends_wait(guests.ids[..id], spot) { @before.now } else { mind.since }
+  minutes = (@before.now - since) / evening.ticks_per_minute
   if group.hearing == :drowned {
     expect not has_stayed and @events.has(:left(id, :cannot_hear))
   } else if talkers(@seen_by(id), spot) == 1 {
@@ -255,6 +274,7 @@ fn checked_tick(edit state: Party, edit walkouts: List<Walkout>) {
     step.check_way(id)
     step.check_staying_away(id)
     step.check_wandering(id)
+    step.check_minutes(id)
     step.check_leaving(id)
     step.check_dancing(id)
   }

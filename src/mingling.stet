@@ -25,9 +25,20 @@ fn Party.live(edit self, id: GuestId, scape: Soundscape) {
     }
   }
 
-  // She doesn't dance without the music for it, and her turn changes nobody else's mind.
+  // She doesn't dance without the music for it.
   claim if @volume is :silent | :soft { @minds[id].activity != :dancing }
-  claim every other: GuestId { other == id or @minds[other] == old @minds[other] }
+
+  // If she gets to a guest who is alone, that guest's minutes start afresh. Her turn changes
+  // nothing else in anyone else's mind.
+  claim every other: GuestId {
+    other == id
+      or @minds[other]
+        == if @minds[id].activity is :talking(spot) and (old self).is_alone_at(other, spot) {
+          Mind { ..(old @minds[other]), since: @now }
+        } else {
+          old @minds[other]
+        }
+  }
 
   // She doesn't squeeze past anyone, since nobody else moves to let her by.
   claim every other: GuestId {
@@ -42,7 +53,7 @@ fn Party.live(edit self, id: GuestId, scape: Soundscape) {
     }
     :strolling(to) => if @head_for(id, cell => cell == to) is not :on_the_way { @choose(id, scape) }
     :joining(spot) => match @approach(id, spot) {
-      :there => @begin(id, :talking(spot))
+      :there => @take_place(id, spot)
       :on_the_way => {}
       :blocked => @choose(id, scape)
     }
@@ -58,6 +69,13 @@ fn Party.begin(edit self, id: GuestId, activity: Activity) {
   @minds[id].activity = activity
   @minds[id].since = @now
   @think_later(id)
+}
+
+// A guest has got to her group. If someone was alone there, the wait doesn't count toward her
+// having had enough.
+fn Party.take_place(edit self, id: GuestId, spot: Cell) {
+  if @members(spot) is [waiting] { @minds[waiting].since = @now }
+  @begin(id, :talking(spot))
 }
 
 fn Party.think_later(edit self, id: GuestId) { @minds[id].rethinks = @now + @rng.between(6, 12) }

@@ -187,6 +187,41 @@ test "a guest who is alone waits for her friend, though she has to strain to hea
   expect not party.has_news_of_leaving()
 }
 
+test "the shyest guest stays two more minutes once her friend gets there, however long she waited" {
+  var party = party_with_guest_on_the_way(1, 2, :lively)
+  while party.minds[1].activity == :joining(far_side) { party.tick() }
+  expect party.now > evening.minutes(6)
+  for _ in 0..evening.minutes(2) {
+    expect party.members(far_side).has(guests.shyest)
+    expect party.hearing_at(far_side, party.place(guests.shyest), party.soundscape()) == :strained
+    party.tick()
+  }
+
+  // She still tires of the shouting.
+  party.run_until(party.now + evening.minutes(2))
+  expect party.news.any(news => news.event == :left(guests.shyest, :too_loud))
+}
+
+test "an arrival restarts the minutes of a guest who is alone, but not of one with company" {
+  var party = empty_party()
+  group: List<GuestId> = each([3], [3, 2])
+  party.gather(group, west)
+  party.now = evening.minutes(6)
+  before = party.minds[3]
+
+  // One is her friend, and the other a stranger.
+  id: GuestId = each(4, 9)
+  expect party.floor.enter(id)
+  party.begin(id, :joining(west))
+  while party.minds[id].activity == :joining(west) {
+    expect party.minds[3] == before
+    party.live(id, party.soundscape())
+  }
+
+  expect party.minds[3]
+    == if group.size == 1 { Mind { ..before, since: party.now } } else { before }
+}
+
 test "a guest who is alone doesn't wait for her friend where she can't hear" {
   var party = party_with_guest_on_the_way(1, 2, :lively)
   party.tick()
