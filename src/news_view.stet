@@ -2,17 +2,48 @@
 import extra/term_ui as ui
 import extra/tui { Frame, Run, Style }
 import ./evening
+import ./guests { GuestId }
 import ./palette
-import ./party { Event, Party }
+import ./party { Event, News, Party }
 
 pub fn show(state: Party) { ui.canvas((edit frame) => draw(edit frame, state)) }
 
 fn draw(edit frame: Frame, state: Party) {
-  worth_telling = state.news.filter(news => is_worth_telling(state, news.event))
-  for row, news in worth_telling.last_items(frame.rows) {
-    time = Run { text: evening.clock_face(news.time).pad_start(6) + " ", style: palette.dim }
-    frame.put_row(0, row, [time, told(state, news.event)])
+  for row, line in lines(state).last_items(frame.rows) {
+    time = Run { text: evening.clock_face(line.latest.time).pad_start(6) + " ", style: palette.dim }
+    words = if line.drowned_out.size > 1 {
+      Run {
+        text: "{line.drowned_out.size} guests can't hear a word, and slip away.",
+        style: Style { color: :red },
+      }
+    } else {
+      told(state, line.latest.event)
+    }
+
+    frame.put_row(0, row, [time, words])
   }
+}
+
+// Guests who can't hear would flood the news, so those who leave one after another share a line.
+// `drowned_out` has each of them once, and is empty on any other line.
+data Line { latest: News, drowned_out: List<GuestId> = [] }
+
+fn lines(state: Party) -> List<Line> {
+  var found = List<Line>()
+  for news in state.news.filter(news => is_worth_telling(state, news.event)) {
+    if news.event is :left(id, :cannot_hear) and not state.invited.is_of_pair(id) {
+      if edit found.last() is some(line) and not line.drowned_out.is_empty() {
+        line.latest = news
+        line.drowned_out.push_unique(id)
+      } else {
+        found.push(Line { latest: news, drowned_out: [id] })
+      }
+    } else {
+      found.push(Line { latest: news })
+    }
+  }
+
+  found
 }
 
 // People drift between groups all the time, so that's only news if the host might act on it.

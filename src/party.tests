@@ -717,3 +717,11 @@ pub fn staged(handshakes: [Handshake]) -> Party {
   party.now = midnight
   party
 }
+
+// The same party, with this as all of its news, and `kindred` as the second hobbyist.
+pub fn staged_news(news: [News], kindred: GuestId) -> Party {
+  var party = staged([])
+  party.news = copy news
+  party.invited.kindred = kindred
+  party
+}
