@@ -144,27 +144,24 @@ fn draw_piece(edit frame: Frame, scale: Scale, app: App, piece: Piece) {
   cells = grid.cells.filter(cell => area.has(cell))
 
   is_upright = app.party.floor.placement(piece).is_upright
-  if is_upright and scale.rows == 2 {
-    // There's a row for each letter.
-    label = centered(name, cells.size * 2)
-    for at, cell in cells {
-      draw_cell(
-        edit frame,
-        scale,
-        cell,
-        " {Char(label[2 * at])}",
-        " {Char(label[2 * at + 1])}",
-        style,
-      )
-    }
-
-    return
-  }
-
   share = if is_upright { 2 } else { scale.columns }
   label = centered(name, cells.size * share)
+  parts = List.filled_by(cells.size, at => copy label[at * share..(at + 1) * share])
+
+  // The name is shown whole or not at all, and a guest who sits on a part of it hides that part.
+  var is_whole = true
   for at, cell in cells {
-    draw_cell(edit frame, scale, cell, label[at * share..(at + 1) * share], "", style)
+    if app.party.floor.places.has(cell) and not parts[at].is_blank() { is_whole = false }
+  }
+
+  for at, cell in cells {
+    letters = if is_whole { parts[at][..] } else { "  " }
+    if is_upright and scale.rows == 2 {
+      // There's a row for each letter.
+      draw_cell(edit frame, scale, cell, " {letters[..1]}", " {letters[1..]}", style)
+    } else {
+      draw_cell(edit frame, scale, cell, letters, "", style)
+    }
   }
 }
 

@@ -725,3 +725,12 @@ pub fn staged_news(news: [News], kindred: GuestId) -> Party {
   party.invited.kindred = kindred
   party
 }
+
+// Brings in a guest for each of these cells, and walks her there, with no time going by.
+pub fn stand_guests(edit party: Party, places: [Cell]) {
+  for id, place in places {
+    expect party.floor.enter(id)
+    while party.head_for(id, cell => cell == place) == :on_the_way {}
+    expect party.place(id) == place
+  }
+}

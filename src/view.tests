@@ -386,6 +386,23 @@ test "the dancing stops within a minute of the band going soft, and doesn't star
 // One window for each size of the hall.
 const windows = [(80, 24), (107, 24), (107, 39), (134, 39)]
 
+test "the sofa's name is whole or not there, wherever guests sit on it" {
+  size = each(windows)
+  scale = hall_view.scale_within(size.0 - side_columns, size.1 - other_rows) else panic("it fits")
+  var player = Player.new(size)
+  empty = player.press(each("1", "2", "r"))
+  seats = grid.cells.filter(cell => player.app.party.floor.piece_at(cell) == :sofa)
+  name = seats.map(seat => drawn_at(empty, scale, seat)).join("").replace(" ", "")
+  expect name.lower_ascii() == "sofa"
+
+  taken = each([0], [1], [2], [0, 1], [0, 2], [1, 2]).map(at => seats[at])
+  party.stand_guests(edit player.app.party, taken)
+  screen = player.screen()
+  left = seats.filter(seat => not taken.has(seat)).map(seat => drawn_at(screen, scale, seat))
+  is_covered = taken.any(seat => not drawn_at(empty, scale, seat).is_blank())
+  expect left.join("").replace(" ", "") == if is_covered { "" } else { name }
+}
+
 // With seed 4, Mae is the first to arrive, and heads for the band. This watches her come in.
 fn player_watching_mae(size: (Int, Int)) -> Player {
   var player = Player.new(size, seed: 4)
