@@ -23,6 +23,8 @@ pub fn App.new(seed: u32) -> App {
 
 pub fn App.next_party(edit self) { self = App.new(@seed +% 1) }
 
+pub fn App.same_party(edit self) { self = App.new(@seed) }
+
 // Watches the next guest, or with -1 the one before.
 pub fn App.watch_next(edit self, step: Int) { @watched = (@watched + step).floor_mod(guests.count) }
 

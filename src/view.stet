@@ -98,10 +98,11 @@ fn show_chart(edit app: App) {
   chart_view.show(app)
   key_line([
     ("←↓↑→", "look around"),
+    ("a", "same party again (--seed {app.seed})"),
     ("n", "next party"),
     ("q", "quit"),
-    ("--seed {app.seed}", "has these guests back"),
   ])
+  if ui.is_pressed(:char('a')) { app.same_party() }
   if ui.is_pressed(:char('n')) { app.next_party() }
 }
 

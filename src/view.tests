@@ -234,6 +234,21 @@ test "the arrows tell each square's story, and n starts another party" {
   expect player.press("n").contains("8:00") and player.app.seed == 2
 }
 
+test "on the chart, a starts the same party again, and the key line says so" {
+  seed: u32 = each(1, u32.max_value())
+  var player = Player.new(seed: seed)
+  expect player.press("-ca").contains("cake12")
+  expect player.run_until(state => state.is_over()).lines()[23].trim()
+    == "←↓↑→ look around  a same party again (--seed {seed})  n next party  q quit"
+  first = copy player.app.party
+  expect player.press("a").contains("open the doors") and player.app.seed == seed
+
+  // The same moves then give the same evening.
+  expect player.press(" -c").contains("8:00")
+  _ = player.run_until(state => state.is_over())
+  expect player.app.party.invited == first.invited and player.app.party.news == first.news
+}
+
 test "the side shows the chain between the two hobbyists" {
   var player = Player.new()
   screen = player.run_until(state => {
