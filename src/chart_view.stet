@@ -13,6 +13,11 @@ import ./party { Party }
 const name_columns = 5
 const grid_columns = name_columns + 2 * guests.count + 3
 
+// The widest that the words beside the grid get, and the size of the whole chart with them.
+const word_columns = 44
+pub const columns = grid_columns + word_columns
+pub const rows = guests.count + 3
+
 const cursor_style = Style { color: :cyan, bold: true }
 
 // A meeting is colored by the hour that it happened in.
@@ -27,7 +32,7 @@ pub fn show(state: App) {
   ui.label(" Midnight: who met whom", style: palette.bold)
   ui.row(height: :fixed(guests.count + 1), () => {
     ui.canvas(:fixed(grid_columns), :fill, (edit frame) => draw_grid(edit frame, state))
-    ui.column(width: :at_most(44), gap: 1, padding: (2, 0), () => {
+    ui.column(width: :at_most(word_columns), gap: 1, padding: (2, 0), () => {
       verdict(state.party)
       ui.text(summary(state.party))
       legend()

@@ -30,7 +30,7 @@ const direction_keys: List<(Key, Char, Direction)> = [
 pub fn show(edit app: App) {
   ui.with_size((columns, rows) => {
     match hall_view.scale_within(columns - side_columns, rows - other_rows) {
-      some(_) if app.party.is_over() => show_chart(edit app)
+      some(_) if app.party.is_over() => show_chart(edit app, columns, rows)
       some(scale) => show_party(edit app, scale)
       none => ui.text("The party will wait until this window is at least 80 by 24. q quits.")
     }
@@ -93,15 +93,21 @@ fn help_dialog(edit app: App) {
   })
 }
 
-fn show_chart(edit app: App) {
+fn show_chart(edit app: App, columns: Int, rows: Int) {
   if pressed_direction() is some(direction) { app.move_cursor(direction) }
-  chart_view.show(app)
-  key_line([
-    ("←↓↑→", "look around"),
-    ("a", "same party again (--seed {app.seed})"),
-    ("n", "next party"),
-    ("q", "quit"),
-  ])
+
+  // The chart and its key line go in the middle of any room that's to spare.
+  margins = (max(columns - chart_view.columns, 0) / 2, (rows - chart_view.rows - 1) / 2)
+  ui.column(padding: margins, () => {
+    chart_view.show(app)
+    key_line([
+      ("←↓↑→", "look around"),
+      ("a", "same party again (--seed {app.seed})"),
+      ("n", "next party"),
+      ("q", "quit"),
+    ])
+  })
+
   if ui.is_pressed(:char('a')) { app.same_party() }
   if ui.is_pressed(:char('n')) { app.next_party() }
 }

@@ -249,6 +249,16 @@ test "on the chart, a starts the same party again, and the key line says so" {
   expect player.app.party.invited == first.invited and player.app.party.news == first.news
 }
 
+test "the chart is centered in a big terminal" {
+  var player = Player.new((92, 24))
+  snug = player.run_until(state => state.is_over())
+  (size, left, top) =
+    each(((93, 25), 0, 0), ((92, 40), 0, 8), ((134, 39), 21, 7), ((200, 60), 54, 18))
+  player.session.resize(size)
+  moved = snug.lines().map(line => " ".repeat(left) + line).join("\n")
+  expect player.screen().trim_end() == "\n".repeat(top) + moved
+}
+
 test "the side shows the chain between the two hobbyists" {
   var player = Player.new()
   screen = player.run_until(state => {
