@@ -1,0 +1,84 @@
+// The rackets outside the hall: when they come, and at which windows.
+import arrays
+import random
+import ./evening { Tick, minutes }
+import ./windows { Window }
+
+pub const count = 3
+pub const minutes_of_warning = 10
+pub const minutes_long = 40
+
+// The news takes these to be plurals.
+pub table Cause | words: Str {
+  roadworks     | "roadworks"
+  church_bells  | "church bells"
+  fireworks     | "fireworks"
+  car_alarms    | "car alarms"
+  bagpipes      | "bagpipes"
+}
+
+pub data Racket { window: Window, cause: Cause, starts: Tick }
+
+pub fn Racket.warned(self) -> Int { @starts - minutes(minutes_of_warning) }
+pub fn Racket.ends(self) -> Int { @starts + minutes(minutes_long) }
+
+// Whether it's going on outside, shut out or not.
+pub fn Racket.is_on(self, now: Tick) -> Bool { @starts <= now < @ends() }
+
+pub type Schedule { pub readonly rackets: [Racket; count] }
+  // They start on a whole minute, in 8:40–8:55, 9:50–10:05 and 11:00–11:15.
+  claim every racket in @rackets { racket.starts % 6 == 0 }
+  claim 40 * 6 <= @rackets[0].starts <= 55 * 6
+  claim 110 * 6 <= @rackets[1].starts <= 125 * 6
+  claim 180 * 6 <= @rackets[2].starts <= 195 * 6
+
+  // They're at three different windows.
+  claim every a in 0..count {
+    every b in 0..a { @rackets[a].window != @rackets[b].window }
+  }
+
+// In minutes after eight. Each racket may start up to a quarter of an hour later.
+const earliest_starts = [40, 110, 180]
+
+pub fn Schedule.new(seed: u32) -> Schedule {
+  // This has a generator of its own, so that it takes no numbers from the guests'.
+  var rng = random.stream(seed, 1)
+  var places = copy Window.all, causes = copy Cause.all
+  rng.shuffle(edit places)
+  rng.shuffle(edit causes)
+  Schedule {
+    rackets: arrays.map([0, 1, 2], at => Racket {
+      window: places[at],
+      cause: causes[at],
+      starts: minutes(earliest_starts[at] + rng.between(0, 15)),
+    }),
+  }
+}
+
+// Returns the racket that has been warned of, and hasn't ended.
+pub fn Schedule.current(self, now: Tick) -> Racket? {
+  // There's never more than one, so none is overlooked.
+  claim every racket in @rackets {
+    (result == racket) == (racket.starts - 60 <= now < racket.starts + 240)
+  }
+
+  claim if result is some(racket) { @rackets.has(racket) }
+
+  @rackets.first_where(racket => racket.warned() <= now < racket.ends())
+}
+
+test "an evening has three rackets, at different windows and with different causes" (seed: u32) {
+  rackets = Schedule.new(seed).rackets
+  expect Set.of(rackets[..].map(racket => racket.window)).size == 3
+  expect Set.of(rackets[..].map(racket => racket.cause)).size == 3
+  expect rackets[2].ends() < evening.midnight
+}
+
+test "each racket can come at any window, and on any minute of its quarter of an hour" {
+  (at, first, last) = each((0, "8:40", "8:55"), (1, "9:50", "10:05"), (2, "11:00", "11:15"))
+  drawn = List.filled_by(300, seed => Schedule.new(u32(seed)).rackets[at])
+  expect Set.of(drawn.map(racket => racket.window)).size == 6
+  starts = Set.of(drawn.map(racket => racket.starts)).keys().sorted()
+  expect starts.size == 16
+  expect evening.clock_face(starts[0]) == first and evening.clock_face(starts[15]) == last
+}
