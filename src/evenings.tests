@@ -8,7 +8,8 @@ import ./grid { Cell, Direction }
 import ./guests { GuestId }
 import ./manners { Impression }
 import ./model
-import ./party { Activity, Event, Move, Party }
+import ./party { Activity, Event, Move, News, Party }
+import ./rackets { Schedule }
 
 data Walkout { id: GuestId, spot: Cell, time: evening.Tick }
 
@@ -263,6 +264,20 @@ fn check_hearing(state: Party) {
   }
 }
 
+// Whatever the host did, the news told of the seed's three rackets, each three times and on time.
+fn check_rackets(state: Party, seed: u32) {
+  var due = List<News>()
+  for racket in Schedule.new(seed).rackets {
+    due.push(News { time: racket.starts - evening.minutes(10), event: :racket_coming(racket) })
+    due.push(News { time: racket.starts, event: :racket_started(racket) })
+    due.push(News { time: racket.starts + evening.minutes(40), event: :racket_ended(racket) })
+  }
+
+  expect due == state.news.filter(
+    news => news.event is :racket_coming(_) | :racket_started(_) | :racket_ended(_)
+  )
+}
+
 fn checked_tick(edit state: Party, edit walkouts: List<Walkout>) {
   before = copy state
   state.tick()
@@ -303,6 +318,7 @@ fn play(seed: u32, meddle: fn(Party) -> List<Move>) -> Party {
   }
 
   expect not state.floor.places.has(none)
+  check_rackets(state, seed)
   state
 }
 

@@ -69,6 +69,17 @@ fn told(state: Party, event: Event) -> Run {
       style: Style { color: :yellow },
     }
     :cake_finished(id) => Run { text: "{state.name(id)} takes the last slice." }
+    :racket_coming(racket) => Run {
+      text: "Warning: {racket.cause.words} at the {racket.window.words} window, from {evening.clock_face(racket.starts)}.",
+      style: Style { color: :yellow, bold: true },
+    }
+    :racket_started(racket) => Run {
+      text: "The {racket.cause.words} start outside the {racket.window.words} window.",
+      style: palette.bold,
+    }
+    :racket_ended(racket) => Run {
+      text: "The {racket.cause.words} stop outside the {racket.window.words} window.",
+    }
     :introduced(shake) => {
       text = "{state.name(shake.introducer)} introduces {state.name(shake.first)} to {state.name(shake.second)}."
       hobby = state.guest(shake.first).hobby

@@ -8,6 +8,7 @@ import ./floor { Area, Floor, Piece }
 import ./grid { Cell, Direction }
 import ./guests { Guest, GuestId, GuestList, Topic }
 import ./manners { Complaint, Impression }
+import ./rackets { Racket, Schedule }
 import ./routes
 import ./sound { Hearing, Soundscape, Source, Voice, Volume }
 
@@ -53,6 +54,9 @@ pub type Event =
   | split(GuestId, Topic)
   | cake_served
   | cake_finished(GuestId)
+  | racket_coming(Racket)
+  | racket_started(Racket)
+  | racket_ended(Racket)
 
 pub data News { time: Tick, event: Event }
 
@@ -62,6 +66,7 @@ pub type Party {
   pub readonly volume: Volume = :lively,
   pub readonly buffet: Buffet = Buffet {},
   pub readonly invited: GuestList,
+  pub readonly schedule: Schedule,
   pub readonly minds: [Mind; guests.count] = [Mind {}; guests.count],
   pub readonly conversations: Map<Cell, Conversation> = Map(),
   pub readonly known: Acquaintances,
@@ -80,6 +85,13 @@ pub type Party {
     if @minds[id].activity == :dancing { manners.is_bold(@invited.guests[id]) }
   }
 
+  // From ten minutes before a racket, the news has the warning that it gave then.
+  claim every racket in @schedule.rackets {
+    if @now >= racket.starts - 60 {
+      @news.any(news => news.event == :racket_coming(racket) and news.time == racket.starts - 60)
+    }
+  }
+
 // The same seed and the same moves give the same evening.
 pub fn Party.new(seed: u32) -> Party {
   // The evening starts at eight, and nobody knows anyone but her old friends.
@@ -87,7 +99,13 @@ pub fn Party.new(seed: u32) -> Party {
 
   var rng = random.new(seed)
   invited = guests.invite(edit rng)
-  Party { floor: Floor.new(), invited, known: Acquaintances.new(), rng }
+  Party {
+    floor: Floor.new(),
+    invited,
+    schedule: Schedule.new(seed),
+    known: Acquaintances.new(),
+    rng,
+  }
 }
 
 pub fn Party.guest(self, id: GuestId) -> read Guest { @invited.guests[id] }
@@ -134,6 +152,9 @@ pub fn Party.tick(edit self) {
 
   // Nobody's name, hobby or shyness changes.
   claim identical(@invited, old @invited)
+
+  // Nor does when or where a racket comes.
+  claim @schedule == old @schedule
 
   // Nobody sets off for a group that she couldn't hear, whether by herself or in a split.
   claim before Party.begin(_, _, activity) {
@@ -183,7 +204,26 @@ pub fn Party.tick(edit self) {
     }
   }
 
+  @advance_clock()
+}
+
+// The news tells of a racket as soon as the clock shows its time, so a host who pauses then sees
+// it.
+fn Party.advance_clock(edit self) {
   @now += 1
+  for racket in @schedule.rackets {
+    event = if @now == racket.warned() {
+      Event.racket_coming(racket)
+    } else if @now == racket.starts {
+      :racket_started(racket)
+    } else if @now == racket.ends() {
+      :racket_ended(racket)
+    } else {
+      continue
+    }
+
+    @news.push(News { time: @now, event })
+  }
 }
 
 pub fn Party.host(edit self, move: Move) fails Refusal {

@@ -428,6 +428,26 @@ test "the sofa's name is whole or not there, wherever guests sit on it" {
   expect left.join("").replace(" ", "") == if is_covered { "" } else { name }
 }
 
+// With this seed, the first racket starts at 8:47, at the bottom right window.
+const racket_seed = 195
+
+// Plays on until the clock first shows this time.
+fn Player.run_to(edit self, time: Str) -> Text {
+  @run_until(state => evening.clock_face(state.now) == time)
+}
+
+test "the news warns of a racket ten minutes ahead, and tells of its start and end, shut out or not" {
+  var player = Player.new(each(windows), seed: racket_seed)
+  _ = player.press(each("", "4hh"))
+  cause = player.app.party.schedule.rackets[0].cause.words
+  before = player.run_until(state => state.now == evening.minutes(37) - 1)
+  expect not before.contains("window") and not before.contains(cause)
+  expect player.run_to("8:37")
+    .contains("8:37 Warning: {cause} at the bottom right window, from 8:47.")
+  expect player.run_to("8:47").contains("8:47 The {cause} start outside the bottom right window.")
+  expect player.run_to("9:27").contains("9:27 The {cause} stop outside the bottom right window.")
+}
+
 // With seed 4, Mae is the first to arrive, and heads for the band. This watches her come in.
 fn player_watching_mae(size: (Int, Int)) -> Player {
   var player = Player.new(size, seed: 4)
