@@ -6,6 +6,7 @@ import ./evening
 import ./floor { Piece }
 import ./grid { Cell, Direction }
 import ./guests { GuestId }
+import ./hosts
 import ./manners { Impression }
 import ./model
 import ./party { Activity, Event, Move, News, Party }
@@ -396,6 +397,22 @@ test "guests behave all evening while the host puts the band or the screen in th
   })
 
   expect ticks_in_midst > 0
+}
+
+test "guests behave all evening while the host shuts and opens the windows" {
+  set_time_limit(120s)
+  var ticks_shut = 0
+  _ = play(u32(each(0..3)), state => {
+    racket = state.schedule.current(state.now) else return [:softer]
+    if state.is_shut(racket.window) { ticks_shut += 1 }
+    if state.now % 20 != 0 { return [] }
+    hosts.screen_moves(
+      state.floor,
+      screen => model.shuts(screen, racket.window) != state.is_shut(racket.window),
+    )
+  })
+
+  expect ticks_shut > evening.minutes(30)
 }
 
 // The screen swings from one side of a group to the other, which once kept a guest from reaching

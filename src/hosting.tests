@@ -1,17 +1,35 @@
 // Whole evenings with different hosts, to check that what the host does makes a difference.
 import ./evening
-import ./floor { Piece }
+import ./floor { Piece, Placement }
 import ./grid { Cell }
 import ./guests
+import ./hosts
+import ./model
 import ./party { Party }
 
-type Host = idle | deafening | hushing | softening | baking | attentive
+// The attentive host ignores the windows. The shutting one does all that she does, and shuts them
+// too.
+type Host = idle | deafening | hushing | softening | baking | attentive | shutting
 
 fn carry(edit state: Party, piece: Piece, to: Cell) {
   while state.floor.placement(piece).middle.x < to.x { state.host(:shift(piece, :right)) }
   while state.floor.placement(piece).middle.x > to.x { state.host(:shift(piece, :left)) }
   while state.floor.placement(piece).middle.y < to.y { state.host(:shift(piece, :down)) }
   while state.floor.placement(piece).middle.y > to.y { state.host(:shift(piece, :up)) }
+}
+
+// Keeps a racket's window shut from five minutes before it starts, and otherwise keeps the screen
+// by the sofa. If guests are in the way, that has to wait.
+fn mind_the_windows(edit state: Party, nook: Placement) {
+  due = state.schedule.rackets.first_where(racket => {
+    evening.minutes(-5) <= state.now - racket.starts < evening.minutes(40)
+  })
+
+  moves = hosts.screen_moves(state.floor, screen => {
+    if due is some(racket) { model.shuts(screen, racket.window) } else { screen == nook }
+  })
+
+  for move in moves { state.host(move) }
 }
 
 fn evening_with(host: Host, seed: u32) -> Party {
@@ -21,7 +39,7 @@ fn evening_with(host: Host, seed: u32) -> Party {
     :deafening => state.host(:louder)
     :softening => state.host(:softer)
     :hushing => for _ in 0..2 { state.host(:softer) }
-    :attentive => {
+    :attentive | :shutting => {
       state.host(:softer)
       carry(edit state, :band, Cell { x: 24, y: 1 })
       carry(edit state, :sofa, Cell { x: 5, y: 5 })
@@ -31,8 +49,13 @@ fn evening_with(host: Host, seed: u32) -> Party {
     }
   }
 
+  if host == :shutting { state.host(:shift(:buffet, :left)) }
+  nook = state.floor.placement(:screen)
   while not state.is_over() {
-    if host is :attentive | :baking and state.now > 0 and state.now % evening.minutes(70) == 0 {
+    if host == :shutting { mind_the_windows(edit state, nook) }
+    if host is :attentive | :shutting | :baking
+        and state.now > 0
+        and state.now % evening.minutes(70) == 0 {
       state.host(:cake) catch :cake_already_out {}
     }
 
@@ -54,16 +77,22 @@ fn record_of(host: Host, evenings: u32) -> (Int, Int) {
   (handshakes, found)
 }
 
-// Over 1,000 evenings, an attentive host brought them together in 79% and an idle one in 17%. A
-// much smaller sample than these would fail by chance after any change to the tuning.
-test "an attentive host usually brings the two hobbyists together" {
-  set_time_limit(120s)
-  expect record_of(:attentive, 48).1 >= 28
+// Over 1,000 evenings, a host who shut the windows brought them together in 73%, one who ignored
+// them in 46% and an idle one in 4%. A much smaller sample than this would fail by chance after
+// any change to the tuning.
+const sample: u32 = 200
+
+test "a host who shuts the windows usually brings the two hobbyists together, and one who ignores them does clearly worse" {
+  set_time_limit(900s)
+  (_, with_shutting) = record_of(:shutting, sample)
+  (_, without) = record_of(:attentive, sample)
+  expect 100 * with_shutting >= 60 * sample
+  expect 100 * (with_shutting - without) >= 15 * sample
 }
 
 test "an idle host seldom does" {
-  set_time_limit(300s)
-  expect record_of(:idle, 144).1 <= 144 / 4
+  set_time_limit(450s)
+  expect record_of(:idle, sample).1 <= sample / 4
 }
 
 test "soft music is better for introductions than none, or than loud music" {

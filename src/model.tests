@@ -5,6 +5,7 @@ import ./floor { Piece, Placement }
 import ./grid { Cell }
 import ./party { Party }
 import ./sound { Hearing }
+import ./windows { Window }
 
 // Which side of the line from a to b the point is on, as -1, 0 or 1.
 fn side(a: (Int, Int), b: (Int, Int), point: (Int, Int)) -> Int {
@@ -27,10 +28,43 @@ pub fn heard(power: F64, from: Cell, to: Cell, screen: Placement) -> F64 {
   if is_screened(screen, from, to) { in_the_open / 4.0 } else { in_the_open }
 }
 
-// The noise at a cell from the band, and from every group but the one at `spot`.
-pub fn noise(state: Party, spot: Cell, cell: Cell) -> F64 {
+pub table inside(window: Window) -> Cell {
+  :top_left     => Cell { x: 8, y: 0 }
+  :top_right    => Cell { x: 18, y: 0 }
+  :bottom_left  => Cell { x: 8, y: 14 }
+  :bottom_right => Cell { x: 18, y: 14 }
+  :left         => Cell { x: 0, y: 5 }
+  :right        => Cell { x: 26, y: 7 }
+}
+
+// The screen has to be parallel to the wall, one cell from it, and to reach across the window.
+pub fn shuts(screen: Placement, window: Window) -> Bool {
+  cell = inside(window)
+  (dx, dy) = ((screen.middle.x - cell.x).abs(), (screen.middle.y - cell.y).abs())
+  if cell.x is 0 | 26 {
+    screen.is_upright and dx == 1 and dy <= 2
+  } else {
+    not screen.is_upright and dy == 1 and dx <= 2
+  }
+}
+
+// The noise at a cell from the band, and from each racket that's on and isn't shut out.
+fn noise_without_talk(state: Party, cell: Cell) -> F64 {
   screen = state.floor.placement(:screen)
   var total = heard(state.volume.power, state.floor.placement(:band).middle, cell, screen)
+  for racket in state.schedule.rackets {
+    if 0 <= state.now - racket.starts < 240 and not shuts(screen, racket.window) {
+      total += heard(110.0, inside(racket.window), cell, screen)
+    }
+  }
+
+  total
+}
+
+// The same, with every group but the one at `spot`.
+pub fn noise(state: Party, spot: Cell, cell: Cell) -> F64 {
+  screen = state.floor.placement(:screen)
+  var total = noise_without_talk(state, cell)
   for other, talk in state.conversations {
     if other != spot and state.minds.count(mind => mind.activity == :talking(other)) >= 2 {
       total += heard(talk.voice.power, other, cell, screen)
@@ -47,12 +81,12 @@ pub fn hearing(state: Party, spot: Cell, cell: Cell, members: Int) -> Hearing {
   if din > 36.0 { :drowned } else if din > 12.0 { :strained } else { :easy }
 }
 
-// Whether the buffet is too noisy for anyone to go for cake. The band counts, and so does each
-// group whose middle is more than two steps from the buffet's.
+// Whether the buffet is too noisy for anyone to go for cake. The band and the rackets count, and so
+// does each group whose middle is more than two steps from the buffet's.
 pub fn is_too_noisy_for_cake(state: Party) -> Bool {
   screen = state.floor.placement(:screen)
   buffet = state.floor.placement(:buffet).middle
-  var total = heard(state.volume.power, state.floor.placement(:band).middle, buffet, screen)
+  var total = noise_without_talk(state, buffet)
   for spot, talk in state.conversations {
     is_far = (spot.x - buffet.x).abs() > 2 or (spot.y - buffet.y).abs() > 2
     if is_far and state.minds.count(mind => mind.activity == :talking(spot)) >= 2 {

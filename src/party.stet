@@ -11,6 +11,7 @@ import ./manners { Complaint, Impression }
 import ./rackets { Racket, Schedule }
 import ./routes
 import ./sound { Hearing, Soundscape, Source, Voice, Volume }
+import ./windows { Window }
 
 // All that the host can do.
 pub type Move = shift(Piece, Direction) | turn(Piece) | louder | softer | cake
@@ -122,14 +123,51 @@ fn Party.report(edit self, event: Event) { @news.push(News { time: @now, event }
 
 pub fn Party.is_over(self) -> Bool { @now == midnight }
 
+pub fn Party.is_shut(self, window: Window) -> Bool { window.is_shut_by(@floor.placement(:screen)) }
+
+// The racket that's going on outside, shut out or not.
+fn Party.racket_outside(self) -> Racket? {
+  racket = try @schedule.current(@now)
+  if @now >= racket.starts { racket } else { none }
+}
+
+spec fn Party.is_heard(self, racket: Racket) -> Bool {
+  racket.starts <= @now < racket.starts + 40 * 6
+    and not racket.window.is_shut_by(@floor.placement(:screen))
+}
+
 pub fn Party.soundscape(self) -> Soundscape {
+  // A racket is heard just during its forty minutes, while its window isn't shut. It's then as loud
+  // as a lively band at that window.
+  claim (result.racket is not none) == @schedule.rackets.any(racket => @is_heard(racket))
+  claim every racket in @schedule.rackets {
+    if @is_heard(racket) {
+      identical(result.racket, Source { cell: racket.window.cell, power: Volume.lively.power })
+    }
+  }
+
+  // No racket takes the host by surprise.
+  claim if result.racket is some(source) {
+    @news.any(
+      news => news.event is :racket_coming(racket)
+        and racket.window.cell == source.cell
+        and @now - news.time >= 10 * 6
+    )
+  }
+
   band = Source { cell: @floor.placement(:band).middle, power: @volume.power }
   var groups = List<Source>()
   for spot, talk in @conversations {
     if @members(spot).size >= 2 { groups.push(Source { cell: spot, power: talk.voice.power }) }
   }
 
-  Soundscape { band, groups, screen: @floor.area(:screen) }
+  racket = if @racket_outside() is some(outside) and not @is_shut(outside.window) {
+    Source { cell: outside.window.cell, power: Volume.lively.power }
+  } else {
+    none
+  }
+
+  Soundscape { band, racket, groups, screen: @floor.area(:screen) }
 }
 
 // Lets one tick go by.

@@ -22,9 +22,6 @@ pub data Racket { window: Window, cause: Cause, starts: Tick }
 pub fn Racket.warned(self) -> Int { @starts - minutes(minutes_of_warning) }
 pub fn Racket.ends(self) -> Int { @starts + minutes(minutes_long) }
 
-// Whether it's going on outside, shut out or not.
-pub fn Racket.is_on(self, now: Tick) -> Bool { @starts <= now < @ends() }
-
 pub type Schedule { pub readonly rackets: [Racket; count] }
   // They start on a whole minute, in 8:40–8:55, 9:50–10:05 and 11:00–11:15.
   claim every racket in @rackets { racket.starts % 6 == 0 }

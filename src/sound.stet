@@ -15,9 +15,9 @@ pub fn Volume.softer(self) -> Volume? { Volume.all.get(Int(self) - 1) }
 
 pub data Source { cell: Cell, power: F64 }
 
-// Everything that's making a noise at one moment. The band is kept apart from the groups, since
-// the host can put it down on the very cell that a group stands around.
-pub data Soundscape { band: Source, groups: List<Source>, screen: Area }
+// Everything that's making a noise at one moment. The band and the racket are kept apart from the
+// groups, since they're noise wherever they are, even on the very cell that a group stands around.
+pub data Soundscape { band: Source, racket: Source? = none, groups: List<Source>, screen: Area }
 
 // The share of a sound that gets past the screen.
 const through_screen = 0.25
@@ -26,6 +26,7 @@ const through_screen = 0.25
 // guest is listening to isn't noise to her.
 pub fn Soundscape.noise_at(self, cell: Cell, except: Cell? = none) -> F64 {
   var total = @noise_from(@band, cell)
+  if @racket is some(racket) { total += @noise_from(racket, cell) }
   for group in @groups {
     if group.cell != except { total += @noise_from(group, cell) }
   }
