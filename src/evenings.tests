@@ -404,12 +404,10 @@ test "guests behave all evening while the host shuts and opens the windows" {
   var ticks_shut = 0
   _ = play(u32(each(0..3)), state => {
     racket = state.schedule.current(state.now) else return [:softer]
-    if state.is_shut(racket.window) { ticks_shut += 1 }
+    is_shut = model.shuts(state.floor.placement(:screen), racket.window)
+    if is_shut { ticks_shut += 1 }
     if state.now % 20 != 0 { return [] }
-    hosts.screen_moves(
-      state.floor,
-      screen => model.shuts(screen, racket.window) != state.is_shut(racket.window),
-    )
+    hosts.screen_moves(state.floor, screen => model.shuts(screen, racket.window) != is_shut)
   })
 
   expect ticks_shut > evening.minutes(30)

@@ -7,7 +7,9 @@ import ./grid { Cell }
 import ./guests { GuestId }
 import ./palette
 import ./party { Party }
+import ./rackets { Status }
 import ./sound { Soundscape }
+import ./windows { Window }
 
 // How many of the terminal's columns and rows one cell of the floor takes up.
 pub data Scale { columns: Int, rows: Int }
@@ -27,9 +29,18 @@ pub fn Scale.hall_columns(self) -> Int { grid.width * @columns + 2 }
 pub fn Scale.hall_rows(self) -> Int { grid.height * @rows + 2 }
 
 const wall_style = Style { color: :rgb(150, 130, 110) }
+const glass_style = Style { color: :rgb(150, 190, 220) }
 
 pub fn draw(edit frame: Frame, scale: Scale, app: App) {
   draw_walls(edit frame, scale)
+  for window in Window.all {
+    draw_window(edit frame, scale, window, if window.is_upright() { "║" } else { "═" }, glass_style)
+  }
+
+  if app.party.racket() is some((racket, status)) {
+    draw_racket(edit frame, scale, racket.window, status)
+  }
+
   scape = app.party.soundscape()
   for cell in grid.cells { draw_floor(edit frame, scale, cell, din_at(scape, cell)) }
   for spot, _ in app.party.conversations { draw_conversation(edit frame, scale, app.party, spot) }
@@ -188,5 +199,41 @@ fn draw_walls(edit frame: Frame, scale: Scale) {
     is_doorway = (row - 1) / scale.rows == grid.door.y
     frame.put(0, row, if is_doorway { "»" } else { "│" }, wall_style)
     frame.put(right, row, "│", wall_style)
+  }
+}
+
+// The column and row at which a window begins in its wall.
+fn window_corner(scale: Scale, window: Window) -> (Int, Int) {
+  (column, row) = (1 + window.cell.x * scale.columns, 1 + window.cell.y * scale.rows)
+  match window.outward {
+    :left => (0, row)
+    :right => (scale.hall_columns() - 1, row)
+    :up => (column, 0)
+    :down => (column, scale.hall_rows() - 1)
+  }
+}
+
+// Fills the stretch of wall beside the window's cell with a mark.
+fn draw_window(edit frame: Frame, scale: Scale, window: Window, mark: Str, style: Style) {
+  (column, row) = window_corner(scale, window)
+  if window.is_upright() {
+    for down in 0..scale.rows { frame.put(column, row + down, mark, style) }
+  } else {
+    frame.put(column, row, mark.repeat(scale.columns), style)
+  }
+}
+
+// A window can be as small as one character, so arrows point at it from both sides.
+fn draw_racket(edit frame: Frame, scale: Scale, window: Window, status: Status) {
+  style = palette.racket(status)
+  draw_window(edit frame, scale, window, palette.racket_mark(status), style)
+  (column, row) = window_corner(scale, window)
+  arrow = Style { ..style, reverse: false }
+  if window.is_upright() {
+    frame.put(column, row - 1, "▼", arrow)
+    frame.put(column, row + scale.rows, "▲", arrow)
+  } else {
+    frame.put(column - 1, row, "►", arrow)
+    frame.put(column + scale.columns, row, "◄", arrow)
   }
 }

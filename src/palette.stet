@@ -2,6 +2,7 @@
 import extra/tui { Color, Style }
 import ./floor { Piece }
 import ./guests { Topic }
+import ./rackets { Status }
 import ./sound { Voice }
 
 pub const white = Color.rgb(255, 255, 255)
@@ -41,4 +42,23 @@ pub table voice_mark(voice: Voice) -> Str {
   :chatting  => "~~"
   :raised    => "!"
   :shouting  => "!!"
+}
+
+pub table racket_mark(status: Status) -> Str {
+  :coming          => "?"
+  :coming_but_shut => "+"
+  :heard           => "!"
+  :shut_out        => "x"
+}
+
+// This is reversed, so that it stands out on a terminal with no colors too.
+pub fn racket(status: Status) -> Style {
+  color: Color = match status {
+    :coming => :rgb(255, 215, 90)
+    :coming_but_shut => :rgb(130, 200, 255)
+    :heard => :rgb(255, 100, 90)
+    :shut_out => :rgb(110, 220, 140)
+  }
+
+  Style { color, bold: true, reverse: true }
 }

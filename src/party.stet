@@ -8,10 +8,9 @@ import ./floor { Area, Floor, Piece }
 import ./grid { Cell, Direction }
 import ./guests { Guest, GuestId, GuestList, Topic }
 import ./manners { Complaint, Impression }
-import ./rackets { Racket, Schedule }
+import ./rackets { Racket, Schedule, Status }
 import ./routes
 import ./sound { Hearing, Soundscape, Source, Voice, Volume }
-import ./windows { Window }
 
 // All that the host can do.
 pub type Move = shift(Piece, Direction) | turn(Piece) | louder | softer | cake
@@ -123,12 +122,10 @@ fn Party.report(edit self, event: Event) { @news.push(News { time: @now, event }
 
 pub fn Party.is_over(self) -> Bool { @now == midnight }
 
-pub fn Party.is_shut(self, window: Window) -> Bool { window.is_shut_by(@floor.placement(:screen)) }
-
-// The racket that's going on outside, shut out or not.
-fn Party.racket_outside(self) -> Racket? {
+// Returns the racket that has been warned of and hasn't ended, and how things stand with it.
+pub fn Party.racket(self) -> (Racket, Status)? {
   racket = try @schedule.current(@now)
-  if @now >= racket.starts { racket } else { none }
+  (racket, racket.status(@now, @floor.placement(:screen)))
 }
 
 spec fn Party.is_heard(self, racket: Racket) -> Bool {
@@ -161,7 +158,7 @@ pub fn Party.soundscape(self) -> Soundscape {
     if @members(spot).size >= 2 { groups.push(Source { cell: spot, power: talk.voice.power }) }
   }
 
-  racket = if @racket_outside() is some(outside) and not @is_shut(outside.window) {
+  racket = if @racket() is some((outside, :heard)) {
     Source { cell: outside.window.cell, power: Volume.lively.power }
   } else {
     none

@@ -1,6 +1,7 @@
 import ./floor { Placement }
 import ./hosts
 import ./model
+import ./windows { Window }
 
 fn Party.run_until(edit self, time: Tick) {
   while @now < time { @tick() }
@@ -704,11 +705,17 @@ test "nobody dances in the doorway, even if the band is beside it" {
   }
 }
 
-// Returns an empty party with a silent band, at which a racket has just started at this window.
-fn party_with_racket(window: Window) -> Party {
+// Returns an empty party with a silent band, whose first racket will be at this window.
+pub fn party_before_racket(window: Window) -> Party {
   var party = empty_party(), seed: u32 = 0
   while Schedule.new(seed).rackets[0].window != window { seed += 1 }
   party.schedule = Schedule.new(seed)
+  party
+}
+
+// The same, once that racket has started.
+fn party_with_racket(window: Window) -> Party {
+  var party = party_before_racket(window)
   party.run_until(party.schedule.rackets[0].starts)
   party
 }

@@ -2,6 +2,7 @@
 import arrays
 import random
 import ./evening { Tick, minutes }
+import ./floor { Placement }
 import ./windows { Window }
 
 pub const count = 3
@@ -21,6 +22,18 @@ pub data Racket { window: Window, cause: Cause, starts: Tick }
 
 pub fn Racket.warned(self) -> Int { @starts - minutes(minutes_of_warning) }
 pub fn Racket.ends(self) -> Int { @starts + minutes(minutes_long) }
+
+// How things stand with a racket, from its warning to its end.
+pub type Status = coming | coming_but_shut | heard | shut_out
+
+pub fn Racket.status(self, now: Tick, screen: Placement) -> Status {
+  is_shut = @window.is_shut_by(screen)
+  if now < @starts {
+    if is_shut { :coming_but_shut } else { :coming }
+  } else {
+    if is_shut { :shut_out } else { :heard }
+  }
+}
 
 pub type Schedule { pub readonly rackets: [Racket; count] }
   // They start on a whole minute, in 8:40–8:55, 9:50–10:05 and 11:00–11:15.

@@ -2,8 +2,10 @@
 import ./chart
 import ./grid
 import ./guests
+import ./hosts
 import ./model
 import ./party
+import ./windows { Window }
 
 type Player { app: App, session: ui.Session }
 
@@ -61,7 +63,8 @@ test "the party waits while the window is too small" {
 
 test "the hall grows with the window" {
   var player = Player.new((140, 40))
-  expect player.screen().contains("╭" + "─".repeat(108) + "╮")
+  expect player.screen()
+    .contains("╭" + [32, 36, 32].map(size => "─".repeat(size)).join("════") + "╮")
 }
 
 test "a digit picks a piece up, and the arrows or hjkl move it" {
@@ -408,11 +411,11 @@ test "the dancing stops within a minute of the band going soft, and doesn't star
   expect player.dancers_until_midnight().is_empty()
 }
 
-// One window for each size of the hall.
-const windows = [(80, 24), (107, 24), (107, 39), (134, 39)]
+// One terminal for each size of the hall.
+const terminals = [(80, 24), (107, 24), (107, 39), (134, 39)]
 
 test "the sofa's name is whole or not there, wherever guests sit on it" {
-  size = each(windows)
+  size = each(terminals)
   scale = hall_view.scale_within(size.0 - side_columns, size.1 - other_rows) else panic("it fits")
   var player = Player.new(size)
   empty = player.press(each("1", "2", "r"))
@@ -437,7 +440,7 @@ fn Player.run_to(edit self, time: Str) -> Text {
 }
 
 test "the news warns of a racket ten minutes ahead, and tells of its start and end, shut out or not" {
-  var player = Player.new(each(windows), seed: racket_seed)
+  var player = Player.new(each(terminals), seed: racket_seed)
   _ = player.press(each("", "4hh"))
   cause = player.app.party.schedule.rackets[0].cause.words
   before = player.run_until(state => state.now == evening.minutes(37) - 1)
@@ -446,6 +449,79 @@ test "the news warns of a racket ten minutes ahead, and tells of its start and e
     .contains("8:37 Warning: {cause} at the bottom right window, from 8:47.")
   expect player.run_to("8:47").contains("8:47 The {cause} start outside the bottom right window.")
   expect player.run_to("9:27").contains("9:27 The {cause} stop outside the bottom right window.")
+}
+
+// Returns what's drawn in the wall beside a window's cell.
+fn drawn_in_wall(screen: Str, scale: Scale, window: Window) -> Text {
+  cell = model.inside(window)
+  lines = screen.lines()[1..][..scale.hall_rows()].map(line => line.char_list())
+  chars = match cell {
+    grid.Cell { x: 0 | 26, y } => {
+      column = if cell.x == 0 { 0 } else { scale.hall_columns() - 1 }
+      lines[1 + y * scale.rows..][..scale.rows].map(line => line[column])
+    }
+    grid.Cell { x, y } =>
+      copy lines[if y == 0 { 0 } else { lines.size - 1 }][1 + x * scale.columns..][..scale.columns]
+  }
+
+  Set.of(chars).keys().map(char => "{char}").join("")
+}
+
+// Checks that this window is filled with a mark, or is plain if there's none, and that the rest
+// are.
+fn Player.expect_window(edit self, size: (Int, Int), marked: Window, mark: Str?) {
+  scale = hall_view.scale_within(size.0 - side_columns, size.1 - other_rows) else panic("it fits")
+  screen = @screen()
+  for window in Window.all {
+    plain = if window is :left | :right { "║" } else { "═" }
+    expect drawn_in_wall(screen, scale, window)
+      == if window == marked { mark else plain } else { plain }
+  }
+
+  expect screen.char_list().count(char => char is '►' | '◄' | '▼' | '▲')
+    == if mark is none { 0 } else { 2 }
+}
+
+// Returns a player whose first racket is at this window. No guests will get in the screen's way,
+// and the buffet has been moved out of it.
+fn player_with_racket(size: (Int, Int), window: Window) -> Player {
+  var player = Player.new(size)
+  player.app.party = party.party_before_racket(window)
+  _ = player.press("2h")
+  player
+}
+
+// Carries the screen to shut a window, or to open it.
+fn Player.set_shut(edit self, window: Window, is_shut: Bool) -> Text {
+  for move in hosts.screen_moves(
+    @app.party.floor,
+    screen => model.shuts(screen, window) == is_shut,
+  ) {
+    @app.host(move)
+  }
+
+  expect model.shuts(@app.party.floor.placement(:screen), window) == is_shut
+  @screen()
+}
+
+test "a window looks like the others, but from its racket's warning to its end" {
+  (size, window) = (each(terminals), each(Window.all))
+  var player = player_with_racket(size, window)
+  starts = player.app.party.schedule.rackets[0].starts
+  for (ticks, open, shut) in [
+    (-61, none, none),
+    (-60, some("?"), some("+")),
+    (-1, "?", "+"),
+    (0, "!", "x"),
+    (239, "!", "x"),
+    (240, none, none),
+  ] {
+    _ = player.run_until(state => state.now == starts + ticks)
+    _ = player.set_shut(window, false)
+    player.expect_window(size, window, open)
+    _ = player.set_shut(window, true)
+    player.expect_window(size, window, shut)
+  }
 }
 
 // With seed 4, Mae is the first to arrive, and heads for the band. This watches her come in.
@@ -472,7 +548,7 @@ fn Player.expect_dancing(edit self, size: (Int, Int), is_dancing: Bool) {
 }
 
 test "a guest is going to dance, with no ♪, until she reaches the dance floor" {
-  size = each(windows)
+  size = each(terminals)
   var player = player_watching_mae(size)
   mae = player.app.watched
   expect player.screen().contains("8:00") and player.app.party.place(mae) == grid.door
@@ -492,7 +568,7 @@ test "a guest in the doorway is only going to dance, even if the band is beside 
 }
 
 test "a dancer is at once going to dance if the band is carried off during a pause" {
-  size = each(windows)
+  size = each(terminals)
   var player = player_watching_mae(size)
   mae = player.app.watched
   _ = player.run_until(state => state.is_dancing(mae))
