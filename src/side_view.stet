@@ -1,16 +1,22 @@
 // The column beside the hall.
 import extra/term_ui as ui
-import extra/tui { Run }
+import extra/tui { Run, Style }
 import ./app { App }
 import ./chart
+import ./evening
 import ./guests { GuestId }
 import ./manners
 import ./palette
 import ./party { Party }
+import ./rackets { Racket, Status }
 
-pub fn show(state: App) {
-  ui.column(width: :fill, gap: 1, padding: (1, 0), () => {
+pub fn show(state: App, is_low: Bool) {
+  // Beside a low hall, a racket's two rows take the place of the gaps, and not of conversations.
+  current = state.party.racket()
+  gap = if is_low and current is not none { 0 } else { 1 }
+  ui.column(width: :fill, gap: gap, padding: (1, 0), () => {
     ui.column(() => pair_progress(state.party))
+    if current is some((racket, status)) { ui.column(() => racket_notice(racket, status)) }
     ui.column(height: :fixed(4), () => watched_guest(state.party, state.watched))
     ui.column(() => conversation_list(state.party))
   })
@@ -32,6 +38,20 @@ fn pair_progress(state: Party) {
   // A long chain only fits without its dashes.
   dash = Run { text: if links.size <= 11 { "-" } else { "" }, style: palette.dim }
   ui.styled_text(links.flat_map(id => [dash, initial(state, id)])[1..], wraps: false)
+}
+
+fn racket_notice(racket: Racket, status: Status) {
+  style = palette.racket(status)
+  ui.label("{palette.racket_mark(status)} {racket.window.words} window", style: style)
+  (starts, ends) = (evening.clock_face(racket.starts), evening.clock_face(racket.ends()))
+  words = match status {
+    :coming => "Coming at {starts}, open"
+    :coming_but_shut => "Coming at {starts}, shut"
+    :heard => "Heard until {ends}"
+    :shut_out => "Shut out until {ends}"
+  }
+
+  ui.label(words, style: Style { ..style, reverse: false })
 }
 
 fn watched_guest(state: Party, id: GuestId) {

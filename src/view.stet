@@ -55,7 +55,7 @@ fn show_party(edit app: App, scale: Scale) {
       :fill,
       (edit frame) => hall_view.draw(edit frame, scale, app),
     )
-    side_view.show(app)
+    side_view.show(app, is_low: scale.rows == 1)
   })
 
   news_view.show(app.party)

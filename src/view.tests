@@ -524,6 +524,60 @@ test "a window looks like the others, but from its racket's warning to its end" 
   }
 }
 
+// Returns the lines of the column beside the hall.
+fn side_column(screen: Str, size: (Int, Int)) -> List<Text> {
+  scale = hall_view.scale_within(size.0 - side_columns, size.1 - other_rows) else panic("it fits")
+  screen.lines()[1..][..scale.hall_rows()].map(line => {
+    copy line.char_list()[scale.hall_columns()..].map(char => "{char}").join("").trim()
+  })
+}
+
+// Returns the two lines that the side column has about a racket, if it has any.
+fn notice(screen: Str, size: (Int, Int)) -> Text? {
+  side = side_column(screen, size)
+  at = try side.find_where(line => line.contains("window"))
+  "{side[at]} / {side[at + 1]}"
+}
+
+test "the side column follows a racket from its warning to its end, even during a pause" {
+  size = each(terminals)
+  var player = Player.new(size, seed: racket_seed)
+  expect player.press(" 4").contains("paused")
+  expect notice(player.run_to("8:36"), size) is none
+  expect notice(player.run_to("8:37"), size) == "? bottom right window / Coming at 8:47, open"
+  expect player.app.party.soundscape().racket is none
+  expect notice(player.set_shut(:bottom_right, true), size)
+    == "+ bottom right window / Coming at 8:47, shut"
+  expect notice(player.run_to("8:47"), size) == "x bottom right window / Shut out until 9:27"
+  expect notice(player.set_shut(:bottom_right, false), size)
+    == "! bottom right window / Heard until 9:27"
+  expect notice(player.run_to("9:26"), size) == "! bottom right window / Heard until 9:27"
+  expect notice(player.run_to("9:27"), size) is none
+  expect player.app.party.soundscape().racket is none
+}
+
+test "the side column has room for each window's name, and for a late time" {
+  var player = player_with_racket((80, 24), each(Window.all))
+  for racket in copy player.app.party.schedule.rackets {
+    for (ticks, is_shut, words) in [
+      (-1, false, "Coming at {evening.clock_face(racket.starts)}, open"),
+      (0, true, "Shut out until {evening.clock_face(racket.starts + 240)}"),
+    ] {
+      _ = player.run_until(state => state.now == racket.starts + ticks)
+      shown = notice(player.set_shut(racket.window, is_shut), (80, 24)) else panic("it's shown")
+      expect shown[2..] == "{racket.window.name.replace("_", " ")} window / {words}"
+    }
+  }
+}
+
+test "a racket leaves the list of conversations all of its rows" {
+  var player = Player.new(seed: racket_seed)
+  for time in ["8:36", "8:37"] {
+    side = side_column(player.run_to(time), (80, 24))
+    expect side.find_where(line => guests.Topic.all.any(topic => line.starts_with(topic.name))) == 8
+  }
+}
+
 // With seed 4, Mae is the first to arrive, and heads for the band. This watches her come in.
 fn player_watching_mae(size: (Int, Int)) -> Player {
   var player = Player.new(size, seed: 4)
