@@ -8,6 +8,7 @@ import ./evening
 import ./guests { GuestId }
 import ./palette
 import ./party { Party }
+import ./rackets
 
 // The width of the names down the left, and of the whole grid with its totals.
 const name_columns = 5
@@ -29,7 +30,12 @@ const hour_colors: [Color; 4] = [
 ]
 
 pub fn show(state: App) {
-  ui.label(" Midnight: who met whom", style: palette.bold)
+  ui.row(padding: (1, 0), () => {
+    ui.label("Midnight: who met whom", style: palette.bold)
+    ui.spacer()
+    ui.label(racket_total(state.party))
+  })
+
   ui.row(height: :fixed(guests.count + 1), () => {
     ui.canvas(:fixed(grid_columns), :fill, (edit frame) => draw_grid(edit frame, state))
     ui.column(width: :at_most(word_columns), gap: 1, padding: (2, 0), () => {
@@ -106,6 +112,11 @@ fn summary(state: Party) -> Text {
   pairs = state.known.handshakes.size.with_noun("pair", "pairs")
   introductions = best.introductions.with_noun("introduction", "introductions")
   "{pairs} shook hands. {state.name(best.id)} made {introductions}."
+}
+
+fn racket_total(state: Party) -> Text {
+  minutes = state.ticks_shut_out / evening.ticks_per_minute
+  "You shut out the rackets for {minutes} of their {rackets.count * rackets.minutes_long} minutes."
 }
 
 fn legend() {

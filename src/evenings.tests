@@ -303,6 +303,11 @@ fn checked_tick(edit state: Party, edit walkouts: List<Walkout>) {
     if event is :split(leader, _) { step.check_split(leader) }
   }
 
+  expect state.ticks_shut_out - before.ticks_shut_out == before.schedule.rackets.count(racket => {
+    0 <= before.now - racket.starts < evening.minutes(40)
+      and model.shuts(before.floor.placement(:screen), racket.window)
+  })
+
   if state.now % evening.ticks_per_minute == 0 { check_hearing(state) }
 }
 
@@ -401,16 +406,14 @@ test "guests behave all evening while the host puts the band or the screen in th
 
 test "guests behave all evening while the host shuts and opens the windows" {
   set_time_limit(120s)
-  var ticks_shut = 0
-  _ = play(u32(each(0..3)), state => {
+  ended = play(u32(each(0..3)), state => {
     racket = state.schedule.current(state.now) else return [:softer]
     is_shut = model.shuts(state.floor.placement(:screen), racket.window)
-    if is_shut { ticks_shut += 1 }
     if state.now % 20 != 0 { return [] }
     hosts.screen_moves(state.floor, screen => model.shuts(screen, racket.window) != is_shut)
   })
 
-  expect ticks_shut > evening.minutes(30)
+  expect evening.minutes(30) < ended.ticks_shut_out < evening.minutes(90)
 }
 
 // The screen swings from one side of a group to the other, which once kept a guest from reaching

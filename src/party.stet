@@ -71,6 +71,8 @@ pub type Party {
   pub readonly conversations: Map<Cell, Conversation> = Map(),
   pub readonly known: Acquaintances,
   pub readonly news: List<News> = [],
+  // How many ticks have gone by with a racket on, and its window shut.
+  pub readonly ticks_shut_out: Size = 0,
   // When each guest last walked out of a group at each spot.
   walkouts: Map<(GuestId, Cell), Tick> = Map(),
   rng: Rng,
@@ -133,6 +135,12 @@ spec fn Party.is_heard(self, racket: Racket) -> Bool {
     and not racket.window.is_shut_by(@floor.placement(:screen))
 }
 
+spec fn Party.is_shutting_out(self) -> Bool {
+  @schedule.rackets.any(
+    racket => racket.starts <= @now < racket.starts + 40 * 6 and not @is_heard(racket)
+  )
+}
+
 pub fn Party.soundscape(self) -> Soundscape {
   // A racket is heard just during its forty minutes, while its window isn't shut. It's then as loud
   // as a lively band at that window.
@@ -191,6 +199,9 @@ pub fn Party.tick(edit self) {
   // Nor does when or where a racket comes.
   claim @schedule == old @schedule
 
+  // A tick counts as shut out just if a racket was on, and wasn't heard.
+  claim @ticks_shut_out - (old @ticks_shut_out) == if (old self).is_shutting_out() { 1 } else { 0 }
+
   // Nobody sets off for a group that she couldn't hear, whether by herself or in a split.
   claim before Party.begin(_, _, activity) {
     if activity is :joining(spot) { (old self).soundscape().is_audible(spot) }
@@ -222,6 +233,7 @@ pub fn Party.tick(edit self) {
   }
 
   if @is_over() { return }
+  if @racket() is some((_, :shut_out)) { @ticks_shut_out += 1 }
   scape = @soundscape()
   for id in 0..guests.count {
     invariant if @volume is :silent | :soft {

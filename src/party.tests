@@ -804,6 +804,8 @@ test "a step further from the wall, the screen only muffles a racket" {
   party.gather([4, 6], spot)
   expect party.hearing_at(spot, spot, party.soundscape()) == :easy
   expect party.hearing_at(spot, Cell { x: 1, y: 5 }, party.soundscape()) == :drowned
+  party.run_until(party.now + evening.minutes(40))
+  expect party.ticks_shut_out == 0
 }
 
 test "a racket keeps guests from the cake, until the buffet makes way for the screen" {

@@ -97,8 +97,9 @@ fn show_chart(edit app: App, columns: Int, rows: Int) {
   if pressed_direction() is some(direction) { app.move_cursor(direction) }
 
   // The chart and its key line go in the middle of any room that's to spare.
-  margins = (max(columns - chart_view.columns, 0) / 2, (rows - chart_view.rows - 1) / 2)
-  ui.column(padding: margins, () => {
+  width = min(columns, chart_view.columns)
+  (left, top) = ((columns - width) / 2, (rows - chart_view.rows - 1) / 2)
+  ui.column(width: :fixed(width + 2 * left), padding: (left, top), () => {
     chart_view.show(app)
     key_line([
       ("←↓↑→", "look around"),

@@ -578,6 +578,43 @@ test "a racket leaves the list of conversations all of its rows" {
   }
 }
 
+test "the screen shuts a racket out at once during a pause, and midnight counts the minutes" {
+  size = each(terminals)
+  scale = hall_view.scale_within(size.0 - side_columns, size.1 - other_rows) else panic("it fits")
+  by_the_window = grid.Cell { x: 17, y: 14 }
+  var player = Player.new(size, seed: racket_seed)
+  _ = player.press(" ")
+  expect not drawn_at(player.run_to("8:46"), scale, by_the_window).contains("#")
+  _ = player.run_to("8:57")
+  heard = player.press("4h")
+  expect heard.contains("Heard until 9:27") and drawn_at(heard, scale, by_the_window).contains("##")
+  shut = player.press("h")
+  expect player.app.party.floor.area(:screen).left == 18
+  expect shut.contains("Shut out until 9:27")
+    and not drawn_at(shut, scale, by_the_window).contains("#")
+  expect player.run_to("12:00").contains("You shut out the rackets for 30 of their 120 minutes")
+
+  // The same party has the same rackets, and its count starts again.
+  first = player.app.party.schedule
+  _ = player.press("a ")
+  expect player.run_to("12:00").contains("You shut out the rackets for 0 of their 120 minutes")
+  expect player.app.party.schedule == first
+}
+
+test "midnight rounds down the total, and not each racket's share" {
+  var player = player_with_racket((80, 24), :left)
+  (ticks, minutes) = each((1, 0), (3, 1), (5, 2), (239, 119), (240, 120))
+  for racket in copy player.app.party.schedule.rackets {
+    _ = player.set_shut(racket.window, true)
+    _ = player.run_until(state => state.now == racket.starts + ticks)
+    _ = player.set_shut(racket.window, false)
+    _ = player.run_until(state => state.now == racket.ends())
+  }
+
+  expect player.run_to("12:00")
+    .contains("You shut out the rackets for {minutes} of their 120 minutes.")
+}
+
 // With seed 4, Mae is the first to arrive, and heads for the band. This watches her come in.
 fn player_watching_mae(size: (Int, Int)) -> Player {
   var player = Player.new(size, seed: 4)
