@@ -10,7 +10,9 @@ const advice = [
   ("  sofa", "The shy settle here, if it's somewhere quiet."),
   ("  buffet", "Guests with cake linger here."),
   ("  band", "Makes noise, and draws the bold to dance."),
-  ("  screen", "Muffles the noise from behind it."),
+  ("  screen", "Muffles the noise from behind it. To shut a window"),
+  ("", "on a racket, stand it parallel to that wall, as"),
+  ("", "near as it goes, straight in front of the window."),
   ("- +", "Loud music drowns talk, but silence is awkward."),
   ("c", "Cake breaks the ice, and makes the shyest brave."),
   ("tab space f", "Watch a guest, pause, go faster."),

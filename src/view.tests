@@ -289,6 +289,23 @@ test "the party waits while the help is open" {
   expect player.wait(3s).contains("8:02")
 }
 
+test "the help fits the smallest screen, and says how to shut a window" {
+  var player = Player.new(seed: u32(each(0..20)))
+  screen = player.press("?")
+  for words in [
+    "You're the host",
+    "20 guests are coming",
+    "To shut a window",
+    "in front of the window.",
+    "open the doors",
+  ] {
+    expect screen.contains(words)
+  }
+
+  // The box is closed below the key line.
+  expect screen.contains("╰" + "─".repeat(66) + "╯") and not screen.contains("…")
+}
+
 test "q quits from every screen" {
   var player = Player.new(each((80, 24), (20, 5)))
   if each(false, true) { _ = player.run_until(state => state.is_over()) }
