@@ -13,8 +13,10 @@ const unwieldy = 6
 // The guests who are in the conversation now.
 pub fn Party.members(self, spot: Cell) -> List<GuestId> {
   claim every id: GuestId {
-    if @is_alone_at(id, spot) { result.size == 1 }
+    if @is_alone_at(id, spot) { result.size == 1 and result[0] == id }
   }
+
+  claim if result.size == 1 { @is_alone_at(result[0], spot) }
 
   guests.ids.filter(id => @minds[id].activity == :talking(spot))
 }

@@ -254,8 +254,7 @@ pub fn Party.tick(edit self) {
   @advance_clock()
 }
 
-// The news tells of a racket as soon as the clock shows its time, so a host who pauses then sees
-// it.
+// The news tells of a racket as soon as the clock shows its time, and not a tick later.
 fn Party.advance_clock(edit self) {
   @now += 1
   for racket in @schedule.rackets {
