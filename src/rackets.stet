@@ -1,6 +1,5 @@
 // The rackets outside the hall: when they come, and at which windows.
-import arrays
-import random
+import random { Rng }
 import ./evening { Tick, minutes }
 import ./floor { Placement }
 import ./windows { Window }
@@ -47,8 +46,9 @@ pub type Schedule { pub readonly rackets: [Racket; count] }
     every b in 0..a { @rackets[a].window != @rackets[b].window }
   }
 
-// In minutes after eight. Each racket may start up to a quarter of an hour later.
-const earliest_starts = [40, 110, 180]
+// Picks a whole minute, up to a quarter of an hour after `earliest`, which is in minutes after
+// eight.
+fn start_time(edit rng: Rng, earliest: Int) -> Tick { minutes(earliest + rng.between(0, 15)) }
 
 pub fn Schedule.new(seed: u32) -> Schedule {
   // This has a generator of its own, so that it takes no numbers from the guests'.
@@ -57,11 +57,11 @@ pub fn Schedule.new(seed: u32) -> Schedule {
   rng.shuffle(edit places)
   rng.shuffle(edit causes)
   Schedule {
-    rackets: arrays.map([0, 1, 2], at => Racket {
-      window: places[at],
-      cause: causes[at],
-      starts: minutes(earliest_starts[at] + rng.between(0, 15)),
-    }),
+    rackets: [
+      Racket { window: places[0], cause: causes[0], starts: start_time(edit rng, 40) },
+      Racket { window: places[1], cause: causes[1], starts: start_time(edit rng, 110) },
+      Racket { window: places[2], cause: causes[2], starts: start_time(edit rng, 180) },
+    ],
   }
 }
 
