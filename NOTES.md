@@ -1,7 +1,9 @@
 # Notes
 
 ## Open questions
-None.
+- What should `b` do when a guest is standing on a marked place? The ticket has every piece return, but
+  rules 5 and 6 say that she can't be moved or covered. For now that piece stays where it is, even the
+  sofa, and the others go back if they have room. The other choice is that nothing moves until all can.
 
 ## Rules that must always hold
 1. Each pair shakes hands at most once.
@@ -22,6 +24,9 @@ None.
     goes for cake.
 11. A racket is heard just during its forty minutes, while its window isn't shut, and always after ten
     minutes' warning. No move changes when or where it comes.
+12. `b` never takes a piece anywhere but to its marked place.
+13. Neither `m` nor `b` changes the volume or the cake.
+14. An evening in which `b` isn't pressed goes just as it would with no mark.
 
 ## Other rules
 - Friends arrive in twos during the first half hour, and nobody goes home early.
@@ -60,6 +65,12 @@ None.
   all. A guest may follow a split to a topic that she doesn't care for.
 - A piece is carried past whatever is in its way. The sofa is moved from under anyone sitting on it.
   No piece is put down on a guest, so the sofa can't be turned while its middle seat is taken.
+- `b` leaves a piece where it is if a guest is on its marked place, or if it would touch a piece that
+  has to stay. All the others go back. A piece that was left doesn't follow later without another `b`.
+- The bottom line says for two seconds that the layout is marked, that there's no mark, or which pieces
+  `b` had to leave. Another message, or another `m` or `b`, replaces that. The list of pieces also goes
+  at the host's next move, as a refusal does.
+- `m` and `b` work whenever carrying does. Neither makes news, or changes which piece the arrows move.
 - A piece can be put down in the middle of a group, which carries on around it. The band is as loud
   there as anywhere.
 - A cake has twelve slices, and the next can't come out until they've gone. A slice lasts twenty minutes.
@@ -97,4 +108,5 @@ None.
 - The chart is centered in a big terminal.
 - The host can still move things during a pause. The clock stops while the help is open or the
   window is too small.
-- On the chart, `n` starts the party with the next seed, and `a` with the same one.
+- On the chart, `n` starts the party with the next seed, and `a` with the same one. Either opens with
+  the usual layout, and keeps the mark. Quitting forgets it.
