@@ -56,8 +56,19 @@ fn Area.is_clear_of(self, other: Area) -> Bool {
     or other.bottom + 1 < @top
 }
 
+// Where each piece stands, and which way it's turned.
+pub type Layout { placements: [Placement; 4] }
+  // There's a gap all around each piece, though guests may be standing in it.
+  claim every piece: Piece { piece.area(@placements[Int(piece)]).is_clear_of_walls() }
+  claim every piece: Piece, other: Piece {
+    piece == other
+      or piece.area(@placements[Int(piece)]).is_clear_of(other.area(@placements[Int(other)]))
+  }
+
+pub fn Layout.placement(self, piece: Piece) -> Placement { @placements[Int(piece)] }
+
 pub type Floor {
-  placements: [Placement; 4],
+  pub readonly layout: Layout,
   // A guest has no place until she arrives.
   pub readonly places: [Cell?; guests.count] = [none; guests.count],
 }
@@ -67,30 +78,25 @@ pub type Floor {
   // Nobody is inside anything solid. The sofa isn't, since it's there to be sat on.
   claim every guest: GuestId, piece: Piece {
     if piece.is_solid and @places[guest] is some(cell) {
-      not piece.area(@placements[Int(piece)]).has(cell)
+      not piece.area(@layout.placement(piece)).has(cell)
     }
-  }
-
-  // There's a gap all around each piece, though guests may be standing in it.
-  claim every piece: Piece { piece.area(@placements[Int(piece)]).is_clear_of_walls() }
-  claim every piece: Piece, other: Piece {
-    piece == other
-      or piece.area(@placements[Int(piece)]).is_clear_of(other.area(@placements[Int(other)]))
   }
 
 // The hall as it was left by whoever hired it last, with the sofa right in front of the band.
 pub fn Floor.new() -> Floor {
   Floor {
-    placements: [
-      Placement { middle: Cell { x: 20, y: 6 } },
-      Placement { middle: Cell { x: 6, y: 2 } },
-      Placement { middle: Cell { x: 21, y: 2 } },
-      Placement { middle: Cell { x: 22, y: 13 } },
-    ],
+    layout: Layout {
+      placements: [
+        Placement { middle: Cell { x: 20, y: 6 } },
+        Placement { middle: Cell { x: 6, y: 2 } },
+        Placement { middle: Cell { x: 21, y: 2 } },
+        Placement { middle: Cell { x: 22, y: 13 } },
+      ],
+    },
   }
 }
 
-pub fn Floor.placement(self, piece: Piece) -> Placement { @placements[Int(piece)] }
+pub fn Floor.placement(self, piece: Piece) -> Placement { @layout.placement(piece) }
 
 pub fn Floor.area(self, piece: Piece) -> Area { piece.area(@placement(piece)) }
 
@@ -144,7 +150,7 @@ fn Floor.has_room(self, piece: Piece, placement: Placement) -> Bool {
 // Puts the piece there if there's room, and returns whether there was.
 fn Floor.place(edit self, piece: Piece, placement: Placement) -> Bool {
   if not @has_room(piece, placement) { return false }
-  @placements[Int(piece)] = placement
+  @layout.placements[Int(piece)] = placement
   true
 }
 
