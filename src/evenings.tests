@@ -373,6 +373,18 @@ test "guests behave all evening, however much the host meddles" {
   _ = play(seed, state => [moves[state.now % moves.size]])
 }
 
+test "guests behave all evening while the host keeps bringing back earlier layouts" {
+  set_time_limit(120s)
+  seed = u32(each(0..3))
+  var rng = random.new(seed), layouts = List<floor.Layout>()
+  moves = random_moves(edit rng)
+  _ = play(seed, state => {
+    layouts.push(state.floor.layout)
+    if state.now % 10 != 0 { return [moves[state.now % moves.size]] }
+    [:restore(layouts[rng.below(layouts.size)])]
+  })
+}
+
 // Returns moves that carry a piece toward the middle of a group, and now and then turn it.
 fn chase(state: Party, piece: Piece) -> List<Move> {
   middle = state.floor.placement(piece).middle

@@ -140,16 +140,19 @@ pub fn Floor.walk(edit self, guest: GuestId, to: Cell) -> Bool {
   true
 }
 
-fn Floor.has_room(self, piece: Piece, placement: Placement) -> Bool {
+// Whether a piece could be put down there, with the others standing as in `placements`.
+fn Floor.has_room(self, piece: Piece, placement: Placement, placements: [Placement; 4]) -> Bool {
   area = piece.area(placement)
   area.is_clear_of_walls()
-    and Piece.all.all(other => other == piece or area.is_clear_of(@area(other)))
+    and Piece.all.all(
+      other => other == piece or area.is_clear_of(other.area(placements[Int(other)]))
+    )
     and not @places.any(place => place is some(cell) and area.has(cell))
 }
 
 // Puts the piece there if there's room, and returns whether there was.
 fn Floor.place(edit self, piece: Piece, placement: Placement) -> Bool {
-  if not @has_room(piece, placement) { return false }
+  if not @has_room(piece, placement, @layout.placements) { return false }
   @layout.placements[Int(piece)] = placement
   true
 }
@@ -170,4 +173,19 @@ pub fn Floor.shift(edit self, piece: Piece, direction: Direction) -> Bool {
 pub fn Floor.turn(edit self, piece: Piece) -> Bool {
   placement = @placement(piece)
   @place(piece, Placement { ..placement, is_upright: not placement.is_upright })
+}
+
+// Takes the pieces to their places in `mark`, all at once. One that has no room there stays where
+// it is, which may in turn leave no room for another.
+pub fn Floor.restore(edit self, mark: Layout) {
+  var plan = mark.placements
+  while @first_without_room(plan) is some(piece) { plan[Int(piece)] = @placement(piece) }
+  @layout = Layout { placements: plan }
+}
+
+// Returns a piece that the plan would move to where there's no room for it.
+fn Floor.first_without_room(self, plan: [Placement; 4]) -> Piece? {
+  Piece.all.first_where(piece => {
+    plan[Int(piece)] != @placement(piece) and not @has_room(piece, plan[Int(piece)], plan)
+  })
 }

@@ -4,7 +4,7 @@ part conversations, mingling, treats
 import random { Rng }
 import ./acquaintances { Acquaintances, Handshake }
 import ./evening { Tick, midnight }
-import ./floor { Area, Floor, Piece }
+import ./floor { Area, Floor, Layout, Piece }
 import ./grid { Cell, Direction }
 import ./guests { Guest, GuestId, GuestList, Topic }
 import ./manners { Complaint, Impression }
@@ -13,7 +13,7 @@ import ./routes
 import ./sound { Hearing, Soundscape, Source, Voice, Volume }
 
 // All that the host can do.
-pub type Move = shift(Piece, Direction) | turn(Piece) | louder | softer | cake
+pub type Move = shift(Piece, Direction) | turn(Piece) | restore(Layout) | louder | softer | cake
 
 pub table Refusal  | message: Str {
   no_room          | "There's no room for it there."
@@ -288,20 +288,26 @@ pub fn Party.host(edit self, move: Move) fails Refusal {
   claim if fails { identical(self, old self) }
   claim if old @now == midnight { fails }
 
-  // Until then, the volume and the cake are only refused for a reason.
+  // Until then, the volume and the cake are only refused for a reason, and a layout never is.
   claim if old @now < midnight {
     match move {
       :louder => fails == (old @volume == :deafening)
       :softer => fails == (old @volume == :silent)
       :cake => fails == (old @buffet.slices > 0 or old @buffet.cakes == 0)
+      :restore(_) => succeeds
       :shift(_, _) | :turn(_) => true
     }
   }
 
-  // Each move changes only what it's about.
+  // Each move changes only what it's about. A piece that's brought back goes nowhere but to its
+  // mark.
   claim every piece: Piece {
     if @floor.placement(piece) != old @floor.placement(piece) {
-      move is :shift(moved, _) | :turn(moved) and moved == piece
+      match move {
+        :shift(moved, _) | :turn(moved) => moved == piece
+        :restore(mark) => @floor.placement(piece) == mark.placement(piece)
+        :louder | :softer | :cake => false
+      }
     }
   }
 
@@ -323,6 +329,7 @@ pub fn Party.host(edit self, move: Move) fails Refusal {
   match move {
     :shift(piece, direction) => if not @floor.shift(piece, direction) { fail Refusal.no_room }
     :turn(piece) => if not @floor.turn(piece) { fail Refusal.no_room }
+    :restore(mark) => @floor.restore(mark)
     :louder => @volume = @volume.louder() else fail Refusal.loudest
     :softer => @volume = @volume.softer() else fail Refusal.softest
     :cake => {
