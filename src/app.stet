@@ -1,15 +1,24 @@
 // The state of the interface: the party, and how the host is watching it.
-import ./floor { Piece }
+import ./floor { Layout, Piece }
 import ./grid { Direction }
 import ./guests { GuestId }
 import ./party { Move, Party, Refusal }
+
+// What the bottom line says for a moment, in place of the keys.
+pub type Notice =
+  | refused(Refusal)  // why the host's last move came to nothing
+  | marked
+  | no_mark
+  | left_behind(List<Piece>)  // those that had no room at their marked places
 
 pub type App {
   pub readonly seed: u32,
   pub party: Party,
   pub readonly cursor: (GuestId, GuestId),  // a row and a column of the chart
   pub held: Piece = :sofa,                  // the piece that the arrows move
-  pub refusal: Refusal? = none,             // why the host's last move came to nothing
+  pub readonly mark: Layout? = none,
+  pub notice: Notice? = none,
+  pub readonly announcements: Size = 0,  // counted so that a repeated one gets its full time
   pub readonly watched: GuestId = guests.shyest,
   pub is_reading_help: Bool = true,
   pub is_paused: Bool = false,
@@ -45,6 +54,25 @@ pub fn App.tick_period(self) -> Duration {
 }
 
 pub fn App.host(edit self, move: Move) {
-  @refusal = none
-  @party.host(move) catch refusal { @refusal = refusal }
+  // A move may make these untrue.
+  if @notice is some(:refused(_) | :left_behind(_)) { @notice = none }
+  @party.host(move) catch refusal { @notice = :refused(refusal) }
+}
+
+fn App.announce(edit self, take notice: Notice) {
+  @notice = notice
+  @announcements += 1
+}
+
+pub fn App.mark_layout(edit self) {
+  @mark = @party.floor.layout
+  @announce(:marked)
+}
+
+pub fn App.bring_back(edit self) {
+  mark = @mark else return @announce(:no_mark)
+  @notice = none
+  @party.host(:restore(mark)) catch refusal { return @announce(:refused(refusal)) }
+  away = Piece.all.filter(piece => @party.floor.placement(piece) != mark.placement(piece))
+  if not away.is_empty() { @announce(:left_behind(away)) }
 }

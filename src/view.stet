@@ -1,7 +1,7 @@
 // What the screen shows, and what each key does.
 import extra/term_ui as ui
 import extra/tui { Key, Run, Style }
-import ./app { App }
+import ./app { App, Notice }
 import ./chart_view
 import ./evening
 import ./floor { Piece }
@@ -60,9 +60,14 @@ fn show_party(edit app: App, scale: Scale) {
 
   news_view.show(app.party)
   piece_line(app)
-  if app.refusal is some(refusal) {
-    ui.label(" {refusal.message}", style: Style { color: :red, bold: true })
-    if ui.after(refusal.name, 2s) { app.refusal = none }
+  if app.notice is some(notice) {
+    words = notice_words(notice)
+    ui.label(" {words}", style: Style {
+      color: if notice == :marked { :green } else { :red },
+      bold: true,
+    })
+
+    if ui.after("{app.announcements} {words}", 2s) { app.notice = none }
   } else {
     cake = "cake ({app.party.buffet.cakes} left)"
     key_line([
@@ -76,6 +81,18 @@ fn show_party(edit app: App, scale: Scale) {
   }
 
   if app.is_reading_help { help_dialog(edit app) }
+}
+
+fn notice_words(notice: Notice) -> Text {
+  match notice {
+    :refused(refusal) => refusal.message
+    :marked => "Layout marked. b brings it back."
+    :no_mark => "Press m to mark a layout first."
+    :left_behind(pieces) => {
+      names = pieces.map(piece => copy piece.name).join(", ")
+      "Someone is in the way. Not back yet: {names}. Try b again."
+    }
+  }
 }
 
 fn help_dialog(edit app: App) {
@@ -128,6 +145,8 @@ fn hosting_keys(edit app: App) {
 
   if pressed_direction() is some(direction) { app.host(:shift(app.held, direction)) }
   if ui.is_pressed(:char('r')) { app.host(:turn(app.held)) }
+  if ui.is_pressed(:char('m')) { app.mark_layout() }
+  if ui.is_pressed(:char('b')) { app.bring_back() }
   if ui.is_pressed(:char('c')) { app.host(:cake) }
   if ui.is_pressed(:char('-')) { app.host(:softer) }
 
