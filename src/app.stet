@@ -30,9 +30,12 @@ pub fn App.new(seed: u32) -> App {
   App { seed, cursor: (guests.shyest, party.invited.kindred), party }
 }
 
-pub fn App.next_party(edit self) { self = App.new(@seed +% 1) }
+pub fn App.next_party(edit self) { @start_party(@seed +% 1) }
 
-pub fn App.same_party(edit self) { self = App.new(@seed) }
+pub fn App.same_party(edit self) { @start_party(@seed) }
+
+// Only the mark is kept from one party to another.
+fn App.start_party(edit self, seed: u32) { self = App { ..App.new(seed), mark: @mark } }
 
 // Watches the next guest, or with -1 the one before.
 pub fn App.watch_next(edit self, step: Int) { @watched = (@watched + step).floor_mod(guests.count) }

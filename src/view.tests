@@ -874,3 +874,22 @@ test "pressing m makes no difference to an evening" {
 
   expect marking.app.party.is_over() and marking.app.party.news == plain.app.party.news
 }
+
+test "the mark is kept for another party, and neither key works on the chart or over the help" {
+  var player = paused_player()
+  usual = player.pieces()
+  expect usual[0] == across(20, 6) and usual[3] == across(22, 13)
+
+  // The sofa is moved off its mark, so that either key would show if it worked.
+  _ = player.press("{nook_keys}m1l")
+  at_midnight = player.pieces()
+  midnight = player.run_to("12:00")
+  expect player.press("m") == midnight and player.press("b") == midnight
+  expect player.pieces() == at_midnight
+
+  help = player.press(each("a", "n"))
+  expect help.contains("open the doors") and player.press("b") == help and player.press("m") == help
+  expect player.press("  ").contains("paused") and player.pieces() == usual
+  _ = player.press("b")
+  expect player.pieces() == nook
+}
