@@ -13,6 +13,7 @@ const advice = [
   ("  screen", "Muffles the noise from behind it. To shut a window"),
   ("", "on a racket, stand it parallel to that wall, as"),
   ("", "near as it goes, straight in front of the window."),
+  ("m b", "Mark the layout of the pieces, bring it back."),
   ("- +", "Loud music drowns talk, but silence is awkward."),
   ("c", "Cake breaks the ice, and makes the shyest brave."),
   ("tab space f", "Watch a guest, pause, go faster."),
@@ -33,10 +34,9 @@ pub fn show(state: Party) {
     for (keys, effect) in advice {
       ui.styled_text([Run { text: keys.pad_end(13), style: palette.bold }, Run { text: effect }])
     }
-  })
 
-  ui.column(style: palette.dim, () => {
-    ui.label("Each rug is a conversation. The floor glows where it's noisy.")
-    ui.label(".. murmuring    ~~ chatting    ! raised voices    !! shouting")
+    // There's no row to spare for a gap, or at 80 by 24 the help would cover the clock.
+    ui.label("Each rug is a conversation. The floor glows where it's noisy.", style: palette.dim)
+    ui.label(".. murmuring    ~~ chatting    ! raised voices    !! shouting", style: palette.dim)
   })
 }

@@ -73,6 +73,7 @@ fn show_party(edit app: App, scale: Scale) {
     key_line([
       ("-/+", "volume"),
       ("c", cake),
+      ("tab", "watch"),
       ("space", "pause"),
       ("f", "fast"),
       ("?", "help"),
@@ -163,7 +164,9 @@ fn piece_line(app: App) {
     runs.push(Run { text: " {digit} {piece.name} ", style })
   }
 
-  ui.styled_text(runs + key_runs([("←↓↑→", "move it"), ("r", "turn it"), ("tab", "watch a guest")]))
+  ui.styled_text(
+    runs + key_runs([("←↓↑→", "move"), ("r", "turn"), ("m", "mark"), ("b", "bring back")])
+  )
 }
 
 fn heading(app: App) {

@@ -290,7 +290,7 @@ test "the party waits while the help is open" {
   expect player.wait(3s).contains("8:02")
 }
 
-test "the help fits the smallest screen, and says how to shut a window" {
+test "the help fits the smallest screen, and says how to shut a window and mark a layout" {
   var player = Player.new(seed: u32(each(0..20)))
   screen = player.press("?")
   for words in [
@@ -298,6 +298,7 @@ test "the help fits the smallest screen, and says how to shut a window" {
     "20 guests are coming",
     "To shut a window",
     "in front of the window.",
+    "m b          Mark the layout of the pieces, bring it back.",
     "open the doors",
   ] {
     expect screen.contains(words)
@@ -305,6 +306,14 @@ test "the help fits the smallest screen, and says how to shut a window" {
 
   // The box is closed below the key line.
   expect screen.contains("╰" + "─".repeat(66) + "╯") and not screen.contains("…")
+}
+
+test "the keys fit in two rows under the hall" {
+  var player = Player.new()
+  expect player.screen().lines()[22..].map(line => copy line.trim()) == [
+    "1 sofa  2 buffet  3 band  4 screen  ←↓↑→ move  r turn  m mark  b bring back",
+    "-/+ volume  c cake (3 left)  tab watch  space pause  f fast  ? help  q quit",
+  ]
 }
 
 test "q quits from every screen" {
