@@ -68,11 +68,36 @@ fn App.announce(edit self, take notice: Notice) {
 }
 
 pub fn App.mark_layout(edit self) {
+  // It remembers the layout and says so, and changes nothing else.
+  claim @mark == old @party.floor.layout
+  claim identical(self, App {
+    ..old self,
+    mark: @mark,
+    notice: @notice,
+    announcements: @announcements,
+  })
+
   @mark = @party.floor.layout
   @announce(:marked)
 }
 
 pub fn App.bring_back(edit self) {
+  // A piece goes nowhere but to its marked place, so with no mark nothing moves.
+  claim every piece: Piece {
+    @party.floor.placement(piece) == (old @party.floor.placement(piece))
+      or (@mark is some(mark) and @party.floor.placement(piece) == mark.placement(piece))
+  }
+
+  // Until midnight they all get there, unless a guest is on the place of one that's away.
+  claim if @mark is some(mark)
+      and not @party.is_over()
+      and (old @party.floor).allows_all(mark, mark) {
+    every piece: Piece { @party.floor.placement(piece) == mark.placement(piece) }
+  }
+
+  claim @party.volume == old @party.volume and @party.buffet == old @party.buffet
+  claim @party.news == old @party.news and @held == old @held and @mark == old @mark
+
   mark = @mark else return @announce(:no_mark)
   @notice = none
   @party.host(:restore(mark)) catch refusal { return @announce(:refused(refusal)) }

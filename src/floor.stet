@@ -175,11 +175,47 @@ pub fn Floor.turn(edit self, piece: Piece) -> Bool {
   @place(piece, Placement { ..placement, is_upright: not placement.is_upright })
 }
 
+// On the way back to `mark`, a piece may stay as it is, or go to its marked place if nobody is
+// there.
+spec fn Floor.allows(self, mark: Layout, piece: Piece, placement: Placement) -> Bool {
+  placement == @placement(piece)
+    or (placement == mark.placement(piece) and every place in @places {
+      not (place is some(cell) and piece.area(placement).has(cell))
+    })
+}
+
+pub spec fn Floor.allows_all(self, mark: Layout, layout: Layout) -> Bool {
+  every piece: Piece { @allows(mark, piece, layout.placement(piece)) }
+}
+
 // Takes the pieces to their places in `mark`, all at once. One that has no room there stays where
 // it is, which may in turn leave no room for another.
 pub fn Floor.restore(edit self, mark: Layout) {
+  // No piece goes anywhere but to its mark, or is put down on a guest.
+  claim every piece: Piece { (old self).allows(mark, piece, @placement(piece)) }
+
+  // A piece stays behind only if no layout that keeps to that has it at its mark.
+  claim every other: Layout, piece: Piece {
+    if (old self).allows_all(mark, other) and other.placement(piece) == mark.placement(piece) {
+      @placement(piece) == mark.placement(piece)
+    }
+  }
+
   var plan = mark.placements
-  while @first_without_room(plan) is some(piece) { plan[Int(piece)] = @placement(piece) }
+  while @first_without_room(plan) is some(stuck) {
+    invariant every piece: Piece {
+      plan[Int(piece)] == mark.placement(piece) or plan[Int(piece)] == @placement(piece)
+    }
+
+    invariant every other: Layout, piece: Piece {
+      if @allows_all(mark, other) and other.placement(piece) == mark.placement(piece) {
+        plan[Int(piece)] == mark.placement(piece)
+      }
+    }
+
+    plan[Int(stuck)] = @placement(stuck)
+  }
+
   @layout = Layout { placements: plan }
 }
 
