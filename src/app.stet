@@ -95,6 +95,11 @@ pub fn App.bring_back(edit self) {
     every piece: Piece { @party.floor.placement(piece) == mark.placement(piece) }
   }
 
+  // Even then, as many get there as can, and none is put down on a guest.
+  claim if @mark is some(mark) and not @party.is_over() {
+    (old @party.floor).is_nearest(mark, @party.floor.layout)
+  }
+
   claim @party.volume == old @party.volume and @party.buffet == old @party.buffet
   claim @party.news == old @party.news and @held == old @held and @mark == old @mark
 

@@ -188,18 +188,19 @@ pub spec fn Floor.allows_all(self, mark: Layout, layout: Layout) -> Bool {
   every piece: Piece { @allows(mark, piece, layout.placement(piece)) }
 }
 
+// Whether a layout is allowed, and has each piece at its mark that any allowed layout has there.
+pub spec fn Floor.is_nearest(self, mark: Layout, layout: Layout) -> Bool {
+  @allows_all(mark, layout) and every other: Layout, piece: Piece {
+    if @allows_all(mark, other) and other.placement(piece) == mark.placement(piece) {
+      layout.placement(piece) == mark.placement(piece)
+    }
+  }
+}
+
 // Takes the pieces to their places in `mark`, all at once. One that has no room there stays where
 // it is, which may in turn leave no room for another.
 pub fn Floor.restore(edit self, mark: Layout) {
-  // No piece goes anywhere but to its mark, or is put down on a guest.
-  claim every piece: Piece { (old self).allows(mark, piece, @placement(piece)) }
-
-  // A piece stays behind only if no layout that keeps to that has it at its mark.
-  claim every other: Layout, piece: Piece {
-    if (old self).allows_all(mark, other) and other.placement(piece) == mark.placement(piece) {
-      @placement(piece) == mark.placement(piece)
-    }
-  }
+  claim (old self).is_nearest(mark, @layout)
 
   var plan = mark.placements
   while @first_without_room(plan) is some(stuck) {
