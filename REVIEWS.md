@@ -28,3 +28,36 @@ The first two follow from the open question in NOTES.md.
 3. **A refusal that's repeated can vanish almost at once.** With a cake out, press `c`, and again 1.7
    seconds later. "There's still cake on the buffet." goes two seconds after the first press, while
    the messages of `m` and `b` start their two seconds afresh. No rule says how long a refusal stays.
+
+## 2027-01-07, second review, at 4ed2be7
+**No bug found.**
+
+### What I tried
+- The colors, as pictures of the hall and the chart: full color, 256, 16 and none, and on a white
+  background.
+- 1,000 evenings read back off an 80 by 24 screen at every tick, with each volume, cake and random
+  carrying. The chain, the watched guest's count, the list of conversations, the news and the chart agreed
+  with a separate tally of the evening, and nothing was cut off.
+- Those and 2,000 more, looking for a panic or a guest who is stuck. Nobody stood hemmed in, "Wandering
+  about", for more than about four minutes.
+- 400 evenings without `b`, against the program from before the ticket (c721f12). Every tick was the same.
+- The gap that NOTES.md names, that a guest may get to a group and find that she can't hear. In 1,000
+  evenings, the worst was five such trips in a row to one place.
+- In a terminal: keypad keys, both encodings of the arrows, Esc, Alt, a paste, `f` held down, a message
+  that runs out under the help, and closing the terminal during a party.
+
+### For the owner to decide
+The hall reads well in full color or 256 colors on a dark background. README.md asks only for 80 by 24.
+Should these three work too, or should it say what the game needs?
+
+1. **With 16 colors, the noise is hard to read.** Run `TERM=xterm tmp/main --seed 3` with COLORTERM unset,
+   and open the doors. `TERM=screen` and `TERM=linux` do the same. The floor's marks are drawn magenta on
+   magenta or red on red, so none can be seen, and its six levels become three. The band is the same
+   magenta as the floor, a rug for films is the same blue as a quiet floor, and the hobbyists are red.
+2. **With no colors, the sofa vanishes when someone sits on it.** Run `NO_COLOR=1 tmp/main --seed 3`, open
+   the doors and press `-`. At 8:09 Dot sits down. The sofa's name is left out, as NOTES.md says, and
+   nothing else shows where it is. It was gone for about half of that evening. Nothing in the hall marks
+   the two hobbyists either, beyond their initials.
+3. **On a white background, a racket's warning can hardly be read.** With `--seed 3` at 8:40, the side
+   column has "? top left window" in white on pale yellow, and "Coming at 8:50, open" in pale yellow on
+   white.
