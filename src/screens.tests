@@ -4,12 +4,13 @@ import extra/term_ui as ui
 import extra/tui { Style }
 import ./app { App }
 import ./evening
+import ./hall_view
 import ./view
 
 // One character on the screen.
 pub data Glyph { char: Char, style: Style }
 
-pub type Screen { pub readonly rows: List<List<Glyph>> }
+pub type Screen { pub readonly rows: List<List<Glyph>>, size: (Int, Int) }
 
 pub fn Screen.new(state: App, support: ColorSupport, size: (Int, Int) = (80, 24)) -> Screen {
   var shown = copy state, session = ui.Session.new(size)
@@ -17,7 +18,7 @@ pub fn Screen.new(state: App, support: ColorSupport, size: (Int, Int) = (80, 24)
   var display = tui.Display.new(tui.Modes { palette: support })
   var pane = tui.Pane.new(size.0, size.1, 0)
   _ = pane.push(display.draw(frame))
-  Screen { rows: pane.frame(0).runs().map(runs => runs.flat_map(run => glyphs(run))) }
+  Screen { rows: pane.frame(0).runs().map(runs => runs.flat_map(run => glyphs(run))), size }
 }
 
 fn glyphs(run: tui.Run) -> List<Glyph> {
@@ -39,3 +40,20 @@ pub fn run_to(edit state: App, time: Str) {
     state.party.tick()
   }
 }
+
+fn Screen.scale(self) -> hall_view.Scale {
+  hall_view.scale_within(@size.0 - 24, @size.1 - 7) else panic("the hall fits")
+}
+
+// Returns what's drawn in one cell of the hall, row by row.
+pub fn Screen.cell(self, x: Int, y: Int) -> List<Glyph> {
+  scale = @scale()
+  @rows[2 + y * scale.rows..][..scale.rows].flat_map(row => {
+    copy row[1 + x * scale.columns..][..scale.columns]
+  })
+}
+
+pub fn text(shown: [Glyph]) -> Text { shown.map(glyph => "{glyph.char}").join("") }
+
+// One terminal for each size of the hall.
+pub const sizes = [(80, 24), (107, 24), (107, 39), (134, 39)]
