@@ -1,8 +1,9 @@
 // What the game looks like on each kind of terminal.
 import colors { ColorSupport }
 import crc
+import ./app { App }
 import ./grid
-import ./screens { Glyph, Screen }
+import ./screens { Glyph, Monitor, Screen }
 
 // The checksums cover every character and its style. A change to the look has to renew them.
 test "with full or 256 colors, the hall and the chart keep their look" {
@@ -67,4 +68,67 @@ test "with 16 colors, a rug for films and both hobbyists stand out" {
     place = state.party.place(id)
     expect not backgrounds(screen.cell(place.x, place.y)).has_any(backgrounds(kim + tom))
   }
+}
+
+// Returns the styles of the characters that aren't blank, each once.
+fn inked(glyphs: [Glyph]) -> List<Style> {
+  var styles = List<Style>()
+  for glyph in glyphs.filter(glyph => glyph.char != ' ') { styles.push_unique(glyph.style) }
+  styles
+}
+
+test "no character is drawn in the color of its own background, on any terminal" {
+  (seed, size) = each(evenings)
+  for state in screens.moments(seed) {
+    for support in ColorSupport.all {
+      for style in inked(Screen.new(state, support, size).rows.flat_map(row => row)) {
+        for monitor in Monitor.all { expect monitor.contrast(style) > 1.0 }
+      }
+    }
+  }
+}
+
+// A seed for each size of the hall.
+const evenings: List<(u32, (Int, Int))> = List.filled_by(4, at => (u32(at + 1), screens.sizes[at]))
+
+type Thing = floor | rug | piece | hobbyist | watched_guest | handshaker
+
+// Returns what a cell's background should tell of. Any other guest shows what she's on.
+fn thing_at(state: App, cell: grid.Cell) -> Thing {
+  now = state.party
+  if now.floor.places.find(cell) is some(id) {
+    if now.invited.is_of_pair(id) { return :hobbyist }
+    if screens.is_shaking_hands(state, id) { return :handshaker }
+    if id == state.watched { return :watched_guest }
+  }
+
+  if now.floor.piece_at(cell) is not none { return :piece }
+  is_rug =
+    now.conversations.any((spot, _) => spot.steps_to(cell) <= 1 and now.members(spot).size >= 2)
+  if is_rug { :rug } else { :floor }
+}
+
+test "with 16 colors, all of the hall can be read, and no two kinds of thing share a background" {
+  (seed, size) = each(evenings)
+  var seen = Map<(Monitor, Int), Set<Thing>>()
+  for state in screens.moments(seed)
+      .filter(state => state.is_paused and not state.party.is_over()) {
+    screen = Screen.new(state, :ansi16, size)
+    for cell in grid.cells {
+      (thing, drawn) = (thing_at(state, cell), screen.cell(cell.x, cell.y))
+      for monitor in Monitor.all {
+        for style in inked(drawn) { expect monitor.contrast(style) >= 3.0 }
+        for glyph in drawn {
+          seen.get_or_insert((monitor, monitor.shades(glyph.style).1), Set()).add(thing)
+        }
+      }
+    }
+  }
+
+  // A handshake is over in a minute, and has a mark of its own.
+  for _, things in seen {
+    expect things.size == 1 or things == Set.of([Thing.piece, :handshaker])
+  }
+
+  expect Thing.all.all(thing => seen.any((_, things) => things.has(thing)))
 }
