@@ -27,6 +27,8 @@
 12. `b` never takes a piece anywhere but to its marked place.
 13. Neither `m` nor `b` changes the volume or the cake.
 14. An evening in which `b` isn't pressed goes just as it would with no mark.
+15. No character is ever drawn in the color of its own background, on any terminal.
+16. An evening goes the same way on every terminal.
 
 ## Other rules
 - Friends arrive in twos during the first half hour, and nobody goes home early.
@@ -105,6 +107,8 @@
 - Two or more lines in a row about guests who can't hear a word are shown as one, with the latest time,
   which counts each guest once. The two hobbyists keep their own lines, which end such a row.
 - The sofa's name is left out while a sitter would cover any of it.
+- With 16 colors, the floor shows every mark that it shows with none. Each piece and both hobbyists stand
+  out from any floor or rug, and a rug from any floor. A hobbyist keeps her color as she shakes hands.
 - The chart is centered in a big terminal.
 - The host can still move things during a pause. The clock stops while the help is open or the
   window is too small.

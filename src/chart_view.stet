@@ -6,7 +6,7 @@ import ./app { App }
 import ./chart { Square }
 import ./evening
 import ./guests { GuestId }
-import ./palette
+import ./palette { Look }
 import ./party { Party }
 import ./rackets
 
@@ -29,7 +29,7 @@ const hour_colors: [Color; 4] = [
   :rgb(245, 110, 70),
 ]
 
-pub fn show(state: App) {
+pub fn show(state: App, look: Look) {
   ui.row(padding: (1, 0), () => {
     ui.label("Midnight: who met whom", style: palette.bold)
     ui.spacer()
@@ -37,9 +37,9 @@ pub fn show(state: App) {
   })
 
   ui.row(height: :fixed(guests.count + 1), () => {
-    ui.canvas(:fixed(grid_columns), :fill, (edit frame) => draw_grid(edit frame, state))
+    ui.canvas(:fixed(grid_columns), :fill, (edit frame) => draw_grid(edit frame, state, look))
     ui.column(width: :at_most(word_columns), gap: 1, padding: (2, 0), () => {
-      verdict(state.party)
+      verdict(state.party, look)
       ui.text(summary(state.party))
       legend()
     })
@@ -48,17 +48,17 @@ pub fn show(state: App) {
   ui.label(" " + story(state.party, state.cursor.0, state.cursor.1), style: cursor_style)
 }
 
-fn draw_grid(edit frame: Frame, state: App) {
+fn draw_grid(edit frame: Frame, state: App, look: Look) {
   for id in guests.ids {
     name = state.party.name(id)
-    style = if state.party.invited.is_of_pair(id) { palette.pair } else { palette.bold }
+    style = if state.party.invited.is_of_pair(id) { look.pair() } else { palette.bold }
     frame.put(name_columns + 2 * id, 0, name[..1], style)
     frame.put(1, 1 + id, name, style)
     total = "{chart.people_met(state.party.known, id)}"
     frame.put(grid_columns - 3, 1 + id, total.pad_start(3), palette.dim)
     for other in guests.ids {
       is_pair = state.party.invited.is_of_pair(id) and state.party.invited.is_of_pair(other)
-      square = mark(chart.square(state.party.known, id, other), is_pair)
+      square = mark(chart.square(state.party.known, id, other), look, is_pair)
       frame.put_row(name_columns + 2 * other, 1 + id, [square])
     }
   }
@@ -68,31 +68,27 @@ fn draw_grid(edit frame: Frame, state: App) {
   frame.put(name_columns + 2 * column + 1, 1 + row, "]", cursor_style)
 }
 
-fn mark(square: Square, is_pair: Bool) -> Run {
+fn mark(square: Square, look: Look, is_pair: Bool) -> Run {
   match square {
     :oneself => Run { text: " " }
     :old_friends => Run { text: "=" }
-    :met(_) if is_pair => Run { text: "♥", style: palette.pair }
+    :met(_) if is_pair => Run { text: "♥", style: look.pair() }
     :met(shake) => Run { text: "■", style: Style { color: hour_colors[evening.hour(shake.time)] } }
-    :strangers => Run { text: "·", style: if is_pair { palette.pair } else { palette.dim } }
+    :strangers => Run { text: "·", style: if is_pair { look.pair() } else { palette.dim } }
   }
 }
 
-fn verdict(state: Party) {
+fn verdict(state: Party, look: Look) {
   ui.column(() => match chart.outcome(state.known, guests.shyest, state.invited.kindred) {
-    :met(shake) => happy_ending(state, shake)
+    :met(shake) => happy_ending(state, look, shake)
     :mutual_friend(friend) => near_miss(state, "{state.name(friend)} knew them both.")
     :apart(count) => near_miss(state, "They were still {count} introductions apart.")
   })
 }
 
-fn happy_ending(state: Party, shake: Handshake) {
+fn happy_ending(state: Party, look: Look, shake: Handshake) {
   kindred = state.guest(state.invited.kindred)
-  ui.label(
-    " ♥ {state.name(guests.shyest)} found {kindred.name}! ",
-    style: palette.pair,
-    width: :fit,
-  )
+  ui.label(" ♥ {state.name(guests.shyest)} found {kindred.name}! ", style: look.pair(), width: :fit)
   time = evening.clock_face(shake.time)
   ui.text(
     "At {time}, {state.name(shake.introducer)} introduced the shyest guest to the only other person here who loves {kindred.hobby}."

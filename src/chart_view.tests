@@ -13,7 +13,7 @@ fn Screen.new(state: Party, row: GuestId = 0, column: GuestId = 0) -> Screen {
   for _ in guests.ids { app.move_cursor(:left) }
   for _ in 0..row { app.move_cursor(:down) }
   for _ in 0..column { app.move_cursor(:right) }
-  frame = session.render((edit provider) => with ui.View = edit provider { show(app) })
+  frame = session.render((edit provider) => with ui.View = edit provider { show(app, :full_color) })
   Screen { rows: frame.runs().map(runs => runs.flat_map(run => glyphs(run))) }
 }
 

@@ -5,7 +5,7 @@ import ./evening
 import ./floor { Piece }
 import ./grid { Cell }
 import ./guests { GuestId }
-import ./palette
+import ./palette { Look }
 import ./party { Party }
 import ./rackets { Status }
 import ./sound { Soundscape }
@@ -31,7 +31,7 @@ pub fn Scale.hall_rows(self) -> Int { grid.height * @rows + 2 }
 const wall_style = Style { color: :rgb(150, 130, 110) }
 const glass_style = Style { color: :rgb(150, 190, 220) }
 
-pub fn draw(edit frame: Frame, scale: Scale, app: App) {
+pub fn draw(edit frame: Frame, scale: Scale, look: Look, app: App) {
   draw_walls(edit frame, scale)
   for window in Window.all {
     draw_window(edit frame, scale, window, if window.is_upright() { "║" } else { "═" }, glass_style)
@@ -42,20 +42,33 @@ pub fn draw(edit frame: Frame, scale: Scale, app: App) {
   }
 
   scape = app.party.soundscape()
-  for cell in grid.cells { draw_floor(edit frame, scale, cell, din_at(scape, cell)) }
-  for spot, _ in app.party.conversations { draw_conversation(edit frame, scale, app.party, spot) }
-  for piece in Piece.all { draw_piece(edit frame, scale, app, piece) }
-  for id in guests.ids { draw_guest(edit frame, scale, app, scape, id) }
+  for cell in grid.cells {
+    draw_floor(edit frame, scale, look, cell, din_at(scape, cell))
+  }
+
+  for spot, _ in app.party.conversations {
+    draw_conversation(edit frame, scale, look, app.party, spot)
+  }
+
+  for piece in Piece.all { draw_piece(edit frame, scale, look, app, piece) }
+  for id in guests.ids { draw_guest(edit frame, scale, look, app, scape, id) }
 }
 
 // The floor glows where it's noisy. The marks show the same on a terminal with no colors.
-table Din | below: F64     | mark: Str | background: Color | ink: Color {
-  hushed  | 5.0            | ""        | :rgb(14, 20, 40)  | :usual
-  quiet   | 10.0           | ""        | :rgb(28, 26, 50)  | :usual
-  humming | 18.0           | "."       | :rgb(46, 30, 56)  | :rgb(76, 54, 86)
-  noisy   | 30.0           | ":"       | :rgb(68, 34, 56)  | :rgb(100, 58, 82)
-  loud    | 55.0           | "::"      | :rgb(94, 36, 50)  | :rgb(128, 60, 72)
-  roaring | F64.infinity() | "##"      | :rgb(122, 40, 40) | :rgb(150, 62, 56)
+table Din | below: F64     | mark: Str | background: Color | ink: Color        | ink_on_black: Color {
+  hushed  | 5.0            | ""        | :rgb(14, 20, 40)  | :usual            | :white
+  quiet   | 10.0           | ""        | :rgb(28, 26, 50)  | :usual            | :white
+  humming | 18.0           | "."       | :rgb(46, 30, 56)  | :rgb(76, 54, 86)  | :green
+  noisy   | 30.0           | ":"       | :rgb(68, 34, 56)  | :rgb(100, 58, 82) | :yellow
+  loud    | 55.0           | "::"      | :rgb(94, 36, 50)  | :rgb(128, 60, 72) | :numbered(9)
+  roaring | F64.infinity() | "##"      | :rgb(122, 40, 40) | :rgb(150, 62, 56) | :numbered(9)
+}
+
+// With 16 colors, the rugs, pieces and guests need all the other backgrounds, so only the marks
+// glow.
+fn Din.style(self, look: Look) -> Style {
+  if look == :sixteen_colors { return Style { color: @ink_on_black, background: :black } }
+  Style { color: @ink, background: @background }
 }
 
 fn din_at(scape: Soundscape, cell: Cell) -> Din {
@@ -63,18 +76,15 @@ fn din_at(scape: Soundscape, cell: Cell) -> Din {
   Din.all.first_where(din => noise < din.below) else panic("noise is finite")
 }
 
-fn draw_floor(edit frame: Frame, scale: Scale, cell: Cell, din: Din) {
-  draw_cell(edit frame, scale, cell, din.mark, "", Style {
-    color: din.ink,
-    background: din.background,
-  })
+fn draw_floor(edit frame: Frame, scale: Scale, look: Look, cell: Cell, din: Din) {
+  draw_cell(edit frame, scale, cell, din.mark, "", din.style(look))
 }
 
 // Draws a rug in the topic's color, with the group's loudness in the middle.
-fn draw_conversation(edit frame: Frame, scale: Scale, state: Party, spot: Cell) {
+fn draw_conversation(edit frame: Frame, scale: Scale, look: Look, state: Party, spot: Cell) {
   if state.members(spot).size < 2 { return }
   talk = state.conversation(spot)
-  style = Style { color: :rgb(255, 235, 190), background: palette.topic_color(talk.topic) }
+  style = Style { color: :rgb(255, 235, 190), background: look.rug_color(talk.topic) }
   for cell in grid.cells {
     if cell.steps_to(spot) > 1 { continue }
     mark = if cell == spot { palette.voice_mark(talk.voice) } else { "" }
@@ -82,18 +92,27 @@ fn draw_conversation(edit frame: Frame, scale: Scale, state: Party, spot: Cell) 
   }
 }
 
-fn draw_guest(edit frame: Frame, scale: Scale, app: App, scape: Soundscape, id: GuestId) {
+fn draw_guest(
+  edit frame: Frame,
+  scale: Scale,
+  look: Look,
+  app: App,
+  scape: Soundscape,
+  id: GuestId,
+) {
   state = app.party
   cell = state.floor.place_of(id) else return
   is_shaking = is_shaking_hands(state, id)
-  var style = if is_shaking {
-    palette.handshake
-  } else if state.invited.is_of_pair(id) {
-    palette.pair
+
+  // With few colors, a hobbyist who took the handshake's could be lost against the buffet.
+  var style = if state.invited.is_of_pair(id) and not (is_shaking and look == :full_color) {
+    look.pair()
+  } else if is_shaking {
+    look.handshake()
   } else if id == app.watched {
-    Style { color: palette.black, background: palette.white, bold: true }
+    look.watched_guest()
   } else {
-    palette.white_on(color_under(state, scape, cell))
+    style_on(look, state, scape, cell)
   }
 
   if id == app.watched { style = palette.watched(style) }
@@ -128,21 +147,22 @@ fn is_shaking_hands(state: Party, id: GuestId) -> Bool {
   })
 }
 
-fn color_under(state: Party, scape: Soundscape, cell: Cell) -> Color {
-  if state.floor.area(:sofa).has(cell) { return palette.piece_color(:sofa) }
+// The style of a guest who lets the sofa, a rug or the floor show behind her.
+fn style_on(look: Look, state: Party, scape: Soundscape, cell: Cell) -> Style {
+  if state.floor.area(:sofa).has(cell) { return look.piece(:sofa) }
   for spot, talk in state.conversations {
     if spot.steps_to(cell) <= 1 and state.members(spot).size >= 2 {
-      return palette.topic_color(talk.topic)
+      return palette.white_on(look.rug_color(talk.topic))
     }
   }
 
-  din_at(scape, cell).background
+  palette.white_on(din_at(scape, cell).style(look).background)
 }
 
 // Draws a block of color with the piece's name spread along it.
-fn draw_piece(edit frame: Frame, scale: Scale, app: App, piece: Piece) {
+fn draw_piece(edit frame: Frame, scale: Scale, look: Look, app: App, piece: Piece) {
   is_held = piece == app.held
-  style = Style { ..palette.white_on(palette.piece_color(piece)), bold: is_held }
+  style = if is_held { look.piece(piece) } else { Style { ..look.piece(piece), bold: false } }
   slices = "{app.party.buffet.slices}".pad_start(2)
   word = if piece == :buffet and app.party.buffet.slices > 0 {
     "cake{slices}"

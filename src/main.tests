@@ -19,6 +19,25 @@ test "q quits, and the terminal is put back" {
   expect Stdout.out.contains("paused")
 }
 
+test "the game is drawn to suit the terminal that it's on" {
+  run_as_written()
+  (name, value, expected) = each(
+    ("COLORTERM", "truecolor", "48;2;255;140;195mKim"),
+    ("TERM", "xterm-256color", "48;5;212mKim"),
+    ("TERM", "xterm", "97;45mKim"),
+    ("TERM", "screen", "97;45mKim"),
+    ("TERM", "linux", "97;45mKim"),
+  )
+
+  Env.vars["TERM"] = "xterm"
+  Env.vars[name] = value
+  Env.arguments = ["--seed", "3"]
+  Env.trusts_arguments = true
+  Stdin.after(1s, "  ")
+  Stdin.after(2s, "q")
+  expect main() == 0 and Stdout.out.contains(expected)
+}
+
 test "Ctrl-C isn't a success" {
   run_as_written()
   Stdin.after(1s, "\x03")

@@ -3,12 +3,12 @@ import extra/term_ui as ui
 import extra/tui { Frame, Run, Style }
 import ./evening
 import ./guests { GuestId }
-import ./palette
+import ./palette { Look }
 import ./party { Event, News, Party }
 
-pub fn show(state: Party) { ui.canvas((edit frame) => draw(edit frame, state)) }
+pub fn show(state: Party, look: Look) { ui.canvas((edit frame) => draw(edit frame, state, look)) }
 
-fn draw(edit frame: Frame, state: Party) {
+fn draw(edit frame: Frame, state: Party, look: Look) {
   for row, line in lines(state).last_items(frame.rows) {
     time = Run { text: evening.clock_face(line.latest.time).pad_start(6) + " ", style: palette.dim }
     words = if line.drowned_out.size > 1 {
@@ -17,7 +17,7 @@ fn draw(edit frame: Frame, state: Party) {
         style: Style { color: :red },
       }
     } else {
-      told(state, line.latest.event)
+      told(state, look, line.latest.event)
     }
 
     frame.put_row(0, row, [time, words])
@@ -52,7 +52,7 @@ fn is_worth_telling(state: Party, event: Event) -> Bool {
   complaint == :cannot_hear or state.invited.is_of_pair(id)
 }
 
-fn told(state: Party, event: Event) -> Run {
+fn told(state: Party, look: Look, event: Event) -> Run {
   match event {
     :arrived(id) => Run {
       text: "{state.name(id)} arrives, ready to talk about {state.guest(id).hobby}.",
@@ -84,7 +84,7 @@ fn told(state: Party, event: Event) -> Run {
       text = "{state.name(shake.introducer)} introduces {state.name(shake.first)} to {state.name(shake.second)}."
       hobby = state.guest(shake.first).hobby
       if hobby != state.guest(shake.second).hobby { return Run { text } }
-      style = if hobby.kind == :rare { palette.pair } else { Style { color: :green } }
+      style = if hobby.kind == :rare { look.pair() } else { Style { color: :green } }
       Run { text: "{text} They both love {hobby}!", style }
     }
   }

@@ -12,7 +12,8 @@ fn shown(events: [(Int, Event)], kindred: GuestId = hal) -> List<Text> {
   news = events.map(((minute, event)) => News { time: evening.minutes(60 + minute), event })
   state = party.staged_news(news, kindred)
   var session = ui.Session.new((80, 4))
-  frame = session.render((edit provider) => with ui.View = edit provider { show(state) })
+  frame =
+    session.render((edit provider) => with ui.View = edit provider { show(state, :full_color) })
   frame.text().lines().map(line => copy line.trim()).filter(line => not line.is_empty())
 }
 

@@ -1,16 +1,25 @@
 // The colors and marks that the hall and the text around it share.
+import colors { ColorSupport }
 import extra/tui { Color, Style }
 import ./floor { Piece }
 import ./guests { Topic }
 import ./rackets { Status }
 import ./sound { Voice }
 
-pub const white = Color.rgb(255, 255, 255)
-pub const black = Color.rgb(0, 0, 0)
+// How the game is drawn on a kind of terminal.
+//
+// The nearest of 16 colors is the same for many shades, so such a terminal has colors of its own.
+// The Linux console shows a bright background as the plain one, and black is never bold,
+// since many of those terminals make it gray.
+pub type Look = full_color | sixteen_colors
 
-// The shyest guest and the one who shares her hobby stand out from the rest.
-pub const pair = Style { color: black, background: :rgb(255, 140, 195), bold: true }
-pub const handshake = Style { color: black, background: :rgb(255, 215, 90), bold: true }
+pub table look_for(support: ColorSupport) -> Look {
+  :ansi16                                        => :sixteen_colors
+  :true_color or :ansi256 or :no_color or :plain => :full_color
+}
+
+const white = Color.rgb(255, 255, 255)
+const black = Color.rgb(0, 0, 0)
 
 pub const bold = Style { bold: true }
 pub const dim = Style { dim: true }
@@ -19,14 +28,43 @@ pub fn watched(style: Style) -> Style { Style { ..style, underline: true } }
 
 pub fn white_on(background: Color) -> Style { Style { color: white, background, bold: true } }
 
-pub table piece_color(piece: Piece) -> Color {
+fn Look.black_on(self, shade: Color, of_sixteen: Color) -> Style {
+  if self == :sixteen_colors { return Style { color: black, background: of_sixteen } }
+  Style { color: black, background: shade, bold: true }
+}
+
+// The shyest guest and the one who shares her hobby stand out from the rest.
+pub fn Look.pair(self) -> Style {
+  if self == :sixteen_colors { return white_on(:magenta) }
+  Style { color: black, background: :rgb(255, 140, 195), bold: true }
+}
+
+pub fn Look.handshake(self) -> Style { @black_on(:rgb(255, 215, 90), :numbered(11)) }
+
+pub fn Look.watched_guest(self) -> Style { @black_on(white, :white) }
+
+pub fn Look.piece(self, piece: Piece) -> Style {
+  if self != :sixteen_colors { return white_on(piece_color(piece)) }
+  match piece {
+    :sofa => Style { color: black, background: :green }
+    :buffet => Style { color: black, background: :yellow }
+    :band => white_on(:red)
+    :screen => Style { color: black, background: :cyan }
+  }
+}
+
+pub fn Look.rug_color(self, topic: Topic) -> Color {
+  if self == :sixteen_colors { :blue } else { topic_color(topic) }
+}
+
+table piece_color(piece: Piece) -> Color {
   :sofa   => :rgb(60, 135, 95)
   :buffet => :rgb(150, 105, 55)
   :band   => :rgb(135, 70, 165)
   :screen => :rgb(105, 115, 135)
 }
 
-pub table topic_color(topic: Topic) -> Color {
+table topic_color(topic: Topic) -> Color {
   :weather or :traffic => :rgb(66, 70, 80)
   :football            => :rgb(44, 92, 40)
   :cooking             => :rgb(130, 72, 24)

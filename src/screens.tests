@@ -9,6 +9,7 @@ import ./floor { Piece }
 import ./grid { Direction }
 import ./guests
 import ./hall_view
+import ./palette
 import ./view
 
 // One character on the screen.
@@ -18,7 +19,10 @@ pub type Screen { pub readonly rows: List<List<Glyph>>, size: (Int, Int) }
 
 pub fn Screen.new(state: App, support: ColorSupport, size: (Int, Int) = (80, 24)) -> Screen {
   var shown = copy state, session = ui.Session.new(size)
-  frame = session.render((edit provider) => with ui.View = edit provider { view.show(edit shown) })
+  frame = session.render((edit provider) => with ui.View = edit provider {
+    view.show(edit shown, palette.look_for(support))
+  })
+
   var display = tui.Display.new(tui.Modes { palette: support })
   var pane = tui.Pane.new(size.0, size.1, 0)
   _ = pane.push(display.draw(frame))
@@ -142,7 +146,10 @@ table number(color: Color) -> u8? {
 fn Monitor.shade(self, color: Color) -> Int {
   if color is :rgb(red, green, blue) { return Int(red) * 0x10000 + Int(green) * 0x100 + blue }
   n = Int(number(color) else panic("the usual colors have been replaced"))
-  if n < 16 { return if self == :linux_console { console_colors[n] } else { xterm_colors[n] } }
+  if n < 16 {
+    return if self == :linux_console { console_colors[n] } else { xterm_colors[n] }
+  }
+
   if n >= 232 { return (8 + 10 * (n - 232)) * 0x010101 }
   levels = [0, 95, 135, 175, 215, 255]
   levels[(n - 16) / 36] * 0x10000 + levels[(n - 16) / 6 % 6] * 0x100 + levels[(n - 16) % 6]

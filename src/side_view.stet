@@ -6,29 +6,29 @@ import ./chart
 import ./evening
 import ./guests { GuestId }
 import ./manners
-import ./palette
+import ./palette { Look }
 import ./party { Party }
 import ./rackets { Racket, Status }
 
-pub fn show(state: App, is_low: Bool) {
+pub fn show(state: App, look: Look, is_low: Bool) {
   // Beside a low hall, a racket's two rows take the place of the gaps, and not of conversations.
   current = state.party.racket()
   gap = if is_low and current is not none { 0 } else { 1 }
   ui.column(width: :fill, gap: gap, padding: (1, 0), () => {
-    ui.column(() => pair_progress(state.party))
+    ui.column(() => pair_progress(state.party, look))
     if current is some((racket, status)) { ui.column(() => racket_notice(racket, status)) }
     ui.column(height: :fixed(4), () => watched_guest(state.party, state.watched))
-    ui.column(() => conversation_list(state.party))
+    ui.column(() => conversation_list(state.party, look))
   })
 }
 
 // Shows the chain of acquaintances between the shyest guest and the one who shares her hobby.
-fn pair_progress(state: Party) {
+fn pair_progress(state: Party, look: Look) {
   kindred = state.invited.kindred
   ui.styled_text([
-    Run { text: state.name(guests.shyest), style: palette.pair },
+    Run { text: state.name(guests.shyest), style: look.pair() },
     Run { text: " & " },
-    Run { text: state.name(kindred), style: palette.pair },
+    Run { text: state.name(kindred), style: look.pair() },
     Run { text: ": {state.guest(kindred).hobby}" },
   ])
 
@@ -37,7 +37,7 @@ fn pair_progress(state: Party) {
 
   // A long chain only fits without its dashes.
   dash = Run { text: if links.size <= 11 { "-" } else { "" }, style: palette.dim }
-  ui.styled_text(links.flat_map(id => [dash, initial(state, id)])[1..], wraps: false)
+  ui.styled_text(links.flat_map(id => [dash, initial(state, look, id)])[1..], wraps: false)
 }
 
 fn racket_notice(racket: Racket, status: Status) {
@@ -102,21 +102,24 @@ fn doing(state: Party, id: GuestId) -> Text {
 }
 
 // Lists each conversation's topic, loudness and members, from the top of the hall down.
-fn conversation_list(state: Party) {
+fn conversation_list(state: Party, look: Look) {
   for spot in state.conversations.keys().sorted_by(spot => (spot.y, spot.x)) {
     members = state.members(spot)
     if members.size < 2 { continue }
     talk = state.conversation(spot)
     chip = Run {
       text: " {talk.topic.name.pad_end(9)}{palette.voice_mark(talk.voice).pad_end(2)} ",
-      style: palette.white_on(palette.topic_color(talk.topic)),
+      style: palette.white_on(look.rug_color(talk.topic)),
     }
 
-    ui.styled_text([chip, Run { text: " " }] + members.map(id => initial(state, id)), wraps: false)
+    ui.styled_text(
+      [chip, Run { text: " " }] + members.map(id => initial(state, look, id)),
+      wraps: false,
+    )
   }
 }
 
-fn initial(state: Party, id: GuestId) -> Run {
-  style = if state.invited.is_of_pair(id) { palette.pair } else { palette.bold }
+fn initial(state: Party, look: Look, id: GuestId) -> Run {
+  style = if state.invited.is_of_pair(id) { look.pair() } else { palette.bold }
   Run { text: state.name(id)[..1], style }
 }

@@ -9,7 +9,7 @@ import ./grid { Direction }
 import ./hall_view { Scale }
 import ./help_view
 import ./news_view
-import ./palette
+import ./palette { Look }
 import ./side_view
 
 // The room that's kept beside the hall, and above and below it.
@@ -27,11 +27,11 @@ const direction_keys: List<(Key, Char, Direction)> = [
 
 // This runs again after every key or timer, so change the state only inside a handler, such as
 // `if ui.is_pressed(…)` or `if ui.every(…)`.
-pub fn show(edit app: App) {
+pub fn show(edit app: App, look: Look) {
   ui.with_size((columns, rows) => {
     match hall_view.scale_within(columns - side_columns, rows - other_rows) {
-      some(_) if app.party.is_over() => show_chart(edit app, columns, rows)
-      some(scale) => show_party(edit app, scale)
+      some(_) if app.party.is_over() => show_chart(edit app, look, columns, rows)
+      some(scale) => show_party(edit app, look, scale)
       none => ui.text("The party will wait until this window is at least 80 by 24. q quits.")
     }
   })
@@ -39,7 +39,7 @@ pub fn show(edit app: App) {
   if ui.is_pressed(:char('q')) { ui.quit() }
 }
 
-fn show_party(edit app: App, scale: Scale) {
+fn show_party(edit app: App, look: Look, scale: Scale) {
   if app.is_running() and ui.every("tick", app.tick_period()) { app.party.tick() }
   if ui.is_pressed(:char(' ')) { app.is_paused = not app.is_paused }
   if ui.is_pressed(:char('f')) { app.is_fast = not app.is_fast }
@@ -53,13 +53,13 @@ fn show_party(edit app: App, scale: Scale) {
     ui.canvas(
       :fixed(scale.hall_columns()),
       :fill,
-      (edit frame) => hall_view.draw(edit frame, scale, app),
+      (edit frame) => hall_view.draw(edit frame, scale, look, app),
     )
-    side_view.show(app, is_low: scale.rows == 1)
+    side_view.show(app, look, is_low: scale.rows == 1)
   })
 
-  news_view.show(app.party)
-  piece_line(app)
+  news_view.show(app.party, look)
+  piece_line(app, look)
   if app.notice is some(notice) {
     words = notice_words(notice)
     ui.label(" {words}", style: Style {
@@ -81,7 +81,7 @@ fn show_party(edit app: App, scale: Scale) {
     ])
   }
 
-  if app.is_reading_help { help_dialog(edit app) }
+  if app.is_reading_help { help_dialog(edit app, look) }
 }
 
 fn notice_words(notice: Notice) -> Text {
@@ -96,9 +96,9 @@ fn notice_words(notice: Notice) -> Text {
   }
 }
 
-fn help_dialog(edit app: App) {
+fn help_dialog(edit app: App, look: Look) {
   ui.dialog("help", "You're the host", width: :fixed(68), gap: 1, () => {
-    help_view.show(app.party)
+    help_view.show(app.party, look)
     key_line([
       ("space", if app.party.now == 0 { "open the doors" } else { "back to the party" }),
       ("q", "quit"),
@@ -111,14 +111,14 @@ fn help_dialog(edit app: App) {
   })
 }
 
-fn show_chart(edit app: App, columns: Int, rows: Int) {
+fn show_chart(edit app: App, look: Look, columns: Int, rows: Int) {
   if pressed_direction() is some(direction) { app.move_cursor(direction) }
 
   // The chart and its key line go in the middle of any room that's to spare.
   width = min(columns, chart_view.columns)
   (left, top) = ((columns - width) / 2, (rows - chart_view.rows - 1) / 2)
   ui.column(width: :fixed(width + 2 * left), padding: (left, top), () => {
-    chart_view.show(app)
+    chart_view.show(app, look)
     key_line([
       ("←↓↑→", "look around"),
       ("a", "same party again (--seed {app.seed})"),
@@ -156,11 +156,10 @@ fn hosting_keys(edit app: App) {
 }
 
 // Lists the pieces, and marks the one that the arrows move.
-fn piece_line(app: App) {
+fn piece_line(app: App, look: Look) {
   var runs = List<Run>()
   for (digit, piece) in piece_keys {
-    held = palette.white_on(palette.piece_color(piece))
-    style = if piece == app.held { held } else { Style {} }
+    style = if piece == app.held { look.piece(piece) } else { Style {} }
     runs.push(Run { text: " {digit} {piece.name} ", style })
   }
 

@@ -19,7 +19,9 @@ fn Player.new(size: (Int, Int) = (80, 24), seed: u32 = 1) -> Player {
 }
 
 fn Player.screen(edit self) -> Text {
-  @session.render((edit provider) => with ui.View = edit provider { show(edit @app) }).text()
+  @session
+    .render((edit provider) => with ui.View = edit provider { show(edit @app, :full_color) })
+    .text()
 }
 
 // Returns the screen after these keys are typed.
