@@ -132,3 +132,37 @@ test "with 16 colors, all of the hall can be read, and no two kinds of thing sha
 
   expect Thing.all.all(thing => seen.any((_, things) => things.has(thing)))
 }
+
+fn expect_easy_to_read(state: App, support: ColorSupport, phrases: [Str]) {
+  screen = Screen.new(state, support)
+  for style in inked(phrases.flat_map(words => screen.find(words))) {
+    for monitor in [Monitor.black_on_white, :white_on_black] {
+      expect monitor.contrast(style) >= 4.5
+    }
+  }
+}
+
+test "a racket that's coming or heard is easy to read, on white and on black" {
+  support = each(ColorSupport.true_color, :ansi256, :ansi16)
+  var state = screens.opened(3)
+  screens.run_to(edit state, "8:41")
+  expect_easy_to_read(state, support, [
+    "►??◄",
+    "? top left window",
+    "Coming at 8:50, open",
+    "Warning: bagpipes at the top left window, from 8:50.",
+  ])
+
+  screens.run_to(edit state, "8:51")
+  expect_easy_to_read(state, support, ["►!!◄", "! top left window", "Heard until 9:30"])
+}
+
+test "a racket whose window is shut is easy to read, on white and on black" {
+  support = each(ColorSupport.true_color, :ansi256, :ansi16)
+  var state = screens.opened(4)
+  for _ in 0..2 { state.host(:shift(:screen, :left)) }
+  screens.run_to(edit state, "8:35")
+  expect_easy_to_read(state, support, ["►++◄", "+ bottom right window", "Coming at 8:41, shut"])
+  screens.run_to(edit state, "8:45")
+  expect_easy_to_read(state, support, ["►xx◄", "x bottom right window", "Shut out until 9:21"])
+}

@@ -61,6 +61,17 @@ pub fn Screen.cell(self, x: Int, y: Int) -> List<Glyph> {
   })
 }
 
+// Returns the first place where these words are shown.
+pub fn Screen.find(self, words: Str) -> List<Glyph> {
+  for row in @rows {
+    if text(row).cut_text(words) is (before, some(_)) {
+      return copy row[before.char_count()..][..words.char_count()]
+    }
+  }
+
+  panic("the screen doesn't show {words}")
+}
+
 pub fn text(shown: [Glyph]) -> Text { shown.map(glyph => "{glyph.char}").join("") }
 
 // One terminal for each size of the hall.
