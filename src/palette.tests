@@ -3,7 +3,10 @@ import colors { ColorSupport }
 import crc
 import ./app { App }
 import ./grid
+import ./hosts
+import ./party
 import ./screens { Glyph, Monitor, Screen }
+import ./windows { Window }
 
 // The checksums cover every character and its style. A change to the look has to renew them.
 test "with full or 256 colors, the hall and the chart keep their look" {
@@ -165,4 +168,45 @@ test "a racket whose window is shut is easy to read, on white and on black" {
   expect_easy_to_read(state, support, ["►++◄", "+ bottom right window", "Coming at 8:41, shut"])
   screens.run_to(edit state, "8:45")
   expect_easy_to_read(state, support, ["►xx◄", "x bottom right window", "Shut out until 9:21"])
+}
+
+// Returns all that tells of a racket: whatever in the walls isn't wall, its two rows in the side
+// column, and every line of news about it, without the time.
+fn racket_signs(screen: Screen) -> List<Glyph> {
+  in_wall = screen.walls().filter(glyph => not "╭╮╰╯─│»═║".char_list().has(glyph.char))
+  side = screen.side()
+  at = side.find_where(row => screens.text(row).contains("window")) else panic("it's shown")
+  news = screen.rows[1 + side.size..].filter(row => screens.text(row).contains("window"))
+  expect in_wall.size >= 3 and screens.text(news[0]).contains("Warning")
+  in_wall + side[at] + side[at + 1] + news.flat_map(row => copy row[7..])
+}
+
+test "all that tells of a racket is easy to read, in each state, at any window, in any colors" {
+  (window, size, is_shut) = (each(Window.all), each(screens.sizes), each(false, true))
+  var state = screens.opened(1)
+  state.party = party.party_before_racket(window)
+  state.host(:shift(:buffet, :left))
+  for move in hosts.screen_moves(
+    state.party.floor,
+    screen => window.is_shut_by(screen) == is_shut,
+  ) {
+    state.host(move)
+  }
+
+  racket = state.party.schedule.rackets[0]
+  for (time, open, shut) in [
+    (racket.warned(), Status.coming, Status.coming_but_shut),
+    (racket.starts, Status.heard, Status.shut_out),
+  ] {
+    while state.party.now < time { state.party.tick() }
+    expect state.party.racket() == (racket, if is_shut { shut } else { open })
+    for support in [ColorSupport.true_color, :ansi256, :ansi16] {
+      for style in inked(racket_signs(Screen.new(state, support, size))) {
+        for monitor in Monitor.all {
+          // The console's only yellow background is brown, on which black comes to 4.0.
+          expect monitor.contrast(style) >= if monitor == :linux_console { 4.0 } else { 4.5 }
+        }
+      }
+    }
+  }
 }

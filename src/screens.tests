@@ -72,6 +72,18 @@ pub fn Screen.find(self, words: Str) -> List<Glyph> {
   panic("the screen doesn't show {words}")
 }
 
+// Returns the hall's walls, with their windows.
+pub fn Screen.walls(self) -> List<Glyph> {
+  width = @scale().hall_columns()
+  hall = @rows[1..][..@scale().hall_rows()].map(row => copy row[..width])
+  hall[0] + hall[hall.size - 1] + hall.flat_map(row => [row[0], row[width - 1]])
+}
+
+// Returns the rows of the column beside the hall.
+pub fn Screen.side(self) -> List<List<Glyph>> {
+  @rows[1..][..@scale().hall_rows()].map(row => copy row[@scale().hall_columns()..])
+}
+
 pub fn text(shown: [Glyph]) -> Text { shown.map(glyph => "{glyph.char}").join("") }
 
 // One terminal for each size of the hall.
