@@ -102,6 +102,9 @@
 - From the warning to the end, the window and the side column show whether the racket is coming, heard
   or shut out, and whether the window is already shut for one that's coming. The side column gives the
   time of the start or, once it has started, of the end.
+- With full or 256 colors, a racket's mark and arrows, its two rows in the side column and its warning in
+  the news have a contrast of at least 4.5 to 1, on a white terminal and on a black one. With 16 colors
+  they're easy to read on both.
 - Midnight adds up the time that the clock ran with a racket on and shut out, and rounds the total down
   to whole minutes. Muffling a racket doesn't count, and nor does shutting a window early.
 - Two or more lines in a row about guests who can't hear a word are shown as one, with the latest time,

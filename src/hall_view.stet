@@ -38,7 +38,7 @@ pub fn draw(edit frame: Frame, scale: Scale, look: Look, app: App) {
   }
 
   if app.party.racket() is some((racket, status)) {
-    draw_racket(edit frame, scale, racket.window, status)
+    draw_racket(edit frame, scale, look, racket.window, status)
   }
 
   scape = app.party.soundscape()
@@ -244,11 +244,10 @@ fn draw_window(edit frame: Frame, scale: Scale, window: Window, mark: Str, style
 }
 
 // A window can be as small as one character, so arrows point at it from both sides.
-fn draw_racket(edit frame: Frame, scale: Scale, window: Window, status: Status) {
-  style = palette.racket(status)
-  draw_window(edit frame, scale, window, palette.racket_mark(status), style)
+fn draw_racket(edit frame: Frame, scale: Scale, look: Look, window: Window, status: Status) {
+  draw_window(edit frame, scale, window, palette.racket_mark(status), look.racket_banner(status))
   (column, row) = window_corner(scale, window)
-  arrow = Style { ..style, reverse: false }
+  arrow = palette.racket_words(status)
   if window.is_upright() {
     frame.put(column, row - 1, "▼", arrow)
     frame.put(column, row + scale.rows, "▲", arrow)

@@ -71,7 +71,7 @@ fn told(state: Party, look: Look, event: Event) -> Run {
     :cake_finished(id) => Run { text: "{state.name(id)} takes the last slice." }
     :racket_coming(racket) => Run {
       text: "Warning: {racket.cause.words} at the {racket.window.words} window, from {evening.clock_face(racket.starts)}.",
-      style: Style { color: :yellow, bold: true },
+      style: palette.racket_words(:coming),
     }
     :racket_started(racket) => Run {
       text: "The {racket.cause.words} start outside the {racket.window.words} window.",

@@ -89,8 +89,8 @@ pub table racket_mark(status: Status) -> Str {
   :shut_out        => "x"
 }
 
-// This is reversed, so that it stands out on a terminal with no colors too.
-pub fn racket(status: Status) -> Style {
+// These bring their own background, since the terminal's may be light or dark.
+pub fn racket_words(status: Status) -> Style {
   color: Color = match status {
     :coming => :rgb(255, 215, 90)
     :coming_but_shut => :rgb(130, 200, 255)
@@ -98,5 +98,12 @@ pub fn racket(status: Status) -> Style {
     :shut_out => :rgb(110, 220, 140)
   }
 
-  Style { color, bold: true, reverse: true }
+  Style { color, background: black, bold: true }
+}
+
+pub fn Look.racket_banner(self, status: Status) -> Style {
+  // This is reversed, so that it stands out on a terminal with no colors too.
+  if self != :sixteen_colors { return Style { ..racket_words(status), reverse: true } }
+  if status == :heard { return white_on(:red) }
+  Style { color: black, background: racket_words(status).color }
 }

@@ -16,7 +16,7 @@ pub fn show(state: App, look: Look, is_low: Bool) {
   gap = if is_low and current is not none { 0 } else { 1 }
   ui.column(width: :fill, gap: gap, padding: (1, 0), () => {
     ui.column(() => pair_progress(state.party, look))
-    if current is some((racket, status)) { ui.column(() => racket_notice(racket, status)) }
+    if current is some((racket, status)) { ui.column(() => racket_notice(look, racket, status)) }
     ui.column(height: :fixed(4), () => watched_guest(state.party, state.watched))
     ui.column(() => conversation_list(state.party, look))
   })
@@ -40,8 +40,8 @@ fn pair_progress(state: Party, look: Look) {
   ui.styled_text(links.flat_map(id => [dash, initial(state, look, id)])[1..], wraps: false)
 }
 
-fn racket_notice(racket: Racket, status: Status) {
-  style = palette.racket(status)
+fn racket_notice(look: Look, racket: Racket, status: Status) {
+  style = look.racket_banner(status)
   ui.label("{palette.racket_mark(status)} {racket.window.words} window", style: style)
   (starts, ends) = (evening.clock_face(racket.starts), evening.clock_face(racket.ends()))
   words = match status {
@@ -51,7 +51,7 @@ fn racket_notice(racket: Racket, status: Status) {
     :shut_out => "Shut out until {ends}"
   }
 
-  ui.label(words, style: Style { ..style, reverse: false })
+  ui.label(words, style: palette.racket_words(status))
 }
 
 fn watched_guest(state: Party, id: GuestId) {
