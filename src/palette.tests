@@ -210,3 +210,37 @@ test "all that tells of a racket is easy to read, in each state, at any window, 
     }
   }
 }
+
+// With no colors, a piece is a reversed block.
+fn is_block(glyphs: [Glyph]) -> Bool { glyphs.all(glyph => glyph.style.reverse) }
+
+test "with no colors, all of the sofa shows under its sitters, and so does all of the screen" {
+  var state = screens.opened(3)
+  state.host(:softer)
+  screens.run_to(edit state, "8:10")
+  screen = Screen.new(state, :no_color, each(screens.sizes))
+  expect screens.text(screen.cell(19, 6)).contains("D")
+    and screens.text(screen.cell(20, 6)).contains("S")
+  expect screens.text(screen.cell(21, 6)).bytes.all(byte => not byte.is_letter())
+  for x in 19..=21 { expect is_block(screen.cell(x, 6)) }
+  for x in 20..=24 { expect is_block(screen.cell(x, 13)) }
+  for (x, y) in [(18, 6), (22, 6), (19, 13), (25, 13)] { expect not is_block(screen.cell(x, y)) }
+}
+
+test "with no colors, both hobbyists stand out, and another guest who is watched doesn't look like one" {
+  var state = screens.opened(3)
+  screens.run_to(edit state, "8:41")
+  state.watch_next(each(0, 1))
+  screen = Screen.new(state, :no_color, each(screens.sizes))
+  (kim, tom, fay) = (screen.cell(16, 7), screen.cell(9, 12), screen.cell(8, 12))
+  gus = screen.cell(state.party.place(1).x, state.party.place(1).y)
+  for (drawn, initial, is_hobbyist) in [
+    (kim, "K", true),
+    (tom, "T", true),
+    (fay, "F", false),
+    (gus, "G", false),
+  ] {
+    letter = drawn.first_where(glyph => "{glyph.char}" == initial) else panic("she's there")
+    expect letter.style.reverse == is_hobbyist and screens.text(drawn).contains("♥") == is_hobbyist
+  }
+}
