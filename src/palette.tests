@@ -94,6 +94,8 @@ test "no character is drawn in the color of its own background, on any terminal"
 // A seed for each size of the hall.
 const evenings: List<(u32, (Int, Int))> = List.filled_by(4, at => (u32(at + 1), screens.sizes[at]))
 
+fn is_showing_hall(state: App) -> Bool { not state.is_reading_help and not state.party.is_over() }
+
 type Thing = floor | rug | piece | hobbyist | watched_guest | handshaker
 
 // Returns what a cell's background should tell of. Any other guest shows what she's on.
@@ -114,8 +116,7 @@ fn thing_at(state: App, cell: grid.Cell) -> Thing {
 test "with 16 colors, all of the hall can be read, and no two kinds of thing share a background" {
   (seed, size) = each(evenings)
   var seen = Map<(Monitor, Int), Set<Thing>>()
-  for state in screens.moments(seed)
-      .filter(state => state.is_paused and not state.party.is_over()) {
+  for state in screens.moments(seed).filter(state => is_showing_hall(state)) {
     screen = Screen.new(state, :ansi16, size)
     for cell in grid.cells {
       (thing, drawn) = (thing_at(state, cell), screen.cell(cell.x, cell.y))
@@ -243,4 +244,53 @@ test "with no colors, both hobbyists stand out, and another guest who is watched
     letter = drawn.first_where(glyph => "{glyph.char}" == initial) else panic("she's there")
     expect letter.style.reverse == is_hobbyist and screens.text(drawn).contains("♥") == is_hobbyist
   }
+}
+
+// Checks that the pieces, the hobbyists and the watched guest can each be read off the hall, and
+// that nothing else passes for them.
+fn expect_clear_with_no_colors(state: App, screen: Screen) {
+  now = state.party
+  for cell in grid.cells {
+    expect is_block(screen.cell(cell.x, cell.y)) == (now.floor.piece_at(cell) is not none)
+  }
+
+  for id in guests.ids {
+    place = now.floor.place_of(id) else continue
+    drawn = screen.cell(place.x, place.y)
+    initial =
+      drawn.first_where(glyph => glyph.char == Char(now.name(id)[0])) else panic("she's shown")
+    is_hobbyist = now.invited.is_of_pair(id)
+    expect (initial.style.reverse and initial.style.bold) == is_hobbyist
+    expect initial.style.italic == is_hobbyist
+    expect initial.style.underline == (id == state.watched)
+
+    // The smallest hall has room for only one sign, and the heart gives way.
+    text = screens.text(drawn)
+    is_shaking = screens.is_shaking_hands(state, id)
+    is_dancing = not is_shaking and now.is_dancing(id)
+    is_eating = not is_shaking and not is_dancing and now.is_eating(id)
+    expect (text.contains("*") or (text.contains("\\") and text.contains("/"))) == is_shaking
+    expect text.contains("♪") == is_dancing and text.contains("▴") == is_eating
+    is_full = drawn.size == 2 and (is_shaking or is_dancing or is_eating)
+    expect text.contains("♥") == (is_hobbyist and not is_full)
+  }
+}
+
+test "with no colors, the pieces and the hobbyists can be made out all evening" {
+  ((seed, size), support) = (each(evenings), each(ColorSupport.no_color, :plain))
+  for state in screens.moments(seed).filter(state => is_showing_hall(state)) {
+    expect_clear_with_no_colors(state, Screen.new(state, support, size))
+  }
+}
+
+test "with no colors, the sofa and the hobbyists can be made out, whoever sits and whoever is watched" {
+  var state = screens.opened(3)
+  if each(false, true) { state.host(:turn(:sofa)) }
+  seats = grid.cells.filter(cell => state.party.floor.piece_at(cell) == :sofa)
+
+  // The first of these is the shyest guest.
+  taken = each([0], [1], [2], [0, 2], [1, 0], [2, 0, 1]).map(at => seats[at])
+  party.stand_guests(edit state.party, taken)
+  state.watch_next(each(0, 1))
+  expect_clear_with_no_colors(state, Screen.new(state, :no_color, each(screens.sizes)))
 }
