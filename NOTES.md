@@ -112,6 +112,8 @@
 - The sofa's name is left out while a sitter would cover any of it.
 - With 16 colors, the floor shows every mark that it shows with none. Each piece and both hobbyists stand
   out from any floor or rug, and a rug from any floor. A hobbyist keeps her color as she shakes hands.
+- With no colors, the whole length of each piece shows, whoever sits on it, and both hobbyists stand out,
+  watched or not. In the smallest hall, a hobbyist's ♥ gives way to the sign of a handshake, a dance or cake.
 - The chart is centered in a big terminal.
 - The host can still move things during a pause. The clock stops while the help is open or the
   window is too small.

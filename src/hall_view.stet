@@ -102,22 +102,9 @@ fn draw_guest(
 ) {
   state = app.party
   cell = state.floor.place_of(id) else return
-  is_shaking = is_shaking_hands(state, id)
-
-  // With few colors, a hobbyist who took the handshake's could be lost against the buffet.
-  var style = if state.invited.is_of_pair(id) and not (is_shaking and look == :full_color) {
-    look.pair()
-  } else if is_shaking {
-    look.handshake()
-  } else if id == app.watched {
-    look.watched_guest()
-  } else {
-    style_on(look, state, scape, cell)
-  }
-
+  var style = guest_style(look, app, scape, id)
   if id == app.watched { style = palette.watched(style) }
-  name = state.name(id)
-  (sign, figure) = if is_shaking {
+  (sign, figure) = if is_shaking_hands(state, id) {
     ("*", "\\o/")
   } else if state.is_dancing(id) {
     ("♪", if (state.now + id) % 2 == 0 { "\\o♪" } else { "♪o/" })
@@ -127,18 +114,39 @@ fn draw_guest(
     ("", " o")
   }
 
+  // With no colors, a hobbyist has a heart, unless that would leave no room for her initial.
+  has_heart = look == :no_color and state.invited.is_of_pair(id)
+  var name = state.name(id)
   if scale.rows > 1 {
-    return draw_cell(edit frame, scale, cell, figure, name, style)
-  }
-
-  // With no row for a figure, a sign goes in the cell's last column.
-  letters = if sign.is_empty() and scale.columns >= name.size {
-    name.size
+    head = if has_heart { "♥" } else { "o" }
+    draw_cell(edit frame, scale, cell, figure.replace("o", head), name, style)
   } else {
-    scale.columns - 1
+    // With no row for a figure, the signs go in the cell's last columns.
+    heart = if has_heart and scale.columns > 1 + sign.char_count() { "♥" } else { "" }
+    room = scale.columns - heart.char_count() - sign.char_count()
+    if room < name.size { name = name[..min(room, scale.columns - 1)] }
+    draw_cell(edit frame, scale, cell, "{name}{heart}{sign}", "", style)
   }
 
-  draw_cell(edit frame, scale, cell, "{name[..letters]}{sign}", "", style)
+  // Only her name is reversed, so that the rest of her cell still says whether she's on the sofa.
+  if has_heart {
+    (column, last_row) = (1 + cell.x * scale.columns, (cell.y + 1) * scale.rows)
+    frame.put(column, last_row, name, Style { ..style, reverse: true })
+  }
+}
+
+fn guest_style(look: Look, app: App, scape: Soundscape, id: GuestId) -> Style {
+  state = app.party
+  (is_hobbyist, is_shaking) = (state.invited.is_of_pair(id), is_shaking_hands(state, id))
+  if look == :no_color {
+    return palette.colorless_guest(is_hobbyist, state.is_seated(id))
+  }
+
+  // With 16 colors, a hobbyist who took the handshake's could be lost against the buffet.
+  if is_hobbyist and (look == :sixteen_colors or not is_shaking) { return look.pair() }
+  if is_shaking { return look.handshake() }
+  if id == app.watched { return look.watched_guest() }
+  style_on(look, state, scape, state.place(id))
 }
 
 fn is_shaking_hands(state: Party, id: GuestId) -> Bool {

@@ -27,6 +27,7 @@ test "the game is drawn to suit the terminal that it's on" {
     ("TERM", "xterm", "97;45mKim"),
     ("TERM", "screen", "97;45mKim"),
     ("TERM", "linux", "97;45mKim"),
+    ("NO_COLOR", "1", "7m SOFA "),
   )
 
   Env.vars["TERM"] = "xterm"

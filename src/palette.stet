@@ -11,11 +11,14 @@ import ./sound { Voice }
 // The nearest of 16 colors is the same for many shades, so such a terminal has colors of its own.
 // The Linux console shows a bright background as the plain one, and black is never bold,
 // since many of those terminals make it gray.
-pub type Look = full_color | sixteen_colors
+//
+// With no colors, the library leaves them out and keeps the rest of a style, such as `reverse`.
+pub type Look = full_color | sixteen_colors | no_color
 
 pub table look_for(support: ColorSupport) -> Look {
-  :ansi16                                        => :sixteen_colors
-  :true_color or :ansi256 or :no_color or :plain => :full_color
+  :true_color or :ansi256 => :full_color
+  :ansi16                 => :sixteen_colors
+  :no_color or :plain     => :no_color
 }
 
 const white = Color.rgb(255, 255, 255)
@@ -43,8 +46,14 @@ pub fn Look.handshake(self) -> Style { @black_on(:rgb(255, 215, 90), :numbered(1
 
 pub fn Look.watched_guest(self) -> Style { @black_on(white, :white) }
 
+// A sitter is reversed like the sofa, so that all of it shows. There, only a hobbyist is bold.
+pub fn colorless_guest(is_hobbyist: Bool, is_seated: Bool) -> Style {
+  Style { reverse: is_seated, bold: is_hobbyist or not is_seated, italic: is_hobbyist }
+}
+
 pub fn Look.piece(self, piece: Piece) -> Style {
-  if self != :sixteen_colors { return white_on(piece_color(piece)) }
+  if self == :no_color { return Style { reverse: true, bold: true } }
+  if self == :full_color { return white_on(piece_color(piece)) }
   match piece {
     :sofa => Style { color: black, background: :green }
     :buffet => Style { color: black, background: :yellow }
