@@ -904,3 +904,14 @@ test "the mark is kept for another party, and neither key works on the chart or 
   _ = player.press("b")
   expect player.pieces() == nook
 }
+
+test "a refusal that's repeated stays for two seconds from the last press" {
+  (key, reason) =
+    each(("c", "There's still cake on the buffet."), ("+", "The band can't play any louder."))
+  var player = paused_player()
+  expect bottom_line(player.press(key + key)) == reason
+  player.session.advance(1700ms)
+  expect bottom_line(player.screen()) == reason and bottom_line(player.press(key)) == reason
+  expect bottom_line(player.wait(1750ms)) == reason
+  expect bottom_line(player.wait(250ms)).contains("q quit")
+}
