@@ -1,4 +1,5 @@
 // A Session runs the view with no terminal.
+import random
 import ./chart
 import ./floor { Placement }
 import ./grid
@@ -914,4 +915,45 @@ test "a refusal that's repeated stays for two seconds from the last press" {
   expect bottom_line(player.screen()) == reason and bottom_line(player.press(key)) == reason
   expect bottom_line(player.wait(1750ms)) == reason
   expect bottom_line(player.wait(250ms)).contains("q quit")
+}
+
+// Keys that soon run into each of the refusals, and some that make no move.
+const busy_keys: List<(Text, party.Move?)> = [
+  ("c", :cake),
+  ("+", :louder),
+  ("-", :softer),
+  ("r", :turn(:screen)),
+  ("j", :shift(:screen, :down)),
+  ("h", :shift(:screen, :left)),
+  ("4", none),
+  ("\t", none),
+]
+
+test "a refused key shows its reason for two seconds from that press, or until the next move" (
+  seed: u32,
+) {
+  var player = paused_player(), rng = random.new(seed)
+  _ = player.press("4")
+  var reason: Text? = none, time_left = 0ms
+  for _ in 0..8 {
+    (key, move) = busy_keys[rng.below(busy_keys.size)]
+    for _ in 0..rng.between(1, 4) {
+      if move is some(made) {
+        var trial = copy player.app.party
+        (reason, time_left) = (none, 2s)
+        trial.host(made) catch refusal { reason = refusal.message }
+      }
+
+      _ = player.press(key)
+      pause = 100ms * rng.below(25)
+      player.session.advance(pause)
+      time_left -= pause
+      line = bottom_line(player.screen())
+      expect if time_left > 0ms and reason is some(words) {
+        line == words
+      } else {
+        line.contains("q quit")
+      }
+    }
+  }
 }
