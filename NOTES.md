@@ -69,6 +69,8 @@
   No piece is put down on a guest, so the sofa can't be turned while its middle seat is taken.
 - `b` leaves a piece where it is if a guest is on its marked place, or if it would touch a piece that
   has to stay. All the others go back. A piece that was left doesn't follow later without another `b`.
+- A refused key shows its reason for two seconds from that press, unless another message or the host's
+  next move ends it.
 - The bottom line says for two seconds that the layout is marked, that there's no mark, or which pieces
   `b` had to leave. Another message, or another `m` or `b`, replaces that. The list of pieces also goes
   at the host's next move, as a refusal does.

@@ -59,7 +59,7 @@ pub fn App.tick_period(self) -> Duration {
 pub fn App.host(edit self, move: Move) {
   // A move may make these untrue.
   if @notice is some(:refused(_) | :left_behind(_)) { @notice = none }
-  @party.host(move) catch refusal { @notice = :refused(refusal) }
+  @party.host(move) catch refusal { @announce(:refused(refusal)) }
 }
 
 fn App.announce(edit self, take notice: Notice) {
