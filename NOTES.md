@@ -1,9 +1,7 @@
 # Notes
 
 ## Open questions
-- What should `b` do when a guest is standing on a marked place? The ticket has every piece return, but
-  rules 5 and 6 say that she can't be moved or covered. For now that piece stays where it is, even the
-  sofa, and the others go back if they have room. The other choice is that nothing moves until all can.
+None.
 
 ## Rules that must always hold
 1. Each pair shakes hands at most once.
@@ -68,7 +66,8 @@
 - A piece is carried past whatever is in its way. The sofa is moved from under anyone sitting on it.
   No piece is put down on a guest, so the sofa can't be turned while its middle seat is taken.
 - `b` leaves a piece where it is if a guest is on its marked place, or if it would touch a piece that
-  has to stay. All the others go back. A piece that was left doesn't follow later without another `b`.
+  has to stay. That goes for the sofa too, even if its sitter would still be on it. All the others go
+  back. A piece that was left doesn't follow later without another `b`.
 - A refused key shows its reason for two seconds from that press, unless another message or the host's
   next move ends it.
 - The bottom line says for two seconds that the layout is marked, that there's no mark, or which pieces
