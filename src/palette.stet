@@ -9,8 +9,8 @@ import ./sound { Voice }
 // How the game is drawn on a kind of terminal.
 //
 // The nearest of 16 colors is the same for many shades, so such a terminal has colors of its own.
-// The Linux console shows a bright background as the plain one, and black is never bold,
-// since many of those terminals make it gray.
+// It can't count on more than eight backgrounds, which is all that the Linux console has. Its black
+// mustn't be bold, since many such terminals show that as gray.
 //
 // With no colors, the library leaves them out and keeps the rest of a style, such as `reverse`.
 pub type Look = full_color | sixteen_colors | no_color
