@@ -6,9 +6,9 @@ import ./evening
 import ./floor { Piece }
 import ./grid { Cell, Direction }
 import ./guests { GuestId }
-import ./hosts
+import ./helpers/hosts
 import ./manners { Impression }
-import ./model
+import ./helpers/model
 import ./party { Activity, Event, Move, News, Party }
 import ./rackets { Schedule }
 

@@ -3,8 +3,8 @@ import ./evening
 import ./floor { Piece, Placement }
 import ./grid { Cell }
 import ./guests
-import ./hosts
-import ./model
+import ./helpers/hosts
+import ./helpers/model
 import ./party { Party }
 
 // The attentive host ignores the windows. The shutting one does all that she does, and shuts them

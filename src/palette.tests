@@ -3,9 +3,9 @@ import colors { ColorSupport }
 import crc
 import ./app { App }
 import ./grid
-import ./hosts
+import ./helpers/hosts
 import ./party
-import ./screens { Glyph, Monitor, Screen }
+import ./helpers/screens { Glyph, Monitor, Screen }
 import ./windows { Window }
 
 // The checksums cover every character and its style. A change to the look has to renew them.

@@ -1,6 +1,6 @@
 import ./floor { Placement }
-import ./hosts
-import ./model
+import ./helpers/hosts
+import ./helpers/model
 import ./windows { Window }
 
 fn Party.run_until(edit self, time: Tick) {

@@ -1,5 +1,5 @@
 import ./floor { Piece, Placement }
-import ./model
+import ./helpers/model
 
 const middle = Cell { x: 10, y: 7 }
 

@@ -4,8 +4,8 @@ import ./chart
 import ./floor { Placement }
 import ./grid
 import ./guests
-import ./hosts
-import ./model
+import ./helpers/hosts
+import ./helpers/model
 import ./party
 import ./windows { Window }
 

@@ -1,11 +1,11 @@
 // A slow, plain account of who can hear and where they can walk, for other tests to compare the
 // party with. It reads where things are and how loud they are, and mustn't call the code that it
 // checks.
-import ./floor { Piece, Placement }
-import ./grid { Cell }
-import ./party { Party }
-import ./sound { Hearing }
-import ./windows { Window }
+import ../floor { Piece, Placement }
+import ../grid { Cell }
+import ../party { Party }
+import ../sound { Hearing }
+import ../windows { Window }
 
 // Which side of the line from a to b the point is on, as -1, 0 or 1.
 fn side(a: (Int, Int), b: (Int, Int), point: (Int, Int)) -> Int {

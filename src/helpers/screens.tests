@@ -3,14 +3,14 @@ import colors { ColorSupport }
 import random
 import extra/term_ui as ui
 import extra/tui { Color, Style }
-import ./app { App }
-import ./evening
-import ./floor { Piece }
-import ./grid { Direction }
-import ./guests
-import ./hall_view
-import ./palette
-import ./view
+import ../app { App }
+import ../evening
+import ../floor { Piece }
+import ../grid { Direction }
+import ../guests
+import ../hall_view
+import ../palette
+import ../view
 
 // One character on the screen.
 pub data Glyph { char: Char, style: Style }

@@ -1,7 +1,7 @@
 // Moves that the hosts in other tests make.
-import ./floor { Floor, Placement }
-import ./grid { Direction }
-import ./party { Move }
+import ../floor { Floor, Placement }
+import ../grid { Direction }
+import ../party { Move }
 
 // Returns the fewest moves that take the screen to a place that `is_goal` accepts. There are none
 // if it's there already, or if there's no room for it there.
