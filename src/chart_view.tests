@@ -1,54 +1,25 @@
 // Reads the chart off the screen, at the smallest size, and compares it with what happened.
+import ./helpers/players { Player }
+import ./helpers/screens { Glyph, Screen }
 import ./party
 
-// One character on the screen.
-data Glyph { char: Char, color: Color }
-
-type Screen { rows: List<List<Glyph>> }
-
-// Draws the chart with its cursor on a square.
-fn Screen.new(state: Party, row: GuestId = 0, column: GuestId = 0) -> Screen {
-  var app = App.new(1), session = ui.Session.new((80, 24))
-  app.party = state
-  for _ in guests.ids { app.move_cursor(:left) }
-  for _ in 0..row { app.move_cursor(:down) }
-  for _ in 0..column { app.move_cursor(:right) }
-  frame = session.render((edit provider) => with ui.View = edit provider { show(app, :full_color) })
-  Screen { rows: frame.runs().map(runs => runs.flat_map(run => glyphs(run))) }
+// Returns the chart of a party that's over, with its cursor on a square.
+fn chart_of(take ended: Party, row: GuestId = 0, column: GuestId = 0) -> Screen {
+  var player = Player.new()
+  player.app.party = ended
+  player.press("h".repeat(guests.count) + "j".repeat(row) + "l".repeat(column))
 }
 
-fn glyphs(run: Run) -> List<Glyph> {
-  run.text.char_list().map(char => Glyph { char, color: run.style.color })
-}
-
-fn Screen.text(self, row: Int, from: Int = 0, to: Int = 80) -> Text {
-  copy @rows[row].first_items(to)[min(from, @rows[row].size)..]
-    .map(it => "{it.char}")
-    .join("")
-    .trim()
+fn Screen.words(self, row: Int, from: Int, to: Int = 80) -> Text {
+  copy screens.text(@rows[row][from..to]).trim()
 }
 
 fn Screen.square(self, row: GuestId, column: GuestId) -> Glyph { @rows[2 + row][5 + 2 * column] }
 
 // All that's written beside the grid, as one line.
-fn Screen.beside(self) -> Text {
-  List.filled_by(21, row => @text(1 + row, from: 48)).filter(line => not line.is_empty()).join(" ")
-}
+fn Screen.beside(self) -> Text { screens.unwrapped(@rows[1..22].map(row => copy row[48..])) }
 
-fn Screen.story(self) -> Text { @text(22) }
-
-// The color that the legend gives for an hour, such as "9pm".
-fn Screen.legend_color(self, hour: Str) -> Color {
-  for row, line in @rows {
-    for at in 48..line.size {
-      if @text(row, from: at).starts_with("■ {hour}") and line[at].char == '■' {
-        return line[at].color
-      }
-    }
-  }
-
-  panic("the legend has no {hour}")
-}
+fn Screen.story(self) -> Text { @words(22, 0) }
 
 fn shake(introducer: GuestId, first: GuestId, second: GuestId, time: Int) -> Handshake {
   Handshake { first, second, introducer, time }
@@ -85,7 +56,7 @@ test "the verdict says how far the shyest guest got, and who made the most intro
     ),
   )
 
-  (before_legend, _) = Screen.new(party.staged(toward_hal[..handshakes])).beside().cut_text(" ■")
+  (before_legend, _) = chart_of(party.staged(toward_hal[..handshakes])).beside().cut_text(" ■")
   expect before_legend == words
 }
 
@@ -102,20 +73,21 @@ test "each square tells its own story" {
     (1, 3, "Ben and Dot never met."),
   )
 
-  screen = Screen.new(party.staged(toward_hal), row, column)
+  screen = chart_of(party.staged(toward_hal), row, column)
   expect screen.story() == story
-  expect screen.text(2 + row, 4 + 2 * column, 7 + 2 * column)
+  expect screen.words(2 + row, 4 + 2 * column, 7 + 2 * column)
     == "[{screen.square(row, column).char}]"
 }
 
 test "a meeting has the color that the legend gives for its hour" {
-  screen = Screen.new(party.staged(toward_hal))
-  hours = ["8pm", "9pm", "10pm", "11pm"].map(hour => screen.legend_color(hour))
+  screen = chart_of(party.staged(toward_hal))
+  hours = ["8pm", "9pm", "10pm", "11pm"].map(hour => screen.find("■ {hour}")[0].style.color)
   expect hours.all(color => hours.count(other => other == color) == 1)
   for at, hour in [0, 1, 1, 2, 2, 3] {
     Handshake { first, second, .. } = toward_hal[at]
-    expect screen.square(first, second) == Glyph { char: '■', color: hours[hour] }
-    expect screen.square(second, first) == screen.square(first, second)
+    square = screen.square(first, second)
+    expect square.char == '■' and square.style.color == hours[hour]
+    expect screen.square(second, first) == square
   }
 }
 
@@ -126,15 +98,15 @@ test "after a real evening, the grid agrees with the news" {
   while not state.is_over() { state.tick() }
   shakes =
     state.news.filter_map(news => if news.event is :introduced(shake) { shake } else { none })
-  screen = Screen.new(state)
+  screen = chart_of(state)
   for a in guests.ids {
     met = shakes.filter_map(shake => {
       if shake.first == a { shake.second } else if shake.second == a { shake.first } else { none }
     })
 
-    expect screen.text(1, 5 + 2 * a, 6 + 2 * a) == state.name(a)[..1]
-    expect screen.text(2 + a, 0, 4) == state.name(a)
-    expect screen.text(2 + a, 45, 48) == "{met.size}"
+    expect screen.words(1, 5 + 2 * a, 6 + 2 * a) == state.name(a)[..1]
+    expect screen.words(2 + a, 0, 4) == state.name(a)
+    expect screen.words(2 + a, 45, 48) == "{met.size}"
     for b in guests.ids {
       is_pair = min(a, b) == guests.shyest and max(a, b) == state.invited.kindred
       expect screen.square(a, b).char == match (a - b).abs() {

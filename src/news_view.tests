@@ -1,4 +1,6 @@
 // Reads the news off the screen, for staged evenings.
+import ./helpers/players { Player }
+import ./helpers/screens
 import ./party
 
 const ada = 0
@@ -10,11 +12,9 @@ const hal = 7
 // Returns the four lines that the smallest screen has room for. Times are in minutes after nine.
 fn shown(events: [(Int, Event)], kindred: GuestId = hal) -> List<Text> {
   news = events.map(((minute, event)) => News { time: evening.minutes(60 + minute), event })
-  state = party.staged_news(news, kindred)
-  var session = ui.Session.new((80, 4))
-  frame =
-    session.render((edit provider) => with ui.View = edit provider { show(state, :full_color) })
-  frame.text().lines().map(line => copy line.trim()).filter(line => not line.is_empty())
+  var player = Player.new()
+  player.app.party = party.staged_news(news, kindred)
+  screens.trimmed(player.screen().news()).filter(line => not line.is_empty())
 }
 
 fn cannot_hear(minute: Int, id: GuestId) -> (Int, Event) { (minute, :left(id, :cannot_hear)) }

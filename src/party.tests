@@ -836,9 +836,10 @@ pub fn staged(handshakes: [Handshake]) -> Party {
   party
 }
 
-// The same party, with this as all of its news, and `kindred` as the second hobbyist.
+// The same party at ten, with this as all of its news, and `kindred` as the second hobbyist.
 pub fn staged_news(news: [News], kindred: GuestId) -> Party {
   var party = staged([])
+  party.now = evening.minutes(120)
   party.news = copy news
   party.invited.kindred = kindred
   party

@@ -1,8 +1,9 @@
-// A slow, plain account of who can hear and where they can walk, for other tests to compare the
-// party with. It reads where things are and how loud they are, and mustn't call the code that it
-// checks.
+// A slow, plain account of who can hear, where they can walk and who is shaking hands, for tests to
+// compare the game with. It reads where things are and how loud they are, and mustn't call the code
+// that it checks.
 import ../floor { Piece, Placement }
 import ../grid { Cell }
+import ../guests { GuestId }
 import ../party { Party }
 import ../sound { Hearing }
 import ../windows { Window }
@@ -130,4 +131,11 @@ pub fn walkable(state: Party, from: Cell, taken: [Cell]) -> List<Cell> {
   }
 
   found
+}
+
+// A handshake shows for a minute.
+pub fn is_shaking_hands(state: Party, id: GuestId) -> Bool {
+  state.known.handshakes.any(shake => {
+    (shake.first == id or shake.second == id) and state.now - shake.time <= 6
+  })
 }
