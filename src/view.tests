@@ -1,45 +1,13 @@
-// A Session runs the view with no terminal.
 import random
 import ./chart
 import ./floor { Placement }
 import ./grid
 import ./guests
-import ./helpers/hosts
 import ./helpers/model
+import ./helpers/players { Player }
+import ./helpers/screens { Screen }
 import ./party
 import ./windows { Window }
-
-type Player { app: App, session: ui.Session }
-
-// The player has already read the help.
-fn Player.new(size: (Int, Int) = (80, 24), seed: u32 = 1) -> Player {
-  var player = Player { app: App.new(seed), session: ui.Session.new(size) }
-  player.app.is_reading_help = false
-  _ = player.screen()
-  player
-}
-
-fn Player.screen(edit self) -> Text {
-  @session
-    .render((edit provider) => with ui.View = edit provider { show(edit @app, :full_color) })
-    .text()
-}
-
-// Returns the screen after these keys are typed.
-fn Player.press(edit self, keys: Str) -> Text {
-  @session.send_keys(keys)
-  @screen()
-}
-
-// Returns the screen after this much real time.
-fn Player.wait(edit self, time: Duration) -> Text {
-  for _ in 0..time.ms() / 250 {
-    @session.advance(250ms)
-    _ = @screen()
-  }
-
-  @screen()
-}
 
 test "the clock runs, except while it's paused" {
   var player = Player.new()
@@ -105,16 +73,6 @@ test "- and + work the band's volume, and the floor shows the noise" {
   expect player.press("+").contains("any louder")
 }
 
-// Lets the party run, without drawing it, until the condition holds.
-fn Player.run_until(edit self, is_done: fn(party.Party) -> Bool) -> Text {
-  while not is_done(@app.party) {
-    expect not @app.party.is_over()
-    @app.party.tick()
-  }
-
-  @screen()
-}
-
 test "each conversation is listed with its topic and its members" {
   var player = Player.new()
   screen = player.run_until(state => state.now == evening.minutes(40))
@@ -146,37 +104,23 @@ test "an introduction makes the news, and the two are marked in the hall" {
   expect screen.contains("{first[..1]}*") and screen.contains("{second[..1]}*")
 }
 
-// Returns what's drawn in one cell of the hall, with its rows joined.
-fn drawn_at(screen: Str, scale: Scale, cell: grid.Cell) -> Text {
-  var text = ""
-  for line in screen.lines()[2 + cell.y * scale.rows..][..scale.rows] {
-    for char in line.char_list()[1 + cell.x * scale.columns..][..scale.columns] {
-      text.push_char(char)
-    }
-  }
-
-  text
-}
-
 test "at every size, the hall shows each guest, and whether she's shaking hands, dancing or eating" {
-  (columns, rows) = (each(80, 106, 107, 133, 134, 200), each(24, 38, 39, 60))
-  scale = hall_view.scale_within(columns - side_columns, rows - other_rows) else panic("it fits")
-  var player = Player.new((columns, rows)), seen = Set<Text>()
+  size = (each(80, 106, 107, 133, 134, 200), each(24, 38, 39, 60))
+  var player = Player.new(size), seen = Set<Text>()
   _ = player.press("c")
   for minute in 20..60 {
     screen = player.run_until(state => state.now == evening.minutes(minute))
     state = player.app.party
-    recent = state.known.handshakes.filter(shake => state.now - shake.time <= evening.minutes(1))
     for id in guests.ids.filter(id => state.floor.place_of(id) is not none) {
-      drawn = drawn_at(screen, scale, state.place(id))
-      is_shaking = recent.any(shake => shake.first == id or shake.second == id)
+      drawn = screen.text_at(state.place(id))
+      is_shaking = model.is_shaking_hands(state, id)
       is_dancing = not is_shaking
         and state.minds[id].activity == :dancing
         and model.is_dance_floor(state, state.place(id))
       is_eating = not is_shaking and not is_dancing and state.is_eating(id)
       expect drawn.contains(state.name(id)[..1])
       for (mark, is_due) in [
-        (if scale.rows == 1 { "*" } else { "\\o/" }, is_shaking),
+        (if screen.scale().rows == 1 { "*" } else { "\\o/" }, is_shaking),
         ("♪", is_dancing),
         ("▴", is_eating),
       ] {
@@ -216,12 +160,11 @@ test "at midnight the chart shows every handshake, and whether the two found eac
   var player = Player.new(seed: u32(each(1..=6)))
   screen = player.run_until(state => state.is_over())
   state = player.app.party
-  rows = screen.lines()[2..22].map(line => line.char_list())
   for a in guests.ids {
     for b in guests.ids {
       shook = state.known.handshakes.any(shake => shake.is_between(a, b))
-      expect (rows[a][5 + 2 * b] is '■' | '♥') == shook
-      expect (rows[a][5 + 2 * b] == '=') == ((a - b).abs() == 1)
+      expect (screen.rows[2 + a][5 + 2 * b].char is '■' | '♥') == shook
+      expect (screen.rows[2 + a][5 + 2 * b].char == '=') == ((a - b).abs() == 1)
     }
   }
 
@@ -245,7 +188,7 @@ test "on the chart, a starts the same party again, and the key line says so" {
   seed: u32 = each(1, u32.max_value())
   var player = Player.new(seed: seed)
   expect player.press("-ca").contains("cake12")
-  expect player.run_until(state => state.is_over()).lines()[23].trim()
+  expect player.run_until(state => state.is_over()).bottom_line()
     == "←↓↑→ look around  a same party again (--seed {seed})  n next party  q quit"
   first = copy player.app.party
   expect player.press("a").contains("open the doors") and player.app.seed == seed
@@ -263,7 +206,7 @@ test "the chart is centered in a big terminal" {
     each(((93, 25), 0, 0), ((92, 40), 0, 8), ((134, 39), 21, 7), ((200, 60), 54, 18))
   player.session.resize(size)
   moved = snug.lines().map(line => " ".repeat(left) + line).join("\n")
-  expect player.screen().trim_end() == "\n".repeat(top) + moved
+  expect player.screen().lines().join("\n").trim_end() == "\n".repeat(top) + moved
 }
 
 test "the side shows the chain between the two hobbyists" {
@@ -313,7 +256,7 @@ test "the help fits the smallest screen, and says how to shut a window and mark 
 
 test "the keys fit in two rows under the hall" {
   var player = Player.new()
-  expect player.screen().lines()[22..].map(line => copy line.trim()) == [
+  expect screens.trimmed(player.screen().rows[22..]) == [
     "1 sofa  2 buffet  3 band  4 screen  ←↓↑→ move  r turn  m mark  b bring back",
     "-/+ volume  c cake (3 left)  tab watch  space pause  f fast  ? help  q quit",
   ]
@@ -331,7 +274,8 @@ test "no keys or window size upset the screen" (choices: List<u8>, columns: u8, 
   for choice in choices.first_items(12) {
     events = player.session.active_events()
     player.session.send_event(events[choice % events.size])
-    expect player.wait(250ms).lines().size <= rows % 64
+    player.session.advance(250ms)
+    expect player.draw().text().lines().size <= rows % 64
   }
 }
 
@@ -363,21 +307,14 @@ test "during a pause, no key moves or changes a guest, or moves the clock" {
 
 test "the chart's cursor starts on the two hobbyists' square" {
   var player = Player.new()
-  row = player.run_until(state => state.is_over()).lines()[2].char_list()
+  row = player.run_until(state => state.is_over()).rows[2]
   at = 5 + 2 * player.app.party.invited.kindred
-  expect row[at - 1] == '[' and row[at + 1] == ']'
+  expect row[at - 1].char == '[' and row[at + 1].char == ']'
 }
 
 test "an upright piece's name runs down it" {
   var player = Player.new((140, 40))
-  rows = player.press("r").lines()[13..17].map(line => line.char_list())
-  expect rows.map(row => "{row[82]}").join("") == "SOFA"
-}
-
-// Tabs to a guest, and returns the screen with her in the panel.
-fn Player.watch(edit self, id: guests.GuestId) -> Text {
-  while @app.watched != id { _ = @press("\t") }
-  @screen()
+  expect screens.text(player.press("r").rows[13..17].map(row => row[82])) == "SOFA"
 }
 
 // Returns the names of the guests whom the panel calls this, in alphabetical order.
@@ -441,36 +378,26 @@ test "the dancing stops within a minute of the band going soft, and doesn't star
   expect player.dancers_until_midnight().is_empty()
 }
 
-// One terminal for each size of the hall.
-const terminals = [(80, 24), (107, 24), (107, 39), (134, 39)]
-
 test "the sofa's name is whole or not there, wherever guests sit on it" {
-  size = each(terminals)
-  scale = hall_view.scale_within(size.0 - side_columns, size.1 - other_rows) else panic("it fits")
-  var player = Player.new(size)
+  var player = Player.new(each(screens.sizes))
   empty = player.press(each("1", "2", "r"))
   seats = grid.cells.filter(cell => player.app.party.floor.piece_at(cell) == :sofa)
-  name = seats.map(seat => drawn_at(empty, scale, seat)).join("").replace(" ", "")
+  name = seats.map(seat => empty.text_at(seat)).join("").replace(" ", "")
   expect name.lower_ascii() == "sofa"
 
   taken = each([0], [1], [2], [0, 1], [0, 2], [1, 2]).map(at => seats[at])
   party.stand_guests(edit player.app.party, taken)
   screen = player.screen()
-  left = seats.filter(seat => not taken.has(seat)).map(seat => drawn_at(screen, scale, seat))
-  is_covered = taken.any(seat => not drawn_at(empty, scale, seat).is_blank())
+  left = seats.filter(seat => not taken.has(seat)).map(seat => screen.text_at(seat))
+  is_covered = taken.any(seat => not empty.text_at(seat).is_blank())
   expect left.join("").replace(" ", "") == if is_covered { "" } else { name }
 }
 
 // With this seed, the first racket starts at 8:47, at the bottom right window.
 const racket_seed = 195
 
-// Plays on until the clock first shows this time.
-fn Player.run_to(edit self, time: Str) -> Text {
-  @run_until(state => evening.clock_face(state.now) == time)
-}
-
 test "the news warns of a racket ten minutes ahead, and tells of its start and end, shut out or not" {
-  var player = Player.new(each(terminals), seed: racket_seed)
+  var player = Player.new(each(screens.sizes), seed: racket_seed)
   _ = player.press(each("", "4hh"))
   cause = player.app.party.schedule.rackets[0].cause.words
   before = player.run_until(state => state.now == evening.minutes(37) - 1)
@@ -481,120 +408,68 @@ test "the news warns of a racket ten minutes ahead, and tells of its start and e
   expect player.run_to("9:27").contains("9:27 The {cause} stop outside the bottom right window.")
 }
 
-// Returns what's drawn in the wall beside a window's cell.
-fn drawn_in_wall(screen: Str, scale: Scale, window: Window) -> Text {
-  cell = model.inside(window)
-  lines = screen.lines()[1..][..scale.hall_rows()].map(line => line.char_list())
-  chars = match cell {
-    grid.Cell { x: 0 | 26, y } => {
-      column = if cell.x == 0 { 0 } else { scale.hall_columns() - 1 }
-      lines[1 + y * scale.rows..][..scale.rows].map(line => line[column])
-    }
-    grid.Cell { x, y } =>
-      copy lines[if y == 0 { 0 } else { lines.size - 1 }][1 + x * scale.columns..][..scale.columns]
-  }
-
-  Set.of(chars).keys().map(char => "{char}").join("")
-}
-
 // Checks that this window is filled with a mark, or is plain if there's none, and that the rest
 // are.
-fn Player.expect_window(edit self, size: (Int, Int), marked: Window, mark: Str?) {
-  scale = hall_view.scale_within(size.0 - side_columns, size.1 - other_rows) else panic("it fits")
-  screen = @screen()
+fn expect_window(screen: Screen, marked: Window, mark: Char?) {
   for window in Window.all {
-    plain = if window is :left | :right { "║" } else { "═" }
-    expect drawn_in_wall(screen, scale, window)
-      == if window == marked { mark else plain } else { plain }
+    plain = if window is :left | :right { '║' } else { '═' }
+    expected = if window == marked { mark else plain } else { plain }
+    expect screen.window(window).all(glyph => glyph.char == expected)
   }
 
-  expect screen.char_list().count(char => char is '►' | '◄' | '▼' | '▲')
+  expect screen.rows.sum(row => row.count(glyph => glyph.char is '►' | '◄' | '▼' | '▲'))
     == if mark is none { 0 } else { 2 }
 }
 
-// Returns a player whose first racket is at this window. No guests will get in the screen's way,
-// and the buffet has been moved out of it.
-fn player_with_racket(size: (Int, Int), window: Window) -> Player {
-  var player = Player.new(size)
-  player.app.party = party.party_before_racket(window)
-  _ = player.press("2h")
-  player
-}
-
-// Carries the screen to shut a window, or to open it.
-fn Player.set_shut(edit self, window: Window, is_shut: Bool) -> Text {
-  for move in hosts.screen_moves(
-    @app.party.floor,
-    screen => model.shuts(screen, window) == is_shut,
-  ) {
-    @app.host(move)
-  }
-
-  expect model.shuts(@app.party.floor.placement(:screen), window) == is_shut
-  @screen()
-}
-
 test "a window looks like the others, but from its racket's warning to its end" {
-  (size, window) = (each(terminals), each(Window.all))
-  var player = player_with_racket(size, window)
+  window = each(Window.all)
+  var player = Player.before_racket(window, each(screens.sizes))
   starts = player.app.party.schedule.rackets[0].starts
   for (ticks, open, shut) in [
     (-61, none, none),
-    (-60, some("?"), some("+")),
-    (-1, "?", "+"),
-    (0, "!", "x"),
-    (239, "!", "x"),
+    (-60, some('?'), some('+')),
+    (-1, '?', '+'),
+    (0, '!', 'x'),
+    (239, '!', 'x'),
     (240, none, none),
   ] {
     _ = player.run_until(state => state.now == starts + ticks)
-    _ = player.set_shut(window, false)
-    player.expect_window(size, window, open)
-    _ = player.set_shut(window, true)
-    player.expect_window(size, window, shut)
+    expect_window(player.set_shut(window, false), window, open)
+    expect_window(player.set_shut(window, true), window, shut)
   }
 }
 
-// Returns the lines of the column beside the hall.
-fn side_column(screen: Str, size: (Int, Int)) -> List<Text> {
-  scale = hall_view.scale_within(size.0 - side_columns, size.1 - other_rows) else panic("it fits")
-  screen.lines()[1..][..scale.hall_rows()].map(line => {
-    copy line.char_list()[scale.hall_columns()..].map(char => "{char}").join("").trim()
-  })
-}
-
 // Returns the two lines that the side column has about a racket, if it has any.
-fn notice(screen: Str, size: (Int, Int)) -> Text? {
-  side = side_column(screen, size)
+fn notice(screen: Screen) -> Text? {
+  side = screens.trimmed(screen.side())
   at = try side.find_where(line => line.contains("window"))
   "{side[at]} / {side[at + 1]}"
 }
 
 test "the side column follows a racket from its warning to its end, even during a pause" {
-  size = each(terminals)
-  var player = Player.new(size, seed: racket_seed)
+  var player = Player.new(each(screens.sizes), seed: racket_seed)
   expect player.press(" 4").contains("paused")
-  expect notice(player.run_to("8:36"), size) is none
-  expect notice(player.run_to("8:37"), size) == "? bottom right window / Coming at 8:47, open"
+  expect notice(player.run_to("8:36")) is none
+  expect notice(player.run_to("8:37")) == "? bottom right window / Coming at 8:47, open"
   expect player.app.party.soundscape().racket is none
-  expect notice(player.set_shut(:bottom_right, true), size)
+  expect notice(player.set_shut(:bottom_right, true))
     == "+ bottom right window / Coming at 8:47, shut"
-  expect notice(player.run_to("8:47"), size) == "x bottom right window / Shut out until 9:27"
-  expect notice(player.set_shut(:bottom_right, false), size)
-    == "! bottom right window / Heard until 9:27"
-  expect notice(player.run_to("9:26"), size) == "! bottom right window / Heard until 9:27"
-  expect notice(player.run_to("9:27"), size) is none
+  expect notice(player.run_to("8:47")) == "x bottom right window / Shut out until 9:27"
+  expect notice(player.set_shut(:bottom_right, false)) == "! bottom right window / Heard until 9:27"
+  expect notice(player.run_to("9:26")) == "! bottom right window / Heard until 9:27"
+  expect notice(player.run_to("9:27")) is none
   expect player.app.party.soundscape().racket is none
 }
 
 test "the side column has room for each window's name, and for a late time" {
-  var player = player_with_racket((80, 24), each(Window.all))
+  var player = Player.before_racket(each(Window.all))
   for racket in copy player.app.party.schedule.rackets {
     for (ticks, is_shut, words) in [
       (-1, false, "Coming at {evening.clock_face(racket.starts)}, open"),
       (0, true, "Shut out until {evening.clock_face(racket.starts + 240)}"),
     ] {
       _ = player.run_until(state => state.now == racket.starts + ticks)
-      shown = notice(player.set_shut(racket.window, is_shut), (80, 24)) else panic("it's shown")
+      shown = notice(player.set_shut(racket.window, is_shut)) else panic("it's shown")
       expect shown[2..] == "{racket.window.name.replace("_", " ")} window / {words}"
     }
   }
@@ -603,25 +478,22 @@ test "the side column has room for each window's name, and for a late time" {
 test "a racket leaves the list of conversations all of its rows" {
   var player = Player.new(seed: racket_seed)
   for time in ["8:36", "8:37"] {
-    side = side_column(player.run_to(time), (80, 24))
+    side = screens.trimmed(player.run_to(time).side())
     expect side.find_where(line => guests.Topic.all.any(topic => line.starts_with(topic.name))) == 8
   }
 }
 
 test "the screen shuts a racket out at once during a pause, and midnight counts the minutes" {
-  size = each(terminals)
-  scale = hall_view.scale_within(size.0 - side_columns, size.1 - other_rows) else panic("it fits")
   by_the_window = grid.Cell { x: 17, y: 14 }
-  var player = Player.new(size, seed: racket_seed)
+  var player = Player.new(each(screens.sizes), seed: racket_seed)
   _ = player.press(" ")
-  expect not drawn_at(player.run_to("8:46"), scale, by_the_window).contains("#")
+  expect not player.run_to("8:46").text_at(by_the_window).contains("#")
   _ = player.run_to("8:57")
   heard = player.press("4h")
-  expect heard.contains("Heard until 9:27") and drawn_at(heard, scale, by_the_window).contains("##")
+  expect heard.contains("Heard until 9:27") and heard.text_at(by_the_window).contains("##")
   shut = player.press("h")
   expect player.app.party.floor.area(:screen).left == 18
-  expect shut.contains("Shut out until 9:27")
-    and not drawn_at(shut, scale, by_the_window).contains("#")
+  expect shut.contains("Shut out until 9:27") and not shut.text_at(by_the_window).contains("#")
   expect player.run_to("12:00").contains("You shut out the rackets for 30 of their 120 minutes")
 
   // The same party has the same rackets, and its count starts again.
@@ -632,7 +504,7 @@ test "the screen shuts a racket out at once during a pause, and midnight counts 
 }
 
 test "midnight rounds down the total, and not each racket's share" {
-  var player = player_with_racket((80, 24), :left)
+  var player = Player.before_racket(:left)
   (ticks, minutes) = each((1, 0), (3, 1), (5, 2), (239, 119), (240, 120))
   for racket in copy player.app.party.schedule.rackets {
     _ = player.set_shut(racket.window, true)
@@ -655,49 +527,47 @@ fn player_watching_mae(size: (Int, Int)) -> Player {
 }
 
 // Checks that the panel and the hall both show the watched guest dancing, or both on her way.
-fn Player.expect_dancing(edit self, size: (Int, Int), is_dancing: Bool) {
-  scale = hall_view.scale_within(size.0 - side_columns, size.1 - other_rows) else panic("it fits")
+fn Player.expect_dancing(edit self, is_dancing: Bool) {
   screen = @screen()
-  drawn = drawn_at(screen, scale, @app.party.place(@app.watched))
+  drawn = screen.text_at(@app.party.place(@app.watched))
   expect screen.contains("Dancing") == is_dancing
   expect screen.contains("Going to dance") == not is_dancing
   expect drawn.contains("♪") == is_dancing
   if not is_dancing {
+    scale = screen.scale()
     walker = if scale.rows == 2 { "oMae" } else if scale.columns == 3 { "Mae" } else { "M" }
     expect drawn.replace(" ", "") == walker
   }
 }
 
 test "a guest is going to dance, with no ♪, until she reaches the dance floor" {
-  size = each(terminals)
-  var player = player_watching_mae(size)
+  var player = player_watching_mae(each(screens.sizes))
   mae = player.app.watched
   expect player.screen().contains("8:00") and player.app.party.place(mae) == grid.door
   while not model.is_dance_floor(player.app.party, player.app.party.place(mae)) {
-    player.expect_dancing(size, false)
+    player.expect_dancing(false)
     player.app.party.tick()
   }
 
-  player.expect_dancing(size, true)
+  player.expect_dancing(true)
 }
 
 test "a guest in the doorway is only going to dance, even if the band is beside her" {
   var player = player_watching_mae((80, 24))
   _ = player.press("3" + "h".repeat(10) + "j".repeat(9) + "h".repeat(9))
   expect player.app.party.floor.is_near(:band, player.app.party.place(player.app.watched))
-  player.expect_dancing((80, 24), false)
+  player.expect_dancing(false)
 }
 
 test "a dancer is at once going to dance if the band is carried off during a pause" {
-  size = each(terminals)
-  var player = player_watching_mae(size)
+  var player = player_watching_mae(each(screens.sizes))
   mae = player.app.watched
   _ = player.run_until(state => state.is_dancing(mae))
   expect player.press(" ").contains("paused")
-  player.expect_dancing(size, true)
+  player.expect_dancing(true)
   before = copy player.app.party
   _ = player.press("3" + "h".repeat(20))
-  player.expect_dancing(size, false)
+  player.expect_dancing(false)
   expect player.app.party.place(mae) == before.place(mae) and player.app.party.now == before.now
 }
 
@@ -731,15 +601,6 @@ fn Player.pieces(self) -> List<Placement> {
   Piece.all.map(piece => @app.party.floor.placement(piece))
 }
 
-fn bottom_line(screen: Str) -> Text { copy screen.lines()[23].trim() }
-
-// The party is paused at eight, before anyone has come.
-fn paused_player(seed: u32 = 1) -> Player {
-  var player = Player.new(seed: seed)
-  expect player.press(" ").contains("paused")
-  player
-}
-
 const marked_line = "Layout marked. b brings it back."
 const no_mark_line = "Press m to mark a layout first."
 
@@ -748,13 +609,13 @@ const nook_keys = "1hhhhhhhhhhhhhhhk4hhhhhhhhhhhhhkkkkkrkkkk"
 const nook = [across(5, 5), across(6, 2), across(21, 2), upright(9, 4)]
 
 test "m marks the layout, and b brings back each piece that has moved, turned as it was" {
-  var player = paused_player()
+  var player = Player.paused()
   _ = player.press(nook_keys)
-  expect bottom_line(player.press("m")) == marked_line and player.pieces() == nook
+  expect player.press("m").bottom_line() == marked_line and player.pieces() == nook
   _ = player.press("jjjjrllllllllljjjjj3lllk")
   expect player.pieces() == [across(5, 5), across(6, 2), across(24, 1), across(18, 13)]
   back = player.press("b")
-  expect player.pieces() == nook and bottom_line(back).contains("q quit")
+  expect player.pieces() == nook and back.bottom_line().contains("q quit")
   expect player.press("b") == back and player.pieces() == nook
 
   // The arrows still move the band.
@@ -763,7 +624,7 @@ test "m marks the layout, and b brings back each piece that has moved, turned as
 }
 
 test "one b brings back two pieces that have changed places" {
-  var player = paused_player()
+  var player = Player.paused()
   _ = player.press("m2jj3" + "h".repeat(15) + "2" + "l".repeat(15) + "kk")
   expect player.pieces()[1..3] == [across(21, 2), across(6, 2)]
   _ = player.press("b")
@@ -771,25 +632,25 @@ test "one b brings back two pieces that have changed places" {
 }
 
 test "with no mark, b moves nothing, and says so for two seconds" {
-  var player = paused_player()
-  keys = bottom_line(player.screen())
-  expect bottom_line(player.press("4hb")) == no_mark_line and player.pieces()[3] == across(21, 13)
-  expect bottom_line(player.wait(1750ms)) == no_mark_line
-  expect bottom_line(player.wait(500ms)) == keys
+  var player = Player.paused()
+  keys = player.screen().bottom_line()
+  expect player.press("4hb").bottom_line() == no_mark_line and player.pieces()[3] == across(21, 13)
+  expect player.wait(1750ms).bottom_line() == no_mark_line
+  expect player.wait(500ms).bottom_line() == keys
 }
 
 test "each m is announced for two seconds, even if a piece is carried or the last m is still showing" {
   var player = Player.new()
-  keys = bottom_line(player.screen())
+  keys = player.screen().bottom_line()
   _ = player.press(each("", "m", "b", "4r"))
   _ = player.wait(1500ms)
   _ = player.press(each("m", "mh"))
-  expect bottom_line(player.wait(1750ms)) == marked_line
-  expect bottom_line(player.wait(500ms)) == keys
+  expect player.wait(1750ms).bottom_line() == marked_line
+  expect player.wait(500ms).bottom_line() == keys
 }
 
 test "a later m replaces the mark, and b can be used again" {
-  var player = paused_player()
+  var player = Player.paused()
   for (keys, screen) in [
     ("m4hmhh", across(19, 13)),
     ("b", across(21, 13)),
@@ -802,7 +663,7 @@ test "a later m replaces the mark, and b can be used again" {
 }
 
 test "b leaves the volume, the cake and the news alone" {
-  var player = paused_player()
+  var player = Player.paused()
   screen = player.press("m-c2hb")
   expect player.pieces()[1] == across(6, 2)
   expect screen.contains("CAKE12") and screen.contains("soft") and screen.contains("cake (2 left)")
@@ -810,7 +671,7 @@ test "b leaves the volume, the cake and the news alone" {
 }
 
 test "b shuts a racket out at once during a pause" {
-  var player = paused_player(seed: 4)
+  var player = Player.paused(seed: 4)
   _ = player.press("4hhm ")
   _ = player.run_to("8:45")
   shut = player.press(" ")
@@ -821,9 +682,9 @@ test "b shuts a racket out at once during a pause" {
   expect player.pieces()[3] == across(20, 13) and back.contains("Shut out until 9:21")
 
   // The racket's glow has gone.
-  (scale, by_the_window) = (Scale { columns: 2, rows: 1 }, grid.Cell { x: 17, y: 14 })
-  expect drawn_at(heard, scale, by_the_window) == "##"
-  expect drawn_at(back, scale, by_the_window) != "##" and back.lines()[..23] == shut.lines()[..23]
+  by_the_window = grid.Cell { x: 17, y: 14 }
+  expect heard.text_at(by_the_window) == "##"
+  expect back.text_at(by_the_window) != "##" and back.lines()[..23] == shut.lines()[..23]
 }
 
 test "a dancer is at once dancing again when b brings the band back" {
@@ -831,13 +692,13 @@ test "a dancer is at once dancing again when b brings the band back" {
   mae = player.app.watched
   _ = player.run_until(state => state.is_dancing(mae))
   _ = player.press(" m3" + "h".repeat(20))
-  player.expect_dancing((80, 24), false)
+  player.expect_dancing(false)
   _ = player.press("b")
-  player.expect_dancing((80, 24), true)
+  player.expect_dancing(true)
 }
 
 test "b names the pieces that guests keep from going back" {
-  var player = paused_player()
+  var player = Player.paused()
   marks = player.pieces()
   _ = player.press("m1jjj2jjj3jjj4kk")
   moved = player.pieces()
@@ -845,11 +706,11 @@ test "b names the pieces that guests keep from going back" {
     each<(List<Int>, Text)>(([3], "screen"), ([0, 1, 2, 3], "sofa, buffet, band, screen"))
   party.stand_guests(edit player.app.party, blocked.map(at => marks[at].middle))
   places = player.app.party.floor.places
-  expect bottom_line(player.press("b"))
+  expect player.press("b").bottom_line()
     == "Someone is in the way. Not back yet: {names}. Try b again."
   left = List.filled_by(4, at => if blocked.has(at) { moved[at] } else { marks[at] })
   expect player.pieces() == left and player.app.party.floor.places == places
-  expect bottom_line(player.wait(2250ms)).contains("q quit")
+  expect player.wait(2250ms).bottom_line().contains("q quit")
 }
 
 test "the sofa isn't put back on a guest, and waits for another b once she has gone" {
@@ -857,10 +718,10 @@ test "the sofa isn't put back on a guest, and waits for another b once she has g
   seats = grid.cells.filter(cell => player.app.party.floor.piece_at(cell) == :sofa)
   _ = player.press("m1jjj")
   _ = player.run_until(state => seats.any(seat => state.floor.places.has(seat)))
-  expect bottom_line(player.press("b")).contains("Not back yet: sofa.")
+  expect player.press("b").bottom_line().contains("Not back yet: sofa.")
   _ = player.run_until(state => not seats.any(seat => state.floor.places.has(seat)))
   expect player.pieces()[0] == across(20, 9)
-  expect bottom_line(player.press("b")).contains("q quit") and player.pieces()[0] == across(20, 6)
+  expect player.press("b").bottom_line().contains("q quit") and player.pieces()[0] == across(20, 6)
 }
 
 test "b works while the clock runs, but neither key does while the window is too small" {
@@ -888,7 +749,7 @@ test "pressing m makes no difference to an evening" {
 }
 
 test "the mark is kept for another party, and neither key works on the chart or over the help" {
-  var player = paused_player()
+  var player = Player.paused()
   usual = player.pieces()
   expect usual[0] == across(20, 6) and usual[3] == across(22, 13)
 
@@ -909,12 +770,12 @@ test "the mark is kept for another party, and neither key works on the chart or 
 test "a refusal that's repeated stays for two seconds from the last press" {
   (key, reason) =
     each(("c", "There's still cake on the buffet."), ("+", "The band can't play any louder."))
-  var player = paused_player()
-  expect bottom_line(player.press(key + key)) == reason
+  var player = Player.paused()
+  expect player.press(key + key).bottom_line() == reason
   player.session.advance(1700ms)
-  expect bottom_line(player.screen()) == reason and bottom_line(player.press(key)) == reason
-  expect bottom_line(player.wait(1750ms)) == reason
-  expect bottom_line(player.wait(250ms)).contains("q quit")
+  expect player.screen().bottom_line() == reason and player.press(key).bottom_line() == reason
+  expect player.wait(1750ms).bottom_line() == reason
+  expect player.wait(250ms).bottom_line().contains("q quit")
 }
 
 // Keys that soon run into each of the refusals, and some that make no move.
@@ -932,7 +793,7 @@ const busy_keys: List<(Text, party.Move?)> = [
 test "a refused key shows its reason for two seconds from that press, or until the next move" (
   seed: u32,
 ) {
-  var player = paused_player(), rng = random.new(seed)
+  var player = Player.paused(), rng = random.new(seed)
   _ = player.press("4")
   var reason: Text? = none, time_left = 0ms
   for _ in 0..8 {
@@ -948,7 +809,7 @@ test "a refused key shows its reason for two seconds from that press, or until t
       pause = 100ms * rng.below(25)
       player.session.advance(pause)
       time_left -= pause
-      line = bottom_line(player.screen())
+      line = player.screen().bottom_line()
       expect if time_left > 0ms and reason is some(words) {
         line == words
       } else {

@@ -4,6 +4,7 @@ import extra/term_ui as ui
 import extra/tui { Frame }
 import ../app { App }
 import ../evening
+import ../guests { GuestId }
 import ../palette
 import ../party { Party }
 import ../view
@@ -59,6 +60,22 @@ pub fn Player.screen(edit self, support: ColorSupport = :true_color) -> Screen {
 // Returns the screen after these keys are typed.
 pub fn Player.press(edit self, keys: Str) -> Screen {
   @session.send_keys(keys)
+  @screen()
+}
+
+// Returns the screen after this much real time.
+pub fn Player.wait(edit self, time: Duration) -> Screen {
+  for _ in 0..time.ms() / 250 {
+    @session.advance(250ms)
+    _ = @draw()
+  }
+
+  @screen()
+}
+
+// Tabs to a guest, and returns the screen with her in the panel.
+pub fn Player.watch(edit self, id: GuestId) -> Screen {
+  while @app.watched != id { _ = @press("\t") }
   @screen()
 }
 

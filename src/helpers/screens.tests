@@ -3,6 +3,8 @@ import colors { ColorSupport }
 import extra/tui { Frame, Style }
 import ../grid { Cell }
 import ../hall_view { Scale }
+import ../windows { Window }
+import ./model
 
 // One terminal for each size of the hall.
 pub const sizes = [(80, 24), (107, 24), (107, 39), (134, 39)]
@@ -38,6 +40,10 @@ pub fn Screen.new(take frame: Frame, support: ColorSupport) -> Screen {
 fn glyphs(run: tui.Run) -> List<Glyph> {
   run.text.char_list().map(char => Glyph { char, style: run.style })
 }
+
+pub fn Screen.lines(self) -> List<Text> { @rows.map(row => copy text(row).trim_end()) }
+
+pub fn Screen.contains(self, words: Str) -> Bool { @rows.any(row => text(row).contains(words)) }
 
 // Returns the first place where these words are shown.
 pub fn Screen.find(self, words: Str) -> List<Glyph> {
@@ -77,6 +83,18 @@ pub fn Screen.walls(self) -> List<Glyph> {
   hall[0] + hall[hall.size - 1] + hall.flat_map(row => [row[0], row[row.size - 1]])
 }
 
+// Returns what's drawn in the wall beside a window's cell.
+pub fn Screen.window(self, window: Window) -> List<Glyph> {
+  (hall, scale, cell) = (@hall(), @scale(), model.inside(window))
+  if cell.x is 0 | 26 {
+    column = if cell.x == 0 { 0 } else { scale.hall_columns() - 1 }
+    return hall[1 + cell.y * scale.rows..][..scale.rows].map(row => row[column])
+  }
+
+  wall = hall[if cell.y == 0 { 0 } else { hall.size - 1 }]
+  copy wall[1 + cell.x * scale.columns..][..scale.columns]
+}
+
 // Returns the rows of the column beside the hall.
 pub fn Screen.side(self) -> List<List<Glyph>> {
   scale = @scale()
@@ -87,3 +105,5 @@ pub fn Screen.side(self) -> List<List<Glyph>> {
 pub fn Screen.news(self) -> List<List<Glyph>> {
   copy @rows[1 + @scale().hall_rows()..@rows.size - 2]
 }
+
+pub fn Screen.bottom_line(self) -> Text { copy text(@rows[@rows.size - 1]).trim() }
