@@ -119,3 +119,63 @@ test "after a real evening, the grid agrees with the news" {
     }
   }
 }
+
+test "at midnight the chart shows every handshake, and whether the two found each other" {
+  var player = Player.new(seed: u32(each(1..=6)))
+  screen = player.run_until(state => state.is_over())
+  state = player.app.party
+  for a in guests.ids {
+    for b in guests.ids {
+      shook = state.known.handshakes.any(shake => shake.is_between(a, b))
+      expect (screen.rows[2 + a][5 + 2 * b].char is '■' | '♥') == shook
+      expect (screen.rows[2 + a][5 + 2 * b].char == '=') == ((a - b).abs() == 1)
+    }
+  }
+
+  (her, other) = (state.name(guests.shyest), state.name(state.invited.kindred))
+  has_found = state.known.know(guests.shyest, state.invited.kindred)
+  expect screen.contains("{her} found {other}!") == has_found
+  expect screen.contains("{her} never found {other}.") == not has_found
+  expect screen.contains("{state.known.handshakes.size} pairs shook hands")
+}
+
+test "the chart's cursor starts on the two hobbyists' square" {
+  var player = Player.new()
+  row = player.run_until(state => state.is_over()).rows[2]
+  at = 5 + 2 * player.app.party.invited.kindred
+  expect row[at - 1].char == '[' and row[at + 1].char == ']'
+}
+
+test "the arrows tell each square's story, and n starts another party" {
+  var player = Player.new()
+  _ = player.run_until(state => state.is_over())
+  (her, friend) = (copy player.app.party.name(0), copy player.app.party.name(1))
+  expect player.press("k" + "h".repeat(20)).contains("{her} loves")
+  expect player.press("j").contains("{friend} and {her} came as friends.")
+  expect player.press("n").contains("8:00") and player.app.seed == 2
+}
+
+test "on the chart, a starts the same party again, and the key line says so" {
+  seed: u32 = each(1, u32.max_value())
+  var player = Player.new(seed: seed)
+  expect player.press("-ca").contains("cake12")
+  expect player.run_until(state => state.is_over()).bottom_line()
+    == "←↓↑→ look around  a same party again (--seed {seed})  n next party  q quit"
+  first = copy player.app.party
+  expect player.press("a").contains("open the doors") and player.app.seed == seed
+
+  // The same moves then give the same evening.
+  expect player.press(" -c").contains("8:00")
+  _ = player.run_until(state => state.is_over())
+  expect player.app.party.invited == first.invited and player.app.party.news == first.news
+}
+
+test "the chart is centered in a big terminal" {
+  var player = Player.new((92, 24))
+  snug = player.run_until(state => state.is_over())
+  (size, left, top) =
+    each(((93, 25), 0, 0), ((92, 40), 0, 8), ((134, 39), 21, 7), ((200, 60), 54, 18))
+  player.session.resize(size)
+  moved = snug.lines().map(line => " ".repeat(left) + line).join("\n")
+  expect player.screen().lines().join("\n").trim_end() == "\n".repeat(top) + moved
+}

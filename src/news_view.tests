@@ -1,4 +1,4 @@
-// Reads the news off the screen, for staged evenings.
+// Reads the news off the screen, for staged evenings and real ones.
 import ./helpers/players { Player }
 import ./helpers/screens
 import ./party
@@ -60,4 +60,14 @@ test "a flood of guests who can't hear doesn't bury the line before it" {
     "9:00 You bring out a cake. Heads turn.",
     "9:29 12 guests can't hear a word, and slip away.",
   ]
+}
+
+test "an introduction makes the news, and the two are marked in the hall" {
+  var player = Player.new()
+  screen = player.run_until(state => not state.known.handshakes.is_empty())
+  state = player.app.party
+  shake = state.known.handshakes[0]
+  (first, second) = (state.name(shake.first), state.name(shake.second))
+  expect screen.contains("{state.name(shake.introducer)} introduces {first} to {second}.")
+  expect screen.contains("{first[..1]}*") and screen.contains("{second[..1]}*")
 }

@@ -1,0 +1,27 @@
+import ./helpers/players { Player }
+
+test "the help fits the smallest screen, and says how to shut a window and mark a layout" {
+  var player = Player.new(seed: u32(each(0..20)))
+  screen = player.press("?")
+  for words in [
+    "You're the host",
+    "20 guests are coming",
+    "To shut a window",
+    "in front of the window.",
+    "m b          Mark the layout of the pieces, bring it back.",
+    "open the doors",
+  ] {
+    expect screen.contains(words)
+  }
+
+  // The box is closed below the key line.
+  expect screen.contains("╰" + "─".repeat(66) + "╯") and not screen.contains("…")
+}
+
+test "the party waits while the help is open" {
+  var player = Player.new()
+  expect player.press("?").contains("open the doors")
+  expect player.wait(3s).contains("8:00")
+  expect not player.press(each(" ", "\r", "?")).contains("You're the host")
+  expect player.wait(3s).contains("8:02")
+}
