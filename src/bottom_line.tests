@@ -13,17 +13,15 @@ test "the keys fit in two rows under the hall" {
   ]
 }
 
-test "a move that's refused says why for a moment" {
-  var player = Player.new()
-  expect player.press("4r").contains("no room")
-  expect not player.wait(3s).contains("no room")
-}
-
 test "a refusal that's repeated stays for two seconds from the last press" {
-  (key, reason) =
-    each(("c", "There's still cake on the buffet."), ("+", "The band can't play any louder."))
-  var player = Player.paused()
-  expect player.press(key + key).bottom_line() == reason
+  (key, reason) = each(
+    ("c", "There's still cake on the buffet."),
+    ("+", "The band can't play any louder."),
+    ("r", "There's no room for it there."),
+  )
+
+  var player = if each(false, true) { Player.paused() } else { Player.new() }
+  expect player.press("4{key}{key}").bottom_line() == reason
   player.session.advance(1700ms)
   expect player.screen().bottom_line() == reason and player.press(key).bottom_line() == reason
   expect player.wait(1750ms).bottom_line() == reason

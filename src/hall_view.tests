@@ -10,16 +10,6 @@ test "the hall grows with the window" {
     .contains("╭" + [32, 36, 32].map(size => "─".repeat(size)).join("════") + "╮")
 }
 
-test "guests are drawn by their initials, or their names if there's room" {
-  var player = Player.new()
-  _ = player.wait(1s)
-  first = player.app.party.invited.guests.min_by(guest => guest.arrives) else panic("no guests")
-  name = copy first.name
-  expect player.screen().lines()[2..17].any(line => line.contains(name[..1] + " "))
-  player.session.resize((140, 40))
-  expect player.screen().contains(name)
-}
-
 test "at every size, the hall shows each guest, and whether she's shaking hands, dancing or eating" {
   size = (each(80, 106, 107, 133, 134, 200), each(24, 38, 39, 60))
   var player = Player.new(size), seen = Set<Text>()
@@ -49,12 +39,15 @@ test "at every size, the hall shows each guest, and whether she's shaking hands,
   expect seen.size == 3
 }
 
-test "two who shake hands are marked in a wide, low window too" {
-  var player = Player.new((120, 30))
+test "two who shake hands are marked, beside as much of their names as fits" {
+  (size, letters) = each(((80, 24), 1), ((120, 30), 2))
+  var player = Player.new(size)
   screen = player.run_until(state => not state.known.handshakes.is_empty())
   state = player.app.party
   shake = state.known.handshakes[0]
-  for id in [shake.first, shake.second] { expect screen.contains("{state.name(id)[..2]}*") }
+  for id in [shake.first, shake.second] {
+    expect screen.text_at(state.place(id)) == "{state.name(id)[..letters]}*"
+  }
 }
 
 test "an upright piece's name runs down it" {

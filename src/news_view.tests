@@ -62,12 +62,11 @@ test "a flood of guests who can't hear doesn't bury the line before it" {
   ]
 }
 
-test "an introduction makes the news, and the two are marked in the hall" {
+test "an introduction makes the news" {
   var player = Player.new()
   screen = player.run_until(state => not state.known.handshakes.is_empty())
   state = player.app.party
   shake = state.known.handshakes[0]
   (first, second) = (state.name(shake.first), state.name(shake.second))
   expect screen.contains("{state.name(shake.introducer)} introduces {first} to {second}.")
-  expect screen.contains("{first[..1]}*") and screen.contains("{second[..1]}*")
 }
