@@ -13,6 +13,17 @@ test "the keys fit in two rows under the hall" {
   ]
 }
 
+test "the bottom line counts the cakes down, and says when there are no more" {
+  var player = Player.paused(seed: 3)
+  _ = player.press("-c")
+  _ = player.run_to("9:00")
+  expect player.press("c").bottom_line().contains("cake (1 left)")
+  _ = player.run_to("10:30")
+  expect player.press("c").bottom_line().contains("cake (0 left)")
+  _ = player.run_to("11:45")
+  expect player.press("c").bottom_line() == "That was the last of the cake."
+}
+
 test "a refusal that's repeated stays for two seconds from the last press" {
   (key, reason) = each(
     ("c", "There's still cake on the buffet."),

@@ -155,6 +155,13 @@ test "the arrows tell each square's story, and n starts another party" {
   expect player.press("n").contains("8:00") and player.app.seed == 2
 }
 
+test "after the largest seed, n opens the party with seed 0" {
+  var player = Player.paused(seed: 4294967295), first = Player.of(App.new(0))
+  _ = player.run_to("12:00")
+  help = player.press("n")
+  expect help.contains("open the doors") and help == first.screen() and player.app.seed == 0
+}
+
 test "on the chart, a starts the same party again, and the key line says so" {
   seed: u32 = each(1, u32.max_value())
   var player = Player.new(seed: seed)

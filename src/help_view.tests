@@ -25,3 +25,12 @@ test "the party waits while the help is open" {
   expect not player.press(each(" ", "\r", "?")).contains("You're the host")
   expect player.wait(3s).contains("8:02")
 }
+
+test "once the party has begun, the help leads back to it, and Esc leaves it paused" {
+  var player = Player.paused(seed: 3)
+  _ = player.run_to("8:05")
+  expect player.press("?").contains("space back to the party")
+  expect not player.press("\x1b").contains("You're the host")
+  heading = player.wait(3s).lines()[0]
+  expect heading.contains("8:05") and heading.contains("paused")
+}

@@ -39,6 +39,13 @@ test "the game is drawn to suit the terminal that it's on" {
   expect main() == 0 and Stdout.out.contains(expected)
 }
 
+test "a seed that isn't a number from 0 to 4294967295 is refused" {
+  Env.arguments = ["--seed", each("x", "-1", "4294967296")]
+  Env.trusts_arguments = true
+  expect main() == 2 and Stdout.out.is_empty()
+  expect Log.lines.any(line => line.contains("--seed"))
+}
+
 test "Ctrl-C isn't a success" {
   run_as_written()
   Stdin.after(1s, "\x03")

@@ -1,6 +1,6 @@
 // Reads the news off the screen, for staged evenings and real ones.
 import ./helpers/players { Player }
-import ./helpers/screens
+import ./helpers/screens { Screen }
 import ./party
 
 const ada = 0
@@ -69,4 +69,32 @@ test "an introduction makes the news" {
   shake = state.known.handshakes[0]
   (first, second) = (state.name(shake.first), state.name(shake.second))
   expect screen.contains("{state.name(shake.introducer)} introduces {first} to {second}.")
+}
+
+fn expect_news(screen: Screen, line: Str) { expect screens.trimmed(screen.news()).has(line) }
+
+test "the news tells of arrivals, walkouts, shared hobbies and splits" {
+  var player = Player.paused(seed: 3)
+  for (time, line) in [
+    ("8:01", "8:00 Tom arrives, ready to talk about comets."),
+    ("8:13", "8:12 Tom has heard enough, and slips away."),
+    ("8:14", "8:13 Ray introduces Lou to Eve. They both love football!"),
+    ("8:21", "8:20 A big group splits, as Ben leads some off to talk about cats."),
+    ("8:29", "8:28 Tom is tired of the shouting, and slips away."),
+  ] {
+    expect_news(player.run_to(time), line)
+  }
+}
+
+test "the news tells who takes the last slice, and of a hobbyist who feels out of place" {
+  var player = Player.paused(seed: 3)
+  _ = player.press("-c")
+  expect_news(player.run_to("8:31"), "8:30 Kim takes the last slice.")
+  expect_news(player.run_to("9:34"), "9:33 Kim feels out of place, and slips away.")
+}
+
+test "the news tells of the two hobbyists' meeting" {
+  var player = Player.paused(seed: 9)
+  _ = player.press("-")
+  expect_news(player.run_to("11:41"), "11:40 Sid introduces Ada to Quy. They both love moths!")
 }

@@ -1,5 +1,6 @@
 // Reads the chain, the watched guest's panel and the conversations off the side column.
 import ./helpers/players { Player }
+import ./helpers/screens
 
 test "the side shows the chain between the two hobbyists" {
   var player = Player.new()
@@ -10,6 +11,34 @@ test "the side shows the chain between the two hobbyists" {
   state = player.app.party
   links = chart.chain(state.known, guests.shyest, state.invited.kindred)
   expect screen.contains(links.map(id => copy state.name(id)[..1]).join("-"))
+}
+
+test "the longest chain that there can be fits, with its dashes" {
+  var player = Player.paused(seed: 3)
+  expect screens.trimmed(player.screen().side())[1] == "K-G-D-S-P-C-I-O-N-Q-T"
+}
+
+test "once the two hobbyists have met, the side says so in place of the chain" {
+  var player = Player.paused(seed: 9)
+  _ = player.press("-")
+  side = screens.trimmed(player.run_to("11:41").side())
+  expect side[..2] == ["Ada & Quy: moths", "♥ They've met!"]
+}
+
+test "the panel says what the watched guest loves, and what she's doing" {
+  (keys, time, doing) = each(
+    ("", "8:00", "Not here yet"),
+    ("", "8:25", "Alone, and hoping for company"),
+    ("", "8:26", "Straining to hear about traffic"),
+    ("", "8:38", "Can't hear a word"),
+    ("", "9:40", "Talking about weather"),
+    ("-c", "8:29", "Going for cake"),
+  )
+
+  var player = Player.paused(seed: 3)
+  _ = player.press(keys)
+  side = screens.unwrapped(player.run_to(time).side())
+  expect side.contains("Kim shyest") and side.contains("Loves comets {doing}")
 }
 
 test "Tab and Shift-Tab choose the guest to watch" {
