@@ -1,7 +1,7 @@
 // Reads the chart off the screen, at the smallest size, and compares it with what happened.
 import ./helpers/players { Player }
 import ./helpers/screens { Glyph, Screen }
-import ./party
+import ./helpers/staging
 
 // Returns the chart of a party that's over, with its cursor on a square.
 fn chart_of(take ended: Party, row: GuestId = 0, column: GuestId = 0) -> Screen {
@@ -56,7 +56,7 @@ test "the verdict says how far the shyest guest got, and who made the most intro
     ),
   )
 
-  (before_legend, _) = chart_of(party.staged(toward_hal[..handshakes])).beside().cut_text(" ■")
+  (before_legend, _) = chart_of(staging.staged(toward_hal[..handshakes])).beside().cut_text(" ■")
   expect before_legend == words
 }
 
@@ -73,14 +73,14 @@ test "each square tells its own story" {
     (1, 3, "Ben and Dot never met."),
   )
 
-  screen = chart_of(party.staged(toward_hal), row, column)
+  screen = chart_of(staging.staged(toward_hal), row, column)
   expect screen.story() == story
   expect screen.words(2 + row, 4 + 2 * column, 7 + 2 * column)
     == "[{screen.square(row, column).char}]"
 }
 
 test "a meeting has the color that the legend gives for its hour" {
-  screen = chart_of(party.staged(toward_hal))
+  screen = chart_of(staging.staged(toward_hal))
   hours = ["8pm", "9pm", "10pm", "11pm"].map(hour => screen.find("■ {hour}")[0].style.color)
   expect hours.all(color => hours.count(other => other == color) == 1)
   for at, hour in [0, 1, 1, 2, 2, 3] {

@@ -2,7 +2,7 @@
 import ./helpers/model
 import ./helpers/players { Player }
 import ./helpers/screens
-import ./party
+import ./helpers/staging
 
 test "the hall grows with the window" {
   var player = Player.new((140, 40))
@@ -63,7 +63,7 @@ test "the sofa's name is whole or not there, wherever guests sit on it" {
   expect name.lower_ascii() == "sofa"
 
   taken = each([0], [1], [2], [0, 1], [0, 2], [1, 2]).map(at => seats[at])
-  party.stand_guests(edit player.app.party, taken)
+  staging.stand_guests(edit player.app.party, taken)
   screen = player.screen()
   left = seats.filter(seat => not taken.has(seat)).map(seat => screen.text_at(seat))
   is_covered = taken.any(seat => not empty.text_at(seat).is_blank())

@@ -11,13 +11,6 @@ import ./party { Party }
 // too.
 type Host = idle | deafening | hushing | softening | baking | attentive | shutting
 
-fn carry(edit state: Party, piece: Piece, to: Cell) {
-  while state.floor.placement(piece).middle.x < to.x { state.host(:shift(piece, :right)) }
-  while state.floor.placement(piece).middle.x > to.x { state.host(:shift(piece, :left)) }
-  while state.floor.placement(piece).middle.y < to.y { state.host(:shift(piece, :down)) }
-  while state.floor.placement(piece).middle.y > to.y { state.host(:shift(piece, :up)) }
-}
-
 // Keeps a racket's window shut from five minutes before it starts, and otherwise keeps the screen
 // by the sofa. If guests are in the way, that has to wait.
 fn mind_the_windows(edit state: Party, nook: Placement) {
@@ -41,11 +34,11 @@ fn evening_with(host: Host, seed: u32) -> Party {
     :hushing => for _ in 0..2 { state.host(:softer) }
     :attentive | :shutting => {
       state.host(:softer)
-      carry(edit state, :band, Cell { x: 24, y: 1 })
-      carry(edit state, :sofa, Cell { x: 5, y: 5 })
-      carry(edit state, :screen, Cell { x: 9, y: 8 })
+      hosts.carry(edit state, :band, Cell { x: 24, y: 1 })
+      hosts.carry(edit state, :sofa, Cell { x: 5, y: 5 })
+      hosts.carry(edit state, :screen, Cell { x: 9, y: 8 })
       state.host(:turn(:screen))
-      carry(edit state, :screen, Cell { x: 9, y: 4 })
+      hosts.carry(edit state, :screen, Cell { x: 9, y: 4 })
     }
   }
 

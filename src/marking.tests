@@ -3,7 +3,7 @@ import ./evening
 import ./floor { Piece, Placement }
 import ./grid
 import ./helpers/players { Player }
-import ./party
+import ./helpers/staging
 
 fn across(x: grid.Column, y: grid.Row) -> Placement { Placement { middle: grid.Cell { x, y } } }
 
@@ -109,7 +109,7 @@ test "b names the pieces that guests keep from going back" {
   moved = player.pieces()
   (blocked, names) =
     each<(List<Int>, Text)>(([3], "screen"), ([0, 1, 2, 3], "sofa, buffet, band, screen"))
-  party.stand_guests(edit player.app.party, blocked.map(at => marks[at].middle))
+  staging.stand_guests(edit player.app.party, blocked.map(at => marks[at].middle))
   places = player.app.party.floor.places
   expect player.press("b").bottom_line()
     == "Someone is in the way. Not back yet: {names}. Try b again."

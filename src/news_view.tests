@@ -1,7 +1,7 @@
 // Reads the news off the screen, for staged evenings and real ones.
 import ./helpers/players { Player }
 import ./helpers/screens { Screen }
-import ./party
+import ./helpers/staging
 
 const ada = 0
 const ben = 1
@@ -13,7 +13,7 @@ const hal = 7
 fn shown(events: [(Int, Event)], kindred: GuestId = hal) -> List<Text> {
   news = events.map(((minute, event)) => News { time: evening.minutes(60 + minute), event })
   var player = Player.new()
-  player.app.party = party.staged_news(news, kindred)
+  player.app.party = staging.staged(news: news, kindred: kindred, now: evening.minutes(120))
   screens.trimmed(player.screen().news()).filter(line => not line.is_empty())
 }
 

@@ -9,7 +9,7 @@ import ./helpers/model
 import ./helpers/monitors { Monitor }
 import ./helpers/players { Player }
 import ./helpers/screens { Glyph, Screen }
-import ./party
+import ./helpers/staging
 import ./windows { Window }
 
 // The checksums cover every character and its style. A change to the look has to renew them.
@@ -335,7 +335,7 @@ test "with no colors, the sofa and the hobbyists can be made out, whoever sits a
 
   // The first of these is the shyest guest.
   taken = each([0], [1], [2], [0, 2], [1, 0], [2, 0, 1]).map(at => seats[at])
-  party.stand_guests(edit player.app.party, taken)
+  staging.stand_guests(edit player.app.party, taken)
   player.app.watch_next(each(0, 1))
   screen = player.screen(:no_color)
   expect_clear_with_no_colors(player.app, screen)

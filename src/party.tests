@@ -32,14 +32,29 @@ fn empty_party(volume: Volume = :silent) -> Party {
   party
 }
 
-// Brings these guests in, and stands them around a spot, talking about the weather.
+// Walks a guest to the nearest cell that `is_goal` accepts, with no time going by. She comes in
+// first if she has to.
+pub fn walk(edit party: Party, id: GuestId, is_goal: fn(Cell) -> Bool) {
+  if party.floor.place_of(id) is none { expect party.floor.enter(id) }
+  party.minds[id].since = party.now  // or late in the evening she'd give up at once
+  while party.head_for(id, is_goal) == :on_the_way {}
+  expect is_goal(party.place(id))
+}
+
+// Stands these guests around a spot, talking about the weather.
 fn Party.gather(edit self, ids: [GuestId], spot: Cell) {
   @start_conversation(spot, :weather)
   for id in ids {
-    expect @floor.enter(id)
-    @minds[id].since = @now  // or late in the evening she'd give up at once
-    while @approach(id, spot) == :on_the_way {}
+    walk(edit self, id, cell => cell.steps_to(spot) == 1)
     @begin(id, :talking(spot))
+  }
+}
+
+// The same, with each on a cell of her own.
+fn Party.arrange(edit self, places: [(GuestId, Int, Int)], spot: Cell) {
+  for (id, x, y) in places {
+    walk(edit self, id, cell => cell == Cell { x, y })
+    @gather([id], spot)
   }
 }
 
@@ -148,10 +163,9 @@ test "a guest doesn't go straight back to settle where the group that she left s
   party.rng = random.new(u32(each(0..8)))
 
   // Against the top wall, the sofa has only one side where a group can stand.
-  while party.floor.placement(:sofa).middle.x > 12 { party.host(:shift(:sofa, :left)) }
-  while party.floor.placement(:sofa).middle.y > 1 { party.host(:shift(:sofa, :up)) }
+  hosts.carry(edit party, :sofa, Cell { x: 12, y: 1 })
   by_the_sofa = Cell { x: 12, y: 2 }
-  party.gather([guests.shyest, 5], by_the_sofa)
+  party.arrange([(guests.shyest, 11, 1), (5, 12, 1)], by_the_sofa)
   party.reconsider(guests.shyest, by_the_sofa, party.soundscape())
   expect party.news.last()?.event == :left(guests.shyest, :knows_nobody)
 
@@ -297,10 +311,10 @@ test "the band drowns out a conversation that it's put down in the middle of" {
 
   // They line up on one side, which leaves room for the band.
   for (id, x) in [(3, 22), (4, 21), (5, 20)] {
-    while party.head_for(id, cell => cell == Cell { x, y: 11 }) == :on_the_way {}
+    walk(edit party, id, cell => cell == Cell { x, y: 11 })
   }
 
-  while party.floor.placement(:band).middle != spot { party.host(:shift(:band, :down)) }
+  hosts.carry(edit party, :band, spot)
   party.make_introduction(spot, party.soundscape())
   expect party.known.handshakes.is_empty()
   party.run_until(evening.minutes(3))
@@ -516,8 +530,8 @@ test "the band keeps guests from the cake, even from the middle of a group at th
   volume: Volume = each(:soft, :lively)
   var party = empty_party(volume)
   spot = Cell { x: 6, y: 4 }
-  while party.floor.placement(:band).middle.y < spot.y { party.host(:shift(:band, :down)) }
-  while party.floor.placement(:band).middle != spot { party.host(:shift(:band, :left)) }
+  hosts.carry(edit party, :band, Cell { x: 21, y: spot.y })
+  hosts.carry(edit party, :band, spot)
   party.gather_shouting([3, 4], spot)
   party.host(:cake)
   expect party.can_be_tempted(3) == (volume == :soft)
@@ -560,17 +574,6 @@ test "a guest who is beaten to the last place in a group joins another" {
   expect party.minds[6].activity == :joining(south)
 }
 
-// Brings guests in, in this order, and stands each on her own cell in the group at `spot`.
-fn Party.arrange(edit self, places: [(GuestId, Int, Int)], spot: Cell) {
-  @start_conversation(spot, :weather)
-  for (id, x, y) in places {
-    expect @floor.enter(id)
-    while @head_for(id, cell => cell == Cell { x, y }) == :on_the_way {}
-    expect @place(id) == Cell { x, y }
-    @begin(id, :talking(spot))
-  }
-}
-
 // Returns a party at which guest 4 is against the wall behind the buffet, with no way out.
 fn party_with_guest_hemmed_in(volume: Volume = :silent) -> Party {
   var party = empty_party(volume)
@@ -601,7 +604,7 @@ test "a guest who is hemmed in squeezes past nobody, and waits until a way opens
   expect party.place(4) is Cell { x: 6, y: 0 | 1 }
   expect guests.ids.all(id => id == 4 or party.floor.places[id] == places[id])
 
-  while party.floor.placement(:buffet).middle.x < 12 { party.host(:shift(:buffet, :right)) }
+  hosts.carry(edit party, :buffet, Cell { x: 12, y: 2 })
   party.run_until(evening.minutes(7))
   expect party.place(4).steps_to(Cell { x: 6, y: 0 }) > 1
 }
@@ -622,7 +625,7 @@ test "a guest who is hemmed in doesn't start dancing, or stops if she was on her
 test "a guest who is hemmed in doesn't leave her group for cake that she can't get to" {
   var party = party_with_guest_hemmed_in()
   party.invited.kindred = 4
-  while party.floor.placement(:buffet).middle.x < 12 { party.host(:shift(:buffet, :right)) }
+  hosts.carry(edit party, :buffet, Cell { x: 12, y: 2 })
   party.arrange([(5, 5, 2), (16, 6, 2), (18, 7, 2)], Cell { x: 6, y: 1 })
   party.host(:cake)
   party.reconsider(4, Cell { x: 6, y: 1 }, party.soundscape())
@@ -670,8 +673,7 @@ test "a shy guest with nowhere that she could hear wanders about, until the band
   party.invited.guests[5].shyness = each(6, 7, 10)
 
   // From the middle, the band drowns out all but the ends of the hall, and strangers have those.
-  while party.floor.placement(:band).middle.x > 13 { party.host(:shift(:band, :left)) }
-  while party.floor.placement(:band).middle.y < 7 { party.host(:shift(:band, :down)) }
+  hosts.carry(edit party, :band, Cell { x: 13, y: 7 })
   for at, (x, y) in [(3, 3), (3, 7), (3, 12), (23, 3), (23, 7), (23, 12)] {
     party.gather([8 + 2 * at, 9 + 2 * at], Cell { x, y })
   }
@@ -693,8 +695,7 @@ test "a shy guest with nowhere that she could hear wanders about, until the band
 
 test "nobody dances in the doorway, even if the band is beside it" {
   var party = empty_party(:deafening)
-  while party.floor.placement(:band).middle.x > 2 { party.host(:shift(:band, :left)) }
-  while party.floor.placement(:band).middle.y < grid.door.y { party.host(:shift(:band, :down)) }
+  hosts.carry(edit party, :band, Cell { x: 2, y: grid.door.y })
   expect party.floor.is_near(:band, grid.door)
   party.invited.guests[5].shyness = 0
   _ = party.welcome(5)
@@ -819,37 +820,13 @@ test "a racket keeps guests from the cake, until the buffet makes way for the sc
   expect party.can_be_tempted(9)
 }
 
-// Returns a party at midnight, in which these were all the handshakes. The shyest guest is Ada, who
-// loves moths as guest 7 does, and the rest are named in alphabetical order.
-pub fn staged(handshakes: [Handshake]) -> Party {
-  var party = empty_party()
-  names = party.invited.guests.map(guest => guest.name).sorted()
-  for id in guests.ids {
-    hobby: Topic = if id == guests.shyest or id == 7 { :moths } else { :cats }
-    party.invited.guests[id] = Guest { ..party.guest(id), name: names[id], hobby }
-    party.gather([id], Cell { x: 4 + 4 * (id / 4), y: 10 })
-  }
-
-  party.invited.kindred = 7
-  for shake in handshakes { expect party.known.introduce(shake) }
-  party.now = midnight
-  party
-}
-
-// The same party at ten, with this as all of its news, and `kindred` as the second hobbyist.
-pub fn staged_news(news: [News], kindred: GuestId) -> Party {
-  var party = staged([])
-  party.now = evening.minutes(120)
-  party.news = copy news
-  party.invited.kindred = kindred
-  party
-}
-
-// Brings in a guest for each of these cells, and walks her there, with no time going by.
-pub fn stand_guests(edit party: Party, places: [Cell]) {
-  for id, place in places {
-    expect party.floor.enter(id)
-    while party.head_for(id, cell => cell == place) == :on_the_way {}
-    expect party.place(id) == place
-  }
+// Makes up the record of an evening. Only this module may write these fields.
+pub fn rewrite(
+  edit party: Party,
+  now: Tick,
+  invited: GuestList,
+  known: Acquaintances,
+  news: [News],
+) {
+  party = Party { ..party, now, invited, known, news: copy news }
 }

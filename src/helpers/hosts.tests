@@ -1,7 +1,16 @@
 // Moves that the hosts in other tests make.
-import ../floor { Floor, Placement }
-import ../grid { Direction }
-import ../party { Move }
+import ../floor { Floor, Piece, Placement }
+import ../grid { Cell, Direction }
+import ../party { Move, Party }
+
+// Carries a piece across and then up or down, until its middle is at this cell.
+pub fn carry(edit state: Party, piece: Piece, to: Cell) {
+  while state.floor.placement(piece).middle.x < to.x { state.host(:shift(piece, :right)) }
+  while state.floor.placement(piece).middle.x > to.x { state.host(:shift(piece, :left)) }
+  while state.floor.placement(piece).middle.y < to.y { state.host(:shift(piece, :down)) }
+  while state.floor.placement(piece).middle.y > to.y { state.host(:shift(piece, :up)) }
+  expect state.floor.placement(piece).middle == to
+}
 
 // Returns the fewest moves that take the screen to a place that `is_goal` accepts. There are none
 // if it's there already, or if there's no room for it there.
