@@ -1,5 +1,5 @@
 // One evening at the hall. This module knows nothing about the screen.
-part conversations, mingling, treats
+part choosing, conversations, leaving, mingling, treats, walking
 
 import random { Rng }
 import ./acquaintances { Acquaintances, Handshake }

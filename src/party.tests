@@ -16,14 +16,6 @@ test "the party ends at midnight" {
   expect party.host(:turn(:sofa)) fails :too_late
 }
 
-test "the hall fills up in the first half hour" {
-  var party = Party.new(u32(each(1..=5)))
-  party.run_until(evening.minutes(10))
-  expect party.floor.places.count(place => place is not none) == 8
-  party.run_until(evening.minutes(30))
-  expect not party.floor.places.has(none)
-}
-
 // Returns a party that nobody has arrived at, and that nobody will unless a test brings them.
 fn empty_party(volume: Volume = :silent) -> Party {
   var party = Party.new(1)
@@ -61,13 +53,6 @@ fn Party.arrange(edit self, places: [(GuestId, Int, Int)], spot: Cell) {
 const west = Cell { x: 4, y: 8 }
 const beside_west = Cell { x: 7, y: 8 }
 
-test "two friends who arrive together start talking" {
-  var party = empty_party()
-  for id in [3, 4] { party.invited.guests[id].arrives = 0 }
-  party.run_until(evening.minutes(6))
-  expect party.minds[3].activity is :talking(spot) and party.members(spot) == [3, 4]
-}
-
 // Two places that are equally far from the door.
 const north = Cell { x: 4, y: 9 }
 const south = Cell { x: 4, y: 13 }
@@ -77,208 +62,6 @@ fn Party.welcome(edit self, id: GuestId) -> Cell? {
   @invited.guests[id].arrives = @now
   @live(id, @soundscape())
   @minds[id].activity.spot()
-}
-
-test "a guest joins the group that's discussing her hobby" {
-  var party = empty_party()
-  party.rng = random.new(u32(each(0..8)))
-  party.gather([3, 4], north)
-  party.gather([6, 7], south)
-  spot = each(north, south)
-  party.start_conversation(spot, party.guest(5).hobby)
-  expect party.welcome(5) == spot
-}
-
-test "a shy guest joins the group where she knows someone, even if the other has her hobby" {
-  var party = empty_party()
-  party.rng = random.new(u32(each(0..8)))
-  party.invited.guests[5].shyness = 4
-  spot = each(north, south)
-  other = if spot == north { south } else { north }
-  party.gather([3, 4], spot)
-  party.gather([8, 9], other)
-  party.start_conversation(other, party.guest(5).hobby)
-  expect party.welcome(5) == spot
-}
-
-test "a guest joins her friends only if she could hear them" {
-  volume: Volume = each(:silent, :deafening)
-  var party = empty_party(volume)
-  party.invited.guests[5].shyness = 4
-  by_the_band = Cell { x: 17, y: 3 }
-  party.gather([4, 6], by_the_band)
-  party.start_conversation(by_the_band, party.guest(5).hobby)
-  expect (party.welcome(5) == by_the_band) == (volume == :silent)
-}
-
-test "a guest stays on for her hobby, when she'd have had enough of the weather" {
-  var party = empty_party()
-  party.invited.guests[4].hobby = :cats
-  party.gather([3, 4, 5], west)
-  topic: Topic = each(:cats, :weather)
-  party.start_conversation(west, topic)
-  party.now = evening.minutes(20)
-  party.live(4, party.soundscape())
-  expect party.members(west).has(4) == (topic == :cats)
-}
-
-test "a guest doesn't go straight back to a group, but holds nothing against it later" {
-  var party = empty_party()
-  party.rng = random.new(u32(each(0..8)))
-  party.gather([3, 4, 5], west)
-  party.now = evening.minutes(30)
-  party.live(4, party.soundscape())
-  expect party.news.last()?.event == :left(4, :bored)
-
-  // Her two friends are now the only group in the hall, and they're discussing her hobby.
-  wait = each(1, evening.minutes(2) - 1, evening.minutes(2), evening.minutes(90))
-  party.now += wait
-  party.start_conversation(west, party.guest(4).hobby)
-  party.choose(4, party.soundscape())
-  expect (party.minds[4].activity == :joining(west)) == (wait >= evening.minutes(2))
-}
-
-test "a guest doesn't go straight back to a group, even if she has walked out of another since" {
-  var party = empty_party()
-  party.rng = random.new(u32(each(0..8)))
-  party.invited.guests[4].shyness = 7
-  party.gather([3, 4, 5], west)
-  party.gather([8, 9], beside_west)
-  party.now = evening.minutes(30)
-  party.live(4, party.soundscape())
-  expect party.news.last()?.event == :left(4, :bored)
-
-  // A minute later she's among strangers, and her friends have got on to her hobby.
-  party.begin(4, :joining(beside_west))
-  while party.minds[4].activity != :talking(beside_west) { party.live(4, party.soundscape()) }
-  party.now += evening.minutes(1)
-  party.start_conversation(west, party.guest(4).hobby)
-  party.reconsider(4, beside_west, party.soundscape())
-  expect party.news.last()?.event == :left(4, :knows_nobody)
-  expect party.minds[4].activity != :joining(west)
-}
-
-test "a guest doesn't go straight back to settle where the group that she left stood" {
-  var party = empty_party()
-  party.rng = random.new(u32(each(0..8)))
-
-  // Against the top wall, the sofa has only one side where a group can stand.
-  hosts.carry(edit party, :sofa, Cell { x: 12, y: 1 })
-  by_the_sofa = Cell { x: 12, y: 2 }
-  party.arrange([(guests.shyest, 11, 1), (5, 12, 1)], by_the_sofa)
-  party.reconsider(guests.shyest, by_the_sofa, party.soundscape())
-  expect party.news.last()?.event == :left(guests.shyest, :knows_nobody)
-
-  // The stranger goes too, and the shyest guest is looking for somewhere to settle.
-  for id in [guests.shyest, 5] { party.begin(id, :strolling(grid.door)) }
-  party.conversations = Map()
-  wait = each(1, evening.minutes(2) - 1, evening.minutes(2))
-  party.now += wait
-  party.choose(guests.shyest, party.soundscape())
-  has_gone_back = party.minds[guests.shyest].activity == :joining(by_the_sofa)
-  expect has_gone_back == (wait >= evening.minutes(2))
-}
-
-// The whole hall lies between the door and this spot, where a lively band makes it hard to hear.
-const far_side = Cell { x: 25, y: 8 }
-
-// Returns a party at which the shyest guest has stood alone for some minutes, and another guest is
-// just setting off for her.
-fn party_with_guest_on_the_way(id: GuestId, minutes: Int, volume: Volume) -> Party {
-  var party = empty_party(volume)
-  party.rng = random.new(u32(each(0..8)))
-  party.gather([guests.shyest], far_side)
-  party.run_until(evening.minutes(minutes))
-  expect party.floor.enter(id)
-  party.begin(id, :joining(far_side))
-  party
-}
-
-fn Party.has_news_of_leaving(self) -> Bool { @news.any(news => news.event is :left(_, _)) }
-
-test "a guest who is alone waits for her friend, though she has to strain to hear" {
-  var party = party_with_guest_on_the_way(1, each(2, 4), :lively)
-  expect party.hearing_at(far_side, party.place(guests.shyest), party.soundscape()) == :strained
-  while party.minds[1].activity == :joining(far_side) { party.tick() }
-  expect party.now > evening.minutes(6)
-  expect party.members(far_side) == [guests.shyest, 1]
-  expect not party.has_news_of_leaving()
-}
-
-test "the shyest guest stays two more minutes once her friend gets there, however long she waited" {
-  var party = party_with_guest_on_the_way(1, 2, :lively)
-  while party.minds[1].activity == :joining(far_side) { party.tick() }
-  expect party.now > evening.minutes(6)
-  for _ in 0..evening.minutes(2) {
-    expect party.members(far_side).has(guests.shyest)
-    expect party.hearing_at(far_side, party.place(guests.shyest), party.soundscape()) == :strained
-    party.tick()
-  }
-
-  // She still tires of the shouting.
-  party.run_until(party.now + evening.minutes(2))
-  expect party.news.any(news => news.event == :left(guests.shyest, :too_loud))
-}
-
-test "an arrival restarts the minutes of a guest who is alone, but not of one with company" {
-  var party = empty_party()
-  group: List<GuestId> = each([3], [3, 2])
-  party.gather(group, west)
-  party.now = evening.minutes(6)
-  before = party.minds[3]
-
-  // One is her friend, and the other a stranger.
-  id: GuestId = each(4, 9)
-  expect party.floor.enter(id)
-  party.begin(id, :joining(west))
-  while party.minds[id].activity == :joining(west) {
-    expect party.minds[3] == before
-    party.live(id, party.soundscape())
-  }
-
-  expect party.minds[3]
-    == if group.size == 1 { Mind { ..before, since: party.now } } else { before }
-}
-
-test "a guest who is alone doesn't wait for her friend where she can't hear" {
-  var party = party_with_guest_on_the_way(1, 2, :lively)
-  party.tick()
-  party.host(:louder)
-  party.run_until(party.minds[guests.shyest].rethinks)
-  expect party.members(far_side) == [guests.shyest]
-  party.tick()
-  expect party.members(far_side).is_empty()
-  expect party.news.last()?.event == :left(guests.shyest, :cannot_hear)
-}
-
-test "a guest who is alone waits her usual time, though a stranger is on the way" {
-  minutes = each(0, 2, 4)
-  var party = party_with_guest_on_the_way(5, minutes, :silent)
-  party.invited.guests[5].shyness = 0
-  while party.members(far_side) == [guests.shyest] {
-    is_due = party.now >= max(party.minds[guests.shyest].rethinks, evening.minutes(5))
-    party.tick()
-    expect party.members(far_side).has(guests.shyest) == not is_due
-  }
-
-  // Only a stranger who sets off early gets there in time. Moving on is no walkout.
-  expect minutes == 2 or party.members(far_side).has(guests.shyest) == (minutes == 0)
-  expect not party.has_news_of_leaving() and party.walkouts.is_empty()
-}
-
-test "a guest gives up on a group after ten minutes on the way" {
-  var party = empty_party()
-  far_end = Cell { x: 24, y: 9 }
-  party.gather([3, 4], far_end)
-  expect party.floor.enter(5)
-  party.begin(5, :joining(far_end))
-  party.now = evening.minutes(10) - 1
-  party.tick()
-  expect party.minds[5].activity == :joining(far_end)
-  party.tick()
-
-  // There's no other group, so she finds a place to settle.
-  expect party.minds[5].activity is :joining(spot) and party.takers(spot) == [5]
 }
 
 test "a group raises its voice when another starts up nearby" {
@@ -319,14 +102,6 @@ test "the band drowns out a conversation that it's put down in the middle of" {
   expect party.known.handshakes.is_empty()
   party.run_until(evening.minutes(3))
   expect party.members(spot).is_empty()
-}
-
-test "the shyest guest heads for the sofa, but only if it's quiet" {
-  volume: Volume = each(:silent, :deafening)
-  var party = empty_party(volume)
-  party.invited.guests[guests.shyest].arrives = 0
-  party.run_until(evening.minutes(5))
-  expect party.is_seated(guests.shyest) == (volume == :silent)
 }
 
 test "a friend introduces two strangers in her conversation" {
@@ -551,100 +326,6 @@ test "the noise that puts guests off cake is as the model says, wherever a group
   }
 }
 
-test "a guest sets off for a group only if it has a place for her" {
-  var party = empty_party()
-  party.rng = random.new(u32(each(0..8)))
-  size = each(4, 5)
-  party.gather(guests.ids[6 - size..6], at_the_buffet)
-  party.gather([7, 8], south)
-  party.start_conversation(at_the_buffet, party.guest(6).hobby)
-  party.minds[6].served = 0
-  expect party.welcome(6) == if size < 5 { at_the_buffet } else { south }
-}
-
-test "a guest who is beaten to the last place in a group joins another" {
-  var party = empty_party()
-  party.rng = random.new(u32(each(0..8)))
-  party.gather([1, 2, 3, 4, 5], at_the_buffet)
-  party.gather([7, 8], south)
-  party.start_conversation(south, party.guest(6).hobby)
-  expect party.floor.enter(6)
-  party.begin(6, :joining(at_the_buffet))
-  party.live(6, party.soundscape())
-  expect party.minds[6].activity == :joining(south)
-}
-
-// Returns a party at which guest 4 is against the wall behind the buffet, with no way out.
-fn party_with_guest_hemmed_in(volume: Volume = :silent) -> Party {
-  var party = empty_party(volume)
-  party.rng = random.new(u32(each(0..8)))
-  party.arrange([(4, 6, 0), (8, 5, 0), (10, 7, 0), (12, 5, 1), (14, 7, 1)], Cell { x: 6, y: 1 })
-  party
-}
-
-test "a guest who is hemmed in doesn't draw her friend to a place that she can't get to" {
-  var party = party_with_guest_hemmed_in()
-  party.invited.guests[4].shyness = 7
-  party.invited.guests[5].shyness = 7
-  party.reconsider(4, Cell { x: 6, y: 1 }, party.soundscape())
-  expect party.news.last()?.event == :left(4, :knows_nobody)
-  expect party.welcome(5) is some(spot) and party.takers(spot) == [5]
-  expect party.minds[4].activity is :strolling(_)
-}
-
-test "a guest who is hemmed in squeezes past nobody, and waits until a way opens" {
-  var party = party_with_guest_hemmed_in()
-  party.invited.guests[4].shyness = 7
-  for edit mind in party.minds { mind.rethinks = midnight }
-  places = party.floor.places
-  party.reconsider(4, Cell { x: 6, y: 1 }, party.soundscape())
-  party.run_until(evening.minutes(6))
-
-  // Only her own cell and the middle of the group are open to her.
-  expect party.place(4) is Cell { x: 6, y: 0 | 1 }
-  expect guests.ids.all(id => id == 4 or party.floor.places[id] == places[id])
-
-  hosts.carry(edit party, :buffet, Cell { x: 12, y: 2 })
-  party.run_until(evening.minutes(7))
-  expect party.place(4).steps_to(Cell { x: 6, y: 0 }) > 1
-}
-
-test "a guest who is hemmed in doesn't start dancing, or stops if she was on her way" {
-  var party = party_with_guest_hemmed_in(:deafening)
-  party.invited.guests[4].shyness = 0
-  if each(false, true) {
-    party.begin(4, :dancing)
-    party.live(4, party.soundscape())
-  } else {
-    party.choose(4, party.soundscape())
-  }
-
-  expect party.minds[4].activity != :dancing
-}
-
-test "a guest who is hemmed in doesn't leave her group for cake that she can't get to" {
-  var party = party_with_guest_hemmed_in()
-  party.invited.kindred = 4
-  hosts.carry(edit party, :buffet, Cell { x: 12, y: 2 })
-  party.arrange([(5, 5, 2), (16, 6, 2), (18, 7, 2)], Cell { x: 6, y: 1 })
-  party.host(:cake)
-  party.reconsider(4, Cell { x: 6, y: 1 }, party.soundscape())
-  expect party.minds[4].activity != :fetching_cake
-}
-
-test "a guest who is hemmed in stays behind when her group splits" {
-  var party = empty_party()
-  for id in 1..=8 {
-    party.invited.guests[id].shyness = if id == 3 { 0 } else { 5 }
-  }
-
-  spot = Cell { x: 13, y: 1 }
-  party.arrange([(2, 13, 0), (1, 12, 0), (5, 14, 0), (6, 12, 1), (7, 14, 1)], spot)
-  party.arrange([(3, 13, 2), (4, 12, 2), (8, 14, 2)], spot)
-  party.split(spot, party.soundscape())
-  expect party.members(spot) == [1, 2, 5, 6, 7, 8]
-}
-
 test "introductions come sooner in easy talk, with cake, and with some music" {
   var party = empty_party(each(:soft, :lively, :deafening))
   members: List<GuestId> = [3, 4, 5]
@@ -665,32 +346,6 @@ test "the bold dance to a loud band, and stop when it's turned down" {
   for _ in 0..2 { party.host(:softer) }
   party.tick()
   expect party.minds[5].activity != :dancing
-}
-
-test "a shy guest with nowhere that she could hear wanders about, until the band is turned down" {
-  var party = empty_party(:deafening)
-  party.rng = random.new(u32(each(0..8)))
-  party.invited.guests[5].shyness = each(6, 7, 10)
-
-  // From the middle, the band drowns out all but the ends of the hall, and strangers have those.
-  hosts.carry(edit party, :band, Cell { x: 13, y: 7 })
-  for at, (x, y) in [(3, 3), (3, 7), (3, 12), (23, 3), (23, 7), (23, 12)] {
-    party.gather([8 + 2 * at, 9 + 2 * at], Cell { x, y })
-  }
-
-  by_the_band = Cell { x: 13, y: 10 }
-  party.gather([4, 5], by_the_band)
-  party.now = evening.minutes(2)
-  party.live(5, party.soundscape())
-  expect party.news.last()?.event == :left(5, :cannot_hear)
-  expect party.minds[5].activity is :strolling(_)
-
-  for _ in 0..2 { party.host(:softer) }
-  while party.minds[5].activity is :strolling(_) and party.now < evening.minutes(12) {
-    party.tick()
-  }
-
-  expect party.minds[5].activity is :joining(_)
 }
 
 test "nobody dances in the doorway, even if the band is beside it" {
