@@ -7,6 +7,10 @@ const slices_per_cake = 12
 // How long a guest takes over a slice.
 const minutes_to_eat = 20
 
+// The chance that cake tempts a guest, each time that she thinks about leaving her group.
+const usual_temptation = 0.12
+const hobbyist_temptation = 0.5
+
 pub type Buffet { pub readonly cakes: Size = cakes_in_kitchen, pub readonly slices: Size = 0 }
 
 fn Buffet.bring_out_cake(edit self) fails Refusal {
@@ -45,7 +49,7 @@ fn Party.is_tempted(edit self, id: GuestId, scape: Soundscape) -> Bool {
   @buffet.slices > 0
     and not @is_eating(id)
     and @hearing_at_buffet(scape) != :drowned
-    and @rng.chance(if @invited.is_of_pair(id) { 0.5 } else { 0.12 })
+    and @rng.chance(if @invited.is_of_pair(id) { hobbyist_temptation } else { usual_temptation })
     and @has_way_to_cake(id)
 }
 

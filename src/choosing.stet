@@ -3,6 +3,18 @@ part of party
 
 type Plan = join(Cell) | start(Cell) | dance
 
+// A guest's liking for a plan is in the same points as a group's appeal, in manners.stet.
+const liking_for_settling = 5
+const liking_for_buffet_with_plate = 10
+const steps_per_point_lost = 8
+const noise_per_point_lost = 3.0
+
+// Each plan gets a whim of fewer points than this.
+const whim = 6
+
+// How many cells she considers settling at, besides those by the sofa and the buffet.
+const cells_to_consider = 4
+
 // Whether a guest may set off for this spot. It has to have a place that she can get to, and she
 // mustn't have just left it. If it has a group, she has to be able to hear it, and unless she's
 // bold she has to know someone in it.
@@ -64,7 +76,8 @@ fn Party.plans(self, id: GuestId, anywhere: [Cell], scape: Soundscape) -> List<(
     if @minds[id].activity.spot() == spot or not 1 <= others < max_members { continue }
     liking = manners.appeal(guest, group) else continue
     if not @would_walk_to(id, spot) { continue }
-    plans.push((:join(spot), liking + @comfort(id, spot) - here.steps_to(spot) / 8))
+    trek = here.steps_to(spot) / steps_per_point_lost
+    plans.push((:join(spot), liking + @comfort(id, spot) - trek))
   }
 
   // She can also find somewhere to stand or sit, and wait for company.
@@ -74,8 +87,8 @@ fn Party.plans(self, id: GuestId, anywhere: [Cell], scape: Soundscape) -> List<(
     }
 
     spot = @best_spot(id, spots, here, scape) else continue
-    din = (scape.noise_at(spot) / 3.0).to_int() else panic("noise is finite")
-    plans.push((:start(spot), 5 + @comfort(id, spot) - din))
+    din = (scape.noise_at(spot) / noise_per_point_lost).to_int() else panic("noise is finite")
+    plans.push((:start(spot), liking_for_settling + @comfort(id, spot) - din))
   }
 
   if @minds[id].activity != :dancing
@@ -102,7 +115,11 @@ fn Party.would_walk_to(self, id: GuestId, spot: Cell) -> Bool {
 // the buffet.
 fn Party.comfort(self, id: GuestId, spot: Cell) -> Int {
   seat = if @floor.is_near(:sofa, spot) { @guest(id).shyness } else { 0 }
-  if @is_eating(id) and @floor.is_near(:buffet, spot) { seat + 10 } else { seat }
+  if @is_eating(id) and @floor.is_near(:buffet, spot) {
+    seat + liking_for_buffet_with_plate
+  } else {
+    seat
+  }
 }
 
 // Sets a guest off on whatever she likes best, give or take a whim.
@@ -114,9 +131,9 @@ fn Party.choose(edit self, id: GuestId, scape: Soundscape) {
   // Choosing moves nobody.
   claim identical(@floor, old @floor)
 
-  anywhere = List.filled_by(4, _ => any_cell(edit @rng))
+  anywhere = List.filled_by(cells_to_consider, _ => any_cell(edit @rng))
   var plans = @plans(id, anywhere, scape)
-  for edit plan in plans { plan.1 += @rng.below(6) }
+  for edit plan in plans { plan.1 += @rng.below(whim) }
   (best, _) = plans.max_by(((_, liking)) => liking) else return @stroll(id)
   match best {
     :join(spot) => @begin(id, :joining(spot))

@@ -7,8 +7,20 @@ pub data Conversation { topic: Topic, topic_since: Tick, voice: Voice = :murmuri
 // The number of cells around a spot.
 const max_members = 8
 
-// A group of this size may split.
+// A group of this size may split, and those who leave it go no further than this.
 const unwieldy = 6
+const max_steps_to_split_off = 5
+
+// How often a group adjusts its voice, and how long it keeps a topic at the least.
+const ticks_to_adjust_voice = 3
+const min_minutes_on_topic = 8
+
+// The chances in each tick, once a group may do these at all.
+const new_topic_chance = 0.05
+const split_chance = 0.025
+
+// The chance that a new topic is small talk, and not a member's hobby.
+const small_talk_chance = 0.2
 
 // The guests who are in the conversation now.
 pub fn Party.members(self, spot: Cell) -> List<GuestId> {
@@ -86,19 +98,20 @@ fn Party.converse(edit self, spot: Cell, scape: Soundscape) {
   var talk = @conversation(spot)
 
   // People speak up for whoever is nearest the noise.
-  if @now % 3 == 0 {
+  if @now % ticks_to_adjust_voice == 0 {
     noises = members.map(id => @noise_for(spot, @place(id), scape))
     talk.voice = talk.voice.adjusted(noises.max() else scape.noise_at(spot))
   }
 
-  if members.size >= 2 and @now - talk.topic_since >= evening.minutes(8) and @rng.chance(0.05) {
+  is_stale = @now - talk.topic_since >= evening.minutes(min_minutes_on_topic)
+  if is_stale and members.size >= 2 and @rng.chance(new_topic_chance) {
     talk.topic = @next_topic(members, talk.voice)
     talk.topic_since = @now
   }
 
   @conversations[spot] = talk
   if @rng.chance(@introduction_chance(members, talk.voice)) { @make_introduction(spot, scape) }
-  if members.size >= unwieldy and @rng.chance(0.025) { @split(spot, scape) }
+  if members.size >= unwieldy and @rng.chance(split_chance) { @split(spot, scape) }
 }
 
 // The boldest member who would rather talk about something else leads up to half of the group a
@@ -114,7 +127,7 @@ fn Party.split(edit self, spot: Cell, scape: Soundscape) {
   restless = members.filter(id => @guest(id).hobby != @conversation(spot).topic)
   leader = restless.min_by(id => @guest(id).shyness) else return
   topic = @guest(leader).hobby
-  nearby = grid.cells.filter(cell => cell.steps_to(spot) <= 5)
+  nearby = grid.cells.filter(cell => cell.steps_to(spot) <= max_steps_to_split_off)
   new_spot = @best_spot(leader, nearby, spot, scape) else return
   followers = members
     .filter(id => id != leader and @known.know(leader, id) and @would_walk_to(id, new_spot))
@@ -214,7 +227,10 @@ fn Party.make_introduction(edit self, spot: Cell, scape: Soundscape) {
 
 // The bolder a member is, the likelier she is to get the group onto her hobby.
 fn Party.next_topic(edit self, members: [GuestId], voice: Voice) -> Topic {
-  if voice == :shouting or @rng.chance(0.2) { return guests.any_topic(edit @rng, :small_talk) }
+  if voice == :shouting or @rng.chance(small_talk_chance) {
+    return guests.any_topic(edit @rng, :small_talk)
+  }
+
   boldness = members.map(id => F64(11 - @guest(id).shyness))
   speaker = @rng.weighted(boldness) else panic("everyone has some boldness")
   @guest(members[speaker]).hobby

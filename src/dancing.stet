@@ -1,16 +1,24 @@
 // The dancing, which draws the bold away from their conversations.
 part of party
 
+// A bold guest's liking for a dance, in the same points as her other plans.
+const liking_for_lively_beat = 16
+const liking_for_deafening_beat = 26
+const points_lost_per_shyness = 3
+
+// This includes the time that it takes her to get to the dance floor.
+const minutes_to_dance = 8
+
 // Returns how much a guest would like to dance, or none if she wouldn't.
 fn Party.urge_to_dance(self, id: GuestId) -> Int? {
   if not manners.is_bold(@guest(id)) { return none }
   beat = match @volume {
     :silent | :soft => return none
-    :lively => 16
-    :deafening => 26
+    :lively => liking_for_lively_beat
+    :deafening => liking_for_deafening_beat
   }
 
-  beat - 3 * @guest(id).shyness
+  beat - points_lost_per_shyness * @guest(id).shyness
 }
 
 // People dance around the band, but not where they'd keep latecomers out.
@@ -29,7 +37,10 @@ fn Party.has_way_to_dance(self, id: GuestId) -> Bool {
 
 // She makes for the band, and then shuffles about in front of it for a few numbers.
 fn Party.dance(edit self, id: GuestId, scape: Soundscape) {
-  if @urge_to_dance(id) is none or @minutes_at_it(id) >= 8 { return @choose(id, scape) }
+  if @urge_to_dance(id) is none or @minutes_at_it(id) >= minutes_to_dance {
+    return @choose(id, scape)
+  }
+
   band = @floor.area(:band)
   match @head_for(id, cell => is_dance_floor(band, cell)) {
     :on_the_way => {}

@@ -1,6 +1,9 @@
 // When a guest leaves her conversation.
 part of party
 
+// How long a guest who is alone waits for company: from two minutes for the boldest, to five.
+fn minutes_to_wait(guest: Guest) -> Int { 2 + guest.shyness / 3 }
+
 // Decides whether a guest stays in her conversation.
 fn Party.reconsider(edit self, id: GuestId, spot: Cell, scape: Soundscape) {
   proved require @minds[id].activity == :talking(spot)
@@ -38,7 +41,7 @@ fn Party.reconsider(edit self, id: GuestId, spot: Cell, scape: Soundscape) {
   if @members(spot).size == 1 and group.hearing != :drowned {
     // She's alone. She waits for anyone she knows who is on the way, or else for a few minutes.
     if group.acquaintances > 0 { return }
-    if @minutes_at_it(id) >= 2 + @guest(id).shyness / 3 { @choose(id, scape) }
+    if @minutes_at_it(id) >= minutes_to_wait(@guest(id)) { @choose(id, scape) }
     return
   }
 

@@ -78,7 +78,13 @@ fn Party.take_place(edit self, id: GuestId, spot: Cell) {
   @begin(id, :talking(spot))
 }
 
-fn Party.think_later(edit self, id: GuestId) { @minds[id].rethinks = @now + @rng.between(6, 12) }
+// A guest thinks about doing something else every minute or two.
+const min_ticks_to_rethink = evening.minutes(1)
+const max_ticks_to_rethink = evening.minutes(2)
+
+fn Party.think_later(edit self, id: GuestId) {
+  @minds[id].rethinks = @now + @rng.between(min_ticks_to_rethink, max_ticks_to_rethink)
+}
 
 fn Party.minutes_at_it(self, id: GuestId) -> Int {
   (@now - @minds[id].since) / evening.ticks_per_minute
