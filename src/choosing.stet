@@ -17,7 +17,8 @@ const cells_to_consider = 4
 
 // Whether a guest may set off for this spot. It has to have a place that she can get to, and she
 // mustn't have just left it. If it has a group, she has to be able to hear it, and unless she's
-// bold she has to know someone in it.
+// bold she has to know someone in it. The group's limit of eight, and the shyness of the bold, are
+// written out so that they check the code's constants.
 spec fn Party.may_set_off(self, id: GuestId, spot: Cell, scape: Soundscape) -> Bool {
   if not scape.is_audible(spot) or @has_just_left(id, spot) { return false }
   if not routes.has_way_in(@floor, @place(id), spot) { return false }
@@ -38,7 +39,7 @@ spec fn Party.is_open_to(self, id: GuestId, spot: Cell, scape: Soundscape) -> Bo
 
 // Whether a guest walked out of a group at this spot in the last two minutes.
 spec fn Party.has_just_left(self, id: GuestId, spot: Cell) -> Bool {
-  @walkouts.get((id, spot)) is some(time) and @now - time < 12
+  @walkouts.get((id, spot)) is some(time) and @now - time < spec_minutes(2)
 }
 
 spec fn offers(plans: [(Plan, Int)], spot: Cell) -> Bool {

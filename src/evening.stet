@@ -9,9 +9,13 @@ pub type Tick = Int where 0 <= it <= midnight
 
 pub fn minutes(count: Int) -> Int { count * ticks_per_minute }
 
+// The same, for claims. A claim writes out the number of minutes that its rule gives, and shares no
+// constant with the code, so that a slip in one fails the proof. Don't merge this with `minutes`.
+pub spec fn spec_minutes(count: Int) -> Int { count * 6 }
+
 // Which hour of the evening it is, counting from 0 for the one that starts at eight.
 pub fn hour(time: Tick) -> Int {
-  claim result * 360 <= time < (result + 1) * 360
+  claim result * spec_minutes(60) <= time < (result + 1) * spec_minutes(60)
 
   time / minutes(60)
 }

@@ -8,13 +8,13 @@ pub fn Party.racket(self) -> (Racket, Status)? {
 }
 
 spec fn Party.is_heard(self, racket: Racket) -> Bool {
-  racket.starts <= @now < racket.starts + 40 * 6
+  racket.starts <= @now < racket.starts + spec_minutes(40)
     and not racket.window.is_shut_by(@floor.placement(:screen))
 }
 
 spec fn Party.is_shutting_out(self) -> Bool {
   @schedule.rackets.any(
-    racket => racket.starts <= @now < racket.starts + 40 * 6 and not @is_heard(racket)
+    racket => racket.starts <= @now < racket.starts + spec_minutes(40) and not @is_heard(racket)
   )
 }
 
@@ -33,7 +33,7 @@ pub fn Party.soundscape(self) -> Soundscape {
     @news.any(
       news => news.event is :racket_coming(racket)
         and racket.window.cell == source.cell
-        and @now - news.time >= 10 * 6
+        and @now - news.time >= spec_minutes(10)
     )
   }
 

@@ -3,7 +3,7 @@ part cake, choosing, conversations, dancing, leaving, mingling, noise, walking
 
 import random { Rng }
 import ./acquaintances { Acquaintances, Handshake }
-import ./evening { Tick, midnight }
+import ./evening { Tick, midnight, spec_minutes }
 import ./floor { Area, Floor, Layout, Piece }
 import ./grid { Cell, Direction }
 import ./guests { Guest, GuestId, GuestList, Topic }
@@ -89,8 +89,11 @@ pub type Party {
 
   // From ten minutes before a racket, the news has the warning that it gave then.
   claim every racket in @schedule.rackets {
-    if @now >= racket.starts - 60 {
-      @news.any(news => news.event == :racket_coming(racket) and news.time == racket.starts - 60)
+    if @now >= racket.starts - spec_minutes(10) {
+      @news.any(
+        news => news.event == :racket_coming(racket)
+          and news.time == racket.starts - spec_minutes(10)
+      )
     }
   }
 
@@ -266,6 +269,7 @@ pub fn Party.host(edit self, move: Move) fails Refusal {
     else => 0
   }
 
+  // A cake has twelve slices. That's written out so that it checks `slices_per_cake`.
   claim if move == :cake and succeeds {
     @buffet.slices == 12
       and @buffet.cakes == (old @buffet.cakes) - 1

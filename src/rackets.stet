@@ -1,6 +1,6 @@
 // The rackets outside the hall: when they come, and at which windows.
 import random { Rng }
-import ./evening { Tick, minutes }
+import ./evening { Tick, minutes, spec_minutes }
 import ./floor { Placement }
 import ./windows { Window }
 
@@ -36,10 +36,10 @@ pub fn Racket.status(self, now: Tick, screen: Placement) -> Status {
 
 pub type Schedule { pub readonly rackets: [Racket; count] }
   // They start on a whole minute, in 8:40–8:55, 9:50–10:05 and 11:00–11:15.
-  claim every racket in @rackets { racket.starts % 6 == 0 }
-  claim 40 * 6 <= @rackets[0].starts <= 55 * 6
-  claim 110 * 6 <= @rackets[1].starts <= 125 * 6
-  claim 180 * 6 <= @rackets[2].starts <= 195 * 6
+  claim every racket in @rackets { racket.starts % spec_minutes(1) == 0 }
+  claim spec_minutes(40) <= @rackets[0].starts <= spec_minutes(55)
+  claim spec_minutes(110) <= @rackets[1].starts <= spec_minutes(125)
+  claim spec_minutes(180) <= @rackets[2].starts <= spec_minutes(195)
 
   // They're at three different windows.
   claim every a in 0..count {
@@ -67,9 +67,11 @@ pub fn Schedule.new(seed: u32) -> Schedule {
 
 // Returns the racket that has been warned of, and hasn't ended.
 pub fn Schedule.current(self, now: Tick) -> Racket? {
-  // There's never more than one, so none is overlooked.
+  // That's from ten minutes before it starts, until forty after. There's never more than one, so
+  // none is overlooked.
   claim every racket in @rackets {
-    (result == racket) == (racket.starts - 60 <= now < racket.starts + 240)
+    (result == racket)
+      == (racket.starts - spec_minutes(10) <= now < racket.starts + spec_minutes(40))
   }
 
   claim if result is some(racket) { @rackets.has(racket) }

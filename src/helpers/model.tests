@@ -49,12 +49,13 @@ pub fn shuts(screen: Placement, window: Window) -> Bool {
   }
 }
 
-// The noise at a cell from the band, and from each racket that's on and isn't shut out.
+// The noise at a cell from the band, and from each racket that's on and isn't shut out. A racket
+// is on for forty minutes, of six ticks each.
 fn noise_without_talk(state: Party, cell: Cell) -> F64 {
   screen = state.floor.placement(:screen)
   var total = heard(state.volume.power, state.floor.placement(:band).middle, cell, screen)
   for racket in state.schedule.rackets {
-    if 0 <= state.now - racket.starts < 240 and not shuts(screen, racket.window) {
+    if 0 <= state.now - racket.starts < 40 * 6 and not shuts(screen, racket.window) {
       total += heard(110.0, inside(racket.window), cell, screen)
     }
   }
