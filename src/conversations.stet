@@ -33,6 +33,10 @@ pub fn Party.members(self, spot: Cell) -> List<GuestId> {
   guests.ids.filter(id => @minds[id].activity == :talking(spot))
 }
 
+// It takes two to hold a conversation. With fewer it makes no noise, keeps its topic, and isn't
+// shown.
+pub fn Party.is_under_way(self, spot: Cell) -> Bool { @members(spot).size >= 2 }
+
 // Its members, and those who are on their way to it.
 fn Party.takers(self, spot: Cell) -> List<GuestId> {
   guests.ids.filter(id => @minds[id].activity.spot() == spot)
@@ -104,7 +108,7 @@ fn Party.converse(edit self, spot: Cell, scape: Soundscape) {
   }
 
   is_stale = @now - talk.topic_since >= evening.minutes(min_minutes_on_topic)
-  if is_stale and members.size >= 2 and @rng.chance(new_topic_chance) {
+  if is_stale and @is_under_way(spot) and @rng.chance(new_topic_chance) {
     talk.topic = @next_topic(members, talk.voice)
     talk.topic_since = @now
   }

@@ -6,7 +6,7 @@ import ./floor { Piece }
 import ./grid { Cell }
 import ./guests { GuestId }
 import ./palette { Look }
-import ./party { Party }
+import ./party { Conversation, Party }
 import ./rackets { Status }
 import ./sound { Soundscape }
 import ./windows { Window }
@@ -28,6 +28,9 @@ pub fn scale_within(columns: Int, rows: Int) -> Scale? {
 pub fn Scale.hall_columns(self) -> Int { grid.width * @columns + 2 }
 pub fn Scale.hall_rows(self) -> Int { grid.height * @rows + 2 }
 
+// The column and row at which a cell begins, counting from the hall's top left corner.
+fn Scale.corner(self, cell: Cell) -> (Int, Int) { (1 + cell.x * @columns, 1 + cell.y * @rows) }
+
 const wall_style = Style { color: :rgb(150, 130, 110) }
 const glass_style = Style { color: :rgb(150, 190, 220) }
 
@@ -46,12 +49,10 @@ pub fn draw(edit frame: Frame, scale: Scale, look: Look, app: App) {
     draw_floor(edit frame, scale, look, cell, din_at(scape, cell))
   }
 
-  for spot, _ in app.party.conversations {
-    draw_conversation(edit frame, scale, look, app.party, spot)
-  }
-
+  rugs = rugs_of(app.party)
+  for rug in rugs { draw_rug(edit frame, scale, look, rug) }
   for piece in Piece.all { draw_piece(edit frame, scale, look, app, piece) }
-  for id in guests.ids { draw_guest(edit frame, scale, look, app, scape, id) }
+  for id in guests.ids { draw_guest(edit frame, scale, look, app, scape, rugs, id) }
 }
 
 // The floor glows where it's noisy. The marks show the same on a terminal with no colors.
@@ -80,14 +81,23 @@ fn draw_floor(edit frame: Frame, scale: Scale, look: Look, cell: Cell, din: Din)
   draw_cell(edit frame, scale, cell, din.mark, "", din.style(look))
 }
 
+// Each conversation that's under way has a rug, which covers its spot and the cells around it.
+data Rug { spot: Cell, talk: Conversation }
+
+fn rugs_of(state: Party) -> List<Rug> {
+  state.conversations.filter_map((spot, talk) => {
+    if state.is_under_way(spot) { Rug { spot, talk } } else { none }
+  })
+}
+
+fn Rug.covers(self, cell: Cell) -> Bool { cell.steps_to(@spot) <= 1 }
+
 // Draws a rug in the topic's color, with the group's loudness in the middle.
-fn draw_conversation(edit frame: Frame, scale: Scale, look: Look, state: Party, spot: Cell) {
-  if state.members(spot).size < 2 { return }
-  talk = state.conversation(spot)
-  style = Style { color: :rgb(255, 235, 190), background: look.rug_color(talk.topic) }
+fn draw_rug(edit frame: Frame, scale: Scale, look: Look, rug: Rug) {
+  style = Style { color: :rgb(255, 235, 190), background: look.rug_color(rug.talk.topic) }
   for cell in grid.cells {
-    if cell.steps_to(spot) > 1 { continue }
-    mark = if cell == spot { palette.voice_mark(talk.voice) } else { "" }
+    if not rug.covers(cell) { continue }
+    mark = if cell == rug.spot { palette.voice_mark(rug.talk.voice) } else { "" }
     draw_cell(edit frame, scale, cell, mark, "", style)
   }
 }
@@ -98,11 +108,12 @@ fn draw_guest(
   look: Look,
   app: App,
   scape: Soundscape,
+  rugs: [Rug],
   id: GuestId,
 ) {
   state = app.party
   cell = state.floor.place_of(id) else return
-  var style = guest_style(look, app, scape, id)
+  var style = guest_style(look, app, scape, rugs, id)
   if id == app.watched { style = palette.watched(style) }
   (sign, figure) = if is_shaking_hands(state, id) {
     ("*", "\\o/")
@@ -130,12 +141,12 @@ fn draw_guest(
 
   // Only her name is reversed, so that the rest of her cell still says whether she's on the sofa.
   if has_heart {
-    (column, last_row) = (1 + cell.x * scale.columns, (cell.y + 1) * scale.rows)
-    frame.put(column, last_row, name, Style { ..style, reverse: true })
+    (column, top) = scale.corner(cell)
+    frame.put(column, top + scale.rows - 1, name, Style { ..style, reverse: true })
   }
 }
 
-fn guest_style(look: Look, app: App, scape: Soundscape, id: GuestId) -> Style {
+fn guest_style(look: Look, app: App, scape: Soundscape, rugs: [Rug], id: GuestId) -> Style {
   state = app.party
   (is_hobbyist, is_shaking) = (state.invited.is_of_pair(id), is_shaking_hands(state, id))
   if look == :no_color {
@@ -146,7 +157,7 @@ fn guest_style(look: Look, app: App, scape: Soundscape, id: GuestId) -> Style {
   if is_hobbyist and (look == :sixteen_colors or not is_shaking) { return look.pair() }
   if is_shaking { return look.handshake() }
   if id == app.watched { return look.watched_guest() }
-  style_on(look, state, scape, state.place(id))
+  style_on(look, state, scape, rugs, state.place(id))
 }
 
 fn is_shaking_hands(state: Party, id: GuestId) -> Bool {
@@ -156,12 +167,10 @@ fn is_shaking_hands(state: Party, id: GuestId) -> Bool {
 }
 
 // The style of a guest who lets the sofa, a rug or the floor show behind her.
-fn style_on(look: Look, state: Party, scape: Soundscape, cell: Cell) -> Style {
+fn style_on(look: Look, state: Party, scape: Soundscape, rugs: [Rug], cell: Cell) -> Style {
   if state.floor.area(:sofa).has(cell) { return look.piece(:sofa) }
-  for spot, talk in state.conversations {
-    if spot.steps_to(cell) <= 1 and state.members(spot).size >= 2 {
-      return palette.white_on(look.rug_color(talk.topic))
-    }
+  if rugs.first_where(rug => rug.covers(cell)) is some(rug) {
+    return palette.white_on(look.rug_color(rug.talk.topic))
   }
 
   palette.white_on(din_at(scape, cell).style(look).background)
@@ -210,10 +219,10 @@ fn centered(word: Str, columns: Int) -> Text {
 
 // Fills a cell. `lower` is only shown if the scale gives it a second row.
 fn draw_cell(edit frame: Frame, scale: Scale, cell: Cell, upper: Str, lower: Str, style: Style) {
+  (column, top) = scale.corner(cell)
   for row in 0..scale.rows {
     text = if row == 0 { upper } else { lower }
-    column = 1 + cell.x * scale.columns
-    frame.put(column, 1 + cell.y * scale.rows + row, text.pad_end(scale.columns), style)
+    frame.put(column, top + row, text.pad_end(scale.columns), style)
   }
 }
 
@@ -232,7 +241,7 @@ fn draw_walls(edit frame: Frame, scale: Scale) {
 
 // The column and row at which a window begins in its wall.
 fn window_corner(scale: Scale, window: Window) -> (Int, Int) {
-  (column, row) = (1 + window.cell.x * scale.columns, 1 + window.cell.y * scale.rows)
+  (column, row) = scale.corner(window.cell)
   match window.outward {
     :left => (0, row)
     :right => (scale.hall_columns() - 1, row)

@@ -40,7 +40,7 @@ pub fn Party.soundscape(self) -> Soundscape {
   band = Source { cell: @floor.placement(:band).middle, power: @volume.power }
   var groups = List<Source>()
   for spot, talk in @conversations {
-    if @members(spot).size >= 2 { groups.push(Source { cell: spot, power: talk.voice.power }) }
+    if @is_under_way(spot) { groups.push(Source { cell: spot, power: talk.voice.power }) }
   }
 
   racket = if @racket() is some((outside, :heard)) {

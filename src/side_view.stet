@@ -104,8 +104,8 @@ fn doing(state: Party, id: GuestId) -> Text {
 // Lists each conversation's topic, loudness and members, from the top of the hall down.
 fn conversation_list(state: Party, look: Look) {
   for spot in state.conversations.keys().sorted_by(spot => (spot.y, spot.x)) {
+    if not state.is_under_way(spot) { continue }
     members = state.members(spot)
-    if members.size < 2 { continue }
     talk = state.conversation(spot)
     chip = Run {
       text: " {talk.topic.name.pad_end(9)}{palette.voice_mark(talk.voice).pad_end(2)} ",
