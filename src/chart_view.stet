@@ -29,41 +29,41 @@ const hour_colors: [Color; 4] = [
   :rgb(245, 110, 70),
 ]
 
-pub fn show(state: App, look: Look) {
+pub fn show(app: App, look: Look) {
   ui.row(padding: (1, 0), () => {
     ui.label("Midnight: who met whom", style: palette.bold)
     ui.spacer()
-    ui.label(racket_total(state.party))
+    ui.label(racket_total(app.party))
   })
 
   ui.row(height: :fixed(guests.count + 1), () => {
-    ui.canvas(:fixed(grid_columns), :fill, (edit frame) => draw_grid(edit frame, state, look))
+    ui.canvas(:fixed(grid_columns), :fill, (edit frame) => draw_grid(edit frame, app, look))
     ui.column(width: :at_most(word_columns), gap: 1, padding: (2, 0), () => {
-      verdict(state.party, look)
-      ui.text(summary(state.party))
+      verdict(app.party, look)
+      ui.text(summary(app.party))
       legend()
     })
   })
 
-  ui.label(" " + story(state.party, state.cursor.0, state.cursor.1), style: cursor_style)
+  ui.label(" " + story(app.party, app.cursor.0, app.cursor.1), style: cursor_style)
 }
 
-fn draw_grid(edit frame: Frame, state: App, look: Look) {
+fn draw_grid(edit frame: Frame, app: App, look: Look) {
   for id in guests.ids {
-    name = state.party.name(id)
-    style = if state.party.invited.is_of_pair(id) { look.pair() } else { palette.bold }
+    name = app.party.name(id)
+    style = if app.party.invited.is_of_pair(id) { look.pair() } else { palette.bold }
     frame.put(name_columns + 2 * id, 0, name[..1], style)
     frame.put(1, 1 + id, name, style)
-    total = "{chart.people_met(state.party.known, id)}"
+    total = "{chart.people_met(app.party.known, id)}"
     frame.put(grid_columns - 3, 1 + id, total.pad_start(3), palette.dim)
     for other in guests.ids {
-      is_pair = state.party.invited.is_of_pair(id) and state.party.invited.is_of_pair(other)
-      square = mark(chart.square(state.party.known, id, other), look, is_pair)
+      is_pair = app.party.invited.is_of_pair(id) and app.party.invited.is_of_pair(other)
+      square = mark(chart.square(app.party.known, id, other), look, is_pair)
       frame.put_row(name_columns + 2 * other, 1 + id, [square])
     }
   }
 
-  (row, column) = state.cursor
+  (row, column) = app.cursor
   frame.put(name_columns + 2 * column - 1, 1 + row, "[", cursor_style)
   frame.put(name_columns + 2 * column + 1, 1 + row, "]", cursor_style)
 }
@@ -78,40 +78,40 @@ fn mark(square: Square, look: Look, is_pair: Bool) -> Run {
   }
 }
 
-fn verdict(state: Party, look: Look) {
-  ui.column(() => match chart.outcome(state.known, guests.shyest, state.invited.kindred) {
-    :met(shake) => happy_ending(state, look, shake)
-    :mutual_friend(friend) => near_miss(state, "{state.name(friend)} knew them both.")
-    :apart(count) => near_miss(state, "They were still {count} introductions apart.")
+fn verdict(party: Party, look: Look) {
+  ui.column(() => match chart.outcome(party.known, guests.shyest, party.invited.kindred) {
+    :met(shake) => happy_ending(party, look, shake)
+    :mutual_friend(friend) => near_miss(party, "{party.name(friend)} knew them both.")
+    :apart(count) => near_miss(party, "They were still {count} introductions apart.")
   })
 }
 
-fn happy_ending(state: Party, look: Look, shake: Handshake) {
-  kindred = state.guest(state.invited.kindred)
-  ui.label(" ♥ {state.name(guests.shyest)} found {kindred.name}! ", style: look.pair(), width: :fit)
+fn happy_ending(party: Party, look: Look, shake: Handshake) {
+  kindred = party.guest(party.invited.kindred)
+  ui.label(" ♥ {party.name(guests.shyest)} found {kindred.name}! ", style: look.pair(), width: :fit)
   time = evening.clock_face(shake.time)
   ui.text(
-    "At {time}, {state.name(shake.introducer)} introduced the shyest guest to the only other person here who loves {kindred.hobby}."
+    "At {time}, {party.name(shake.introducer)} introduced the shyest guest to the only other person here who loves {kindred.hobby}."
   )
 }
 
-fn near_miss(state: Party, how_near: Str) {
-  kindred = state.guest(state.invited.kindred)
-  ui.label("{state.name(guests.shyest)} never found {kindred.name}.", style: palette.bold)
+fn near_miss(party: Party, how_near: Str) {
+  kindred = party.guest(party.invited.kindred)
+  ui.label("{party.name(guests.shyest)} never found {kindred.name}.", style: palette.bold)
   ui.text(
     "The shyest guest goes home without meeting the only other person here who loves {kindred.hobby}. {how_near}"
   )
 }
 
-fn summary(state: Party) -> Text {
-  best = chart.matchmaker(state.known) else return "Nobody met anyone new."
-  pairs = state.known.handshakes.size.with_noun("pair", "pairs")
+fn summary(party: Party) -> Text {
+  best = chart.matchmaker(party.known) else return "Nobody met anyone new."
+  pairs = party.known.handshakes.size.with_noun("pair", "pairs")
   introductions = best.introductions.with_noun("introduction", "introductions")
-  "{pairs} shook hands. {state.name(best.id)} made {introductions}."
+  "{pairs} shook hands. {party.name(best.id)} made {introductions}."
 }
 
-fn racket_total(state: Party) -> Text {
-  minutes = state.ticks_shut_out / evening.ticks_per_minute
+fn racket_total(party: Party) -> Text {
+  minutes = party.ticks_shut_out / evening.ticks_per_minute
   "You shut out the rackets for {minutes} of their {rackets.count * rackets.minutes_long} minutes."
 }
 
@@ -132,16 +132,16 @@ fn legend() {
   })
 }
 
-fn story(state: Party, a: GuestId, b: GuestId) -> Text {
-  both = "{state.name(a)} and {state.name(b)}"
-  match chart.square(state.known, a, b) {
+fn story(party: Party, a: GuestId, b: GuestId) -> Text {
+  both = "{party.name(a)} and {party.name(b)}"
+  match chart.square(party.known, a, b) {
     :oneself => {
-      people = chart.people_met(state.known, a).with_noun("new person", "new people")
-      "{state.name(a)} loves {state.guest(a).hobby}, and met {people}."
+      people = chart.people_met(party.known, a).with_noun("new person", "new people")
+      "{party.name(a)} loves {party.guest(a).hobby}, and met {people}."
     }
     :old_friends => "{both} came as friends."
     :met(shake) =>
-      "{both} met at {evening.clock_face(shake.time)}, thanks to {state.name(shake.introducer)}."
+      "{both} met at {evening.clock_face(shake.time)}, thanks to {party.name(shake.introducer)}."
     :strangers => "{both} never met."
   }
 }

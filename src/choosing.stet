@@ -92,7 +92,7 @@ fn Party.plans(self, id: GuestId, anywhere: [Cell], scape: Soundscape) -> List<(
     plans.push((:start(spot), liking_for_settling + @comfort(id, spot) - din))
   }
 
-  if @minds[id].activity != :dancing
+  if @minds[id].activity != :out_to_dance
       and @urge_to_dance(id) is some(urge)
       and @has_way_to_dance(id) {
     plans.push((:dance, urge))
@@ -126,7 +126,7 @@ fn Party.comfort(self, id: GuestId, spot: Cell) -> Int {
 // Sets a guest off on whatever she likes best, give or take a whim.
 fn Party.choose(edit self, id: GuestId, scape: Soundscape) {
   // She always moves on, and only to a group that the rule for joining allows.
-  claim @minds[id].activity is :joining(_) | :strolling(_) | :dancing
+  claim @minds[id].activity is :joining(_) | :strolling(_) | :out_to_dance
   claim if @minds[id].activity is :joining(spot) { (old self).may_set_off(id, spot, scape) }
 
   // Choosing moves nobody.
@@ -138,7 +138,7 @@ fn Party.choose(edit self, id: GuestId, scape: Soundscape) {
   (best, _) = plans.max_by(((_, liking)) => liking) else return @stroll(id)
   match best {
     :join(spot) => @begin(id, :joining(spot))
-    :dance => @begin(id, :dancing)
+    :dance => @begin(id, :out_to_dance)
     :start(spot) => {
       @start_conversation(spot, @opening_topic(id))
       @begin(id, :joining(spot))

@@ -90,7 +90,7 @@ pub fn Party.hearing_at(self, spot: Cell, cell: Cell, scape: Soundscape) -> Hear
 fn Party.converse(edit self, spot: Cell, scape: Soundscape) {
   // It sets nobody dancing.
   claim every id: GuestId {
-    if @minds[id].activity == :dancing { (old @minds[id].activity) == :dancing }
+    if @minds[id].activity == :out_to_dance { (old @minds[id].activity) == :out_to_dance }
   }
 
   // It takes away nobody who is alone.

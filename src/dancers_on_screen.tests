@@ -19,7 +19,7 @@ fn Player.guests_called(edit self, temperament: Str) -> List<Text> {
 }
 
 fn dancers(state: party.Party) -> List<guests.GuestId> {
-  guests.ids.filter(id => state.minds[id].activity == :dancing)
+  guests.ids.filter(id => state.minds[id].activity == :out_to_dance)
 }
 
 // Plays on until midnight, and returns the names of all who danced.

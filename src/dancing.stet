@@ -26,9 +26,9 @@ fn is_dance_floor(band: Area, cell: Cell) -> Bool {
   band.widened(2).has(cell) and cell.steps_to(grid.door) > 2
 }
 
-// A guest who has set off to dance is only dancing while she's on the dance floor.
+// A guest who is out to dance is only dancing while she's on the dance floor.
 pub fn Party.is_dancing(self, id: GuestId) -> Bool {
-  @minds[id].activity == :dancing and is_dance_floor(@floor.area(:band), @place(id))
+  @minds[id].activity == :out_to_dance and is_dance_floor(@floor.area(:band), @place(id))
 }
 
 fn Party.has_way_to_dance(self, id: GuestId) -> Bool {

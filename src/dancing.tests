@@ -5,11 +5,11 @@ test "the bold dance to a loud band, and stop when it's turned down" {
   party.invited.guests[5].shyness = each(0, 1, 2, 3)
   party.invited.guests[5].arrives = 0
   party.run_until(evening.minutes(5))
-  expect party.minds[5].activity == :dancing
+  expect party.minds[5].activity == :out_to_dance
   expect party.floor.area(:band).widened(2).has(party.place(5))
   for _ in 0..2 { party.host(:softer) }
   party.tick()
-  expect party.minds[5].activity != :dancing
+  expect party.minds[5].activity != :out_to_dance
 }
 
 test "nobody dances in the doorway, even if the band is beside it" {
@@ -21,6 +21,6 @@ test "nobody dances in the doorway, even if the band is beside it" {
   party.run_until(evening.minutes(1))
   while party.now < evening.minutes(7) {
     party.tick()
-    expect party.minds[5].activity == :dancing and party.place(5).steps_to(grid.door) > 2
+    expect party.minds[5].activity == :out_to_dance and party.place(5).steps_to(grid.door) > 2
   }
 }

@@ -82,7 +82,7 @@ fn Step.is_place_for(self, activity: Activity, cell: Cell) -> Bool {
   match activity {
     :joining(spot) | :talking(spot) => cell.steps_to(spot) == 1
     :fetching_cake => @before.floor.area(:buffet).widened(1).has(cell)
-    :dancing => @before.floor.area(:band).widened(2).has(cell) and cell.steps_to(grid.door) > 2
+    :out_to_dance => @before.floor.area(:band).widened(2).has(cell) and cell.steps_to(grid.door) > 2
     :strolling(_) | :expected => true
   }
 }
@@ -216,7 +216,7 @@ fn Step.check_leaving(self, id: GuestId) {
 }
 
 fn Step.check_dancing(self, id: GuestId) {
-  if @after.minds[id].activity != :dancing { return }
+  if @after.minds[id].activity != :out_to_dance { return }
   expect @after.guest(id).shyness <= 3 and @after.volume is :lively | :deafening
 }
 

@@ -84,9 +84,9 @@ fn draw_floor(edit frame: Frame, scale: Scale, look: Look, cell: Cell, din: Din)
 // Each conversation that's under way has a rug, which covers its spot and the cells around it.
 data Rug { spot: Cell, talk: Conversation }
 
-fn rugs_of(state: Party) -> List<Rug> {
-  state.conversations.filter_map((spot, talk) => {
-    if state.is_under_way(spot) { Rug { spot, talk } } else { none }
+fn rugs_of(party: Party) -> List<Rug> {
+  party.conversations.filter_map((spot, talk) => {
+    if party.is_under_way(spot) { Rug { spot, talk } } else { none }
   })
 }
 
@@ -111,23 +111,23 @@ fn draw_guest(
   rugs: [Rug],
   id: GuestId,
 ) {
-  state = app.party
-  cell = state.floor.place_of(id) else return
+  party = app.party
+  cell = party.floor.place_of(id) else return
   var style = guest_style(look, app, scape, rugs, id)
   if id == app.watched { style = palette.watched(style) }
-  (sign, figure) = if is_shaking_hands(state, id) {
+  (sign, figure) = if is_shaking_hands(party, id) {
     ("*", "\\o/")
-  } else if state.is_dancing(id) {
-    ("♪", if (state.now + id) % 2 == 0 { "\\o♪" } else { "♪o/" })
-  } else if state.is_eating(id) {
+  } else if party.is_dancing(id) {
+    ("♪", if (party.now + id) % 2 == 0 { "\\o♪" } else { "♪o/" })
+  } else if party.is_eating(id) {
     ("▴", " o▴")
   } else {
     ("", " o")
   }
 
   // With no colors, a hobbyist has a heart, unless that would leave no room for her initial.
-  has_heart = look == :no_color and state.invited.is_of_pair(id)
-  var name = state.name(id)
+  has_heart = look == :no_color and party.invited.is_of_pair(id)
+  var name = party.name(id)
   if scale.rows > 1 {
     head = if has_heart { "♥" } else { "o" }
     draw_cell(edit frame, scale, cell, figure.replace("o", head), name, style)
@@ -147,28 +147,28 @@ fn draw_guest(
 }
 
 fn guest_style(look: Look, app: App, scape: Soundscape, rugs: [Rug], id: GuestId) -> Style {
-  state = app.party
-  (is_hobbyist, is_shaking) = (state.invited.is_of_pair(id), is_shaking_hands(state, id))
+  party = app.party
+  (is_hobbyist, is_shaking) = (party.invited.is_of_pair(id), is_shaking_hands(party, id))
   if look == :no_color {
-    return palette.colorless_guest(is_hobbyist, state.is_seated(id))
+    return palette.colorless_guest(is_hobbyist, party.is_seated(id))
   }
 
   // With 16 colors, a hobbyist who took the handshake's could be lost against the buffet.
   if is_hobbyist and (look == :sixteen_colors or not is_shaking) { return look.pair() }
   if is_shaking { return look.handshake() }
   if id == app.watched { return look.watched_guest() }
-  style_on(look, state, scape, rugs, state.place(id))
+  style_on(look, party, scape, rugs, party.place(id))
 }
 
-fn is_shaking_hands(state: Party, id: GuestId) -> Bool {
-  state.known.handshakes.any(shake => {
-    state.now - shake.time <= evening.minutes(1) and (shake.first == id or shake.second == id)
+fn is_shaking_hands(party: Party, id: GuestId) -> Bool {
+  party.known.handshakes.any(shake => {
+    party.now - shake.time <= evening.minutes(1) and (shake.first == id or shake.second == id)
   })
 }
 
 // The style of a guest who lets the sofa, a rug or the floor show behind her.
-fn style_on(look: Look, state: Party, scape: Soundscape, rugs: [Rug], cell: Cell) -> Style {
-  if state.floor.area(:sofa).has(cell) { return look.piece(:sofa) }
+fn style_on(look: Look, party: Party, scape: Soundscape, rugs: [Rug], cell: Cell) -> Style {
+  if party.floor.area(:sofa).has(cell) { return look.piece(:sofa) }
   if rugs.first_where(rug => rug.covers(cell)) is some(rug) {
     return palette.white_on(look.rug_color(rug.talk.topic))
   }

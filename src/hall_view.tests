@@ -21,7 +21,7 @@ test "at every size, the hall shows each guest, and whether she's shaking hands,
       drawn = screen.text_at(state.place(id))
       is_shaking = model.is_shaking_hands(state, id)
       is_dancing = not is_shaking
-        and state.minds[id].activity == :dancing
+        and state.minds[id].activity == :out_to_dance
         and model.is_dance_floor(state, state.place(id))
       is_eating = not is_shaking and not is_dancing and state.is_eating(id)
       expect drawn.contains(state.name(id)[..1])

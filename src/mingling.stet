@@ -26,7 +26,7 @@ fn Party.live(edit self, id: GuestId, scape: Soundscape) {
   }
 
   // She doesn't dance without the music for it.
-  claim if @volume is :silent | :soft { @minds[id].activity != :dancing }
+  claim if @volume is :silent | :soft { @minds[id].activity != :out_to_dance }
 
   // If she gets to a guest who is alone, that guest's minutes start afresh. Her turn changes
   // nothing else in anyone else's mind.
@@ -59,12 +59,12 @@ fn Party.live(edit self, id: GuestId, scape: Soundscape) {
     }
     :talking(spot) => if is_rethinking { @reconsider(id, spot, scape) }
     :fetching_cake => @fetch_cake(id, scape)
-    :dancing => @dance(id, scape)
+    :out_to_dance => @dance(id, scape)
   }
 }
 
 fn Party.begin(edit self, id: GuestId, activity: Activity) {
-  proved require if activity == :dancing { manners.is_bold(@guest(id)) }
+  proved require if activity == :out_to_dance { manners.is_bold(@guest(id)) }
 
   @minds[id].activity = activity
   @minds[id].since = @now

@@ -74,7 +74,7 @@ test "a racket isn't music, so nobody dances to it, and a silent band is as awkw
   party.invited.guests[5].shyness = each(0..=3)
   _ = party.welcome(5)
   for _ in 0..evening.minutes(40) {
-    expect party.minds[5].activity != :dancing
+    expect party.minds[5].activity != :out_to_dance
     expect party.introduction_chance([3, 4], :chatting)
       == empty_party().introduction_chance([3, 4], :chatting)
     party.tick()

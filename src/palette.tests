@@ -95,29 +95,28 @@ const evenings: List<(u32, (Int, Int))> = List.filled_by(4, at => (u32(at + 1), 
 // Returns moments from an evening whose host meddles: one in every quarter of an hour, one at each
 // of the hobbyists' handshakes, and the help and the chart.
 fn moments(seed: u32) -> List<App> {
-  var state = Player.paused(seed: seed).app
+  var app = Player.paused(seed: seed).app
   var rng = random.new(seed)
   var found: List<App> = [App.new(seed)]
-  state.host(:softer)
-  while not state.party.is_over() {
-    state.party.tick()
+  app.host(:softer)
+  while not app.party.is_over() {
+    app.party.tick()
     if rng.below(10) == 0 {
-      state.held = Piece.all[rng.below(4)]
-      state.host(match rng.below(12) {
+      app.held = Piece.all[rng.below(4)]
+      app.host(match rng.below(12) {
         0 => :louder
         1 | 2 => :softer
         3 => :cake
-        4 => :turn(state.held)
-        else => :shift(state.held, Direction.all[rng.below(4)])
+        4 => :turn(app.held)
+        else => :shift(app.held, Direction.all[rng.below(4)])
       })
     }
 
-    is_shaking = [guests.shyest, state.party.invited.kindred].any(
-      id => model.is_shaking_hands(state.party, id)
-    )
-    if state.party.now % evening.minutes(15) == 0 or (is_shaking and state.party.now % 6 == 0) {
-      state.watch_next(rng.below(guests.count))
-      found.push(state)
+    is_shaking =
+      [guests.shyest, app.party.invited.kindred].any(id => model.is_shaking_hands(app.party, id))
+    if app.party.now % evening.minutes(15) == 0 or (is_shaking and app.party.now % 6 == 0) {
+      app.watch_next(rng.below(guests.count))
+      found.push(app)
     }
   }
 
@@ -126,8 +125,8 @@ fn moments(seed: u32) -> List<App> {
 
 test "no character is drawn in the color of its own background, on any terminal" {
   (seed, size) = each(evenings)
-  for state in moments(seed) {
-    var player = Player.of(state, size)
+  for app in moments(seed) {
+    var player = Player.of(app, size)
     for support in ColorSupport.all {
       for style in inked(player.screen(support).rows.flat_map(row => row)) {
         for monitor in Monitor.all { expect monitor.contrast(style) > 1.0 }
@@ -136,33 +135,33 @@ test "no character is drawn in the color of its own background, on any terminal"
   }
 }
 
-fn is_showing_hall(state: App) -> Bool { not state.is_reading_help and not state.party.is_over() }
+fn is_showing_hall(app: App) -> Bool { not app.is_reading_help and not app.party.is_over() }
 
 type Thing = floor | rug | piece | hobbyist | watched_guest | handshaker
 
 // Returns what a cell's background should tell of. Any other guest shows what she's on.
-fn thing_at(state: App, cell: Cell) -> Thing {
-  now = state.party
-  if now.floor.places.find(cell) is some(id) {
-    if now.invited.is_of_pair(id) { return :hobbyist }
-    if model.is_shaking_hands(now, id) { return :handshaker }
-    if id == state.watched { return :watched_guest }
+fn thing_at(app: App, cell: Cell) -> Thing {
+  party = app.party
+  if party.floor.places.find(cell) is some(id) {
+    if party.invited.is_of_pair(id) { return :hobbyist }
+    if model.is_shaking_hands(party, id) { return :handshaker }
+    if id == app.watched { return :watched_guest }
   }
 
-  if now.floor.piece_at(cell) is not none { return :piece }
+  if party.floor.piece_at(cell) is not none { return :piece }
   is_rug =
-    now.conversations.any((spot, _) => spot.steps_to(cell) <= 1 and now.members(spot).size >= 2)
+    party.conversations.any((spot, _) => spot.steps_to(cell) <= 1 and party.members(spot).size >= 2)
   if is_rug { :rug } else { :floor }
 }
 
 test "with 16 colors, all of the hall can be read, and no two kinds of thing share a background" {
   (seed, size) = each(evenings)
   var seen = Map<(Monitor, Int), Set<Thing>>()
-  for state in moments(seed).filter(state => is_showing_hall(state)) {
-    var player = Player.of(state, size)
+  for app in moments(seed).filter(app => is_showing_hall(app)) {
+    var player = Player.of(app, size)
     screen = player.screen(:ansi16)
     for cell in grid.cells {
-      (thing, drawn) = (thing_at(state, cell), screen.cell(cell))
+      (thing, drawn) = (thing_at(app, cell), screen.cell(cell))
       for monitor in Monitor.all {
         for style in inked(drawn) { expect monitor.contrast(style) >= 3.0 }
         for glyph in drawn {
@@ -292,27 +291,27 @@ test "with no colors, both hobbyists stand out, and another guest who is watched
 
 // Checks that the pieces, the hobbyists and the watched guest can each be read off the hall, and
 // that nothing else passes for them.
-fn expect_clear_with_no_colors(state: App, screen: Screen) {
-  now = state.party
+fn expect_clear_with_no_colors(app: App, screen: Screen) {
+  party = app.party
   for cell in grid.cells {
-    expect is_block(screen.cell(cell)) == (now.floor.piece_at(cell) is not none)
+    expect is_block(screen.cell(cell)) == (party.floor.piece_at(cell) is not none)
   }
 
   for id in guests.ids {
-    place = now.floor.place_of(id) else continue
+    place = party.floor.place_of(id) else continue
     drawn = screen.cell(place)
     initial =
-      drawn.first_where(glyph => glyph.char == Char(now.name(id)[0])) else panic("she's shown")
-    is_hobbyist = now.invited.is_of_pair(id)
+      drawn.first_where(glyph => glyph.char == Char(party.name(id)[0])) else panic("she's shown")
+    is_hobbyist = party.invited.is_of_pair(id)
     expect (initial.style.reverse and initial.style.bold) == is_hobbyist
     expect initial.style.italic == is_hobbyist
-    expect initial.style.underline == (id == state.watched)
+    expect initial.style.underline == (id == app.watched)
 
     // The smallest hall has room for only one sign, and the heart gives way.
     text = screens.text(drawn)
-    is_shaking = model.is_shaking_hands(now, id)
-    is_dancing = not is_shaking and now.is_dancing(id)
-    is_eating = not is_shaking and not is_dancing and now.is_eating(id)
+    is_shaking = model.is_shaking_hands(party, id)
+    is_dancing = not is_shaking and party.is_dancing(id)
+    is_eating = not is_shaking and not is_dancing and party.is_eating(id)
     expect (text.contains("*") or (text.contains("\\") and text.contains("/"))) == is_shaking
     expect text.contains("♪") == is_dancing and text.contains("▴") == is_eating
     is_full = drawn.size == 2 and (is_shaking or is_dancing or is_eating)
@@ -322,9 +321,9 @@ fn expect_clear_with_no_colors(state: App, screen: Screen) {
 
 test "with no colors, the pieces and the hobbyists can be made out all evening" {
   ((seed, size), support) = (each(evenings), each(ColorSupport.no_color, :plain))
-  for state in moments(seed).filter(state => is_showing_hall(state)) {
-    var player = Player.of(state, size)
-    expect_clear_with_no_colors(state, player.screen(support))
+  for app in moments(seed).filter(app => is_showing_hall(app)) {
+    var player = Player.of(app, size)
+    expect_clear_with_no_colors(app, player.screen(support))
   }
 }
 

@@ -30,7 +30,7 @@ pub type Activity =
   | joining(Cell)
   | talking(Cell)
   | fetching_cake
-  | dancing  // or on her way to the dance floor
+  | out_to_dance  // on her way to the dance floor, or on it
 
 // The spot of the conversation that she's in, or on her way to.
 pub fn Activity.spot(self) -> Cell? {
@@ -84,7 +84,7 @@ pub type Party {
 
   // Only the bold ever dance.
   claim every id: GuestId {
-    if @minds[id].activity == :dancing { manners.is_bold(@invited.guests[id]) }
+    if @minds[id].activity == :out_to_dance { manners.is_bold(@invited.guests[id]) }
   }
 
   // From ten minutes before a racket, the news has the warning that it gave then.
@@ -174,14 +174,14 @@ pub fn Party.tick(edit self) {
     match activity {
       :joining(spot) => routes.has_way_in(party.floor, party.place(guest), spot)
       :fetching_cake => party.has_way_to_cake(guest)
-      :dancing => party.has_way_to_dance(guest)
+      :out_to_dance => party.has_way_to_dance(guest)
       :strolling(_) | :talking(_) | :expected => true
     }
   }
 
   // Once a tick has gone by, nobody is dancing unless the band is lively or louder.
   claim if old @now < midnight and @volume is :silent | :soft {
-    every id: GuestId { @minds[id].activity != :dancing }
+    every id: GuestId { @minds[id].activity != :out_to_dance }
   }
 
   if @is_over() { return }
@@ -189,7 +189,7 @@ pub fn Party.tick(edit self) {
   scape = @soundscape()
   for id in 0..guests.count {
     invariant if @volume is :silent | :soft {
-      every earlier in 0..id { @minds[earlier].activity != :dancing }
+      every earlier in 0..id { @minds[earlier].activity != :out_to_dance }
     }
 
     @live(id, scape)

@@ -4,7 +4,7 @@ import ./grid { Cell }
 
 // Returns the first step on a shortest way to a free cell that `is_goal` accepts, or none if every
 // way is blocked.
-pub fn first_step(layout: Floor, from: Cell, is_goal: fn(Cell) -> Bool) -> Cell? {
+pub fn first_step(floor: Floor, from: Cell, is_goal: fn(Cell) -> Bool) -> Cell? {
   var is_seen = [[false; grid.width]; grid.height]
 
   // Each entry is a cell that can be reached, and the first step toward it.
@@ -15,7 +15,7 @@ pub fn first_step(layout: Floor, from: Cell, is_goal: fn(Cell) -> Bool) -> Cell?
       next = reached.offset(dx, dy) else continue
       if is_seen[next.y][next.x] { continue }
       is_seen[next.y][next.x] = true
-      if not layout.is_free(next) { continue }
+      if not floor.is_free(next) { continue }
       if is_goal(next) { return step else next }
       queue.push_back((next, step else next))
     }
@@ -25,24 +25,24 @@ pub fn first_step(layout: Floor, from: Cell, is_goal: fn(Cell) -> Bool) -> Cell?
 }
 
 // Whether a guest is at a cell that `is_goal` accepts, or could walk to one.
-pub fn has_way(layout: Floor, from: Cell, is_goal: fn(Cell) -> Bool) -> Bool {
-  is_goal(from) or first_step(layout, from, is_goal) is not none
+pub fn has_way(floor: Floor, from: Cell, is_goal: fn(Cell) -> Bool) -> Bool {
+  is_goal(from) or first_step(floor, from, is_goal) is not none
 }
 
 // The same for the places around a spot.
-pub fn has_way_in(layout: Floor, from: Cell, spot: Cell) -> Bool {
-  has_way(layout, from, cell => cell.steps_to(spot) == 1)
+pub fn has_way_in(floor: Floor, from: Cell, spot: Cell) -> Bool {
+  has_way(floor, from, cell => cell.steps_to(spot) == 1)
 }
 
 // The straight steps come first, so that nobody zigzags without a reason.
 const steps = [(1, 0), (-1, 0), (0, 1), (0, -1), (1, 1), (-1, 1), (1, -1), (-1, -1)]
 
 test "a guest walks around the screen" {
-  var layout = Floor.new(), steps_taken = 0
+  var floor = Floor.new(), steps_taken = 0
   goal = Cell { x: 22, y: 14 }
-  expect layout.enter(0)
-  while layout.place_of(0) is some(here) and here != goal {
-    expect first_step(layout, here, cell => cell == goal) is some(next) and layout.walk(0, next)
+  expect floor.enter(0)
+  while floor.place_of(0) is some(here) and here != goal {
+    expect first_step(floor, here, cell => cell == goal) is some(next) and floor.walk(0, next)
     steps_taken += 1
   }
 

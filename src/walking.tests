@@ -67,13 +67,13 @@ test "a guest who is hemmed in doesn't start dancing, or stops if she was on her
   var party = party_with_guest_hemmed_in(:deafening)
   party.invited.guests[4].shyness = 0
   if each(false, true) {
-    party.begin(4, :dancing)
+    party.begin(4, :out_to_dance)
     party.live(4, party.soundscape())
   } else {
     party.choose(4, party.soundscape())
   }
 
-  expect party.minds[4].activity != :dancing
+  expect party.minds[4].activity != :out_to_dance
 }
 
 test "a guest who is hemmed in doesn't leave her group for cake that she can't get to" {

@@ -17,9 +17,9 @@ pub type Player { pub app: App, pub session: ui.Session }
 
 // The doors are open, and the clock is about to start.
 pub fn Player.new(size: (Int, Int) = (80, 24), seed: u32 = 1) -> Player {
-  var state = App.new(seed)
-  state.is_reading_help = false
-  Player.of(state, size)
+  var app = App.new(seed)
+  app.is_reading_help = false
+  Player.of(app, size)
 }
 
 // The party is paused at eight, before anyone has come.
@@ -40,8 +40,8 @@ pub fn Player.before_racket(window: Window, size: (Int, Int) = (80, 24)) -> Play
 }
 
 // Takes up a game from this state.
-pub fn Player.of(take state: App, size: (Int, Int) = (80, 24)) -> Player {
-  var player = Player { app: state, session: ui.Session.new(size) }
+pub fn Player.of(take app: App, size: (Int, Int) = (80, 24)) -> Player {
+  var player = Player { app: app, session: ui.Session.new(size) }
   _ = player.draw()
   player
 }
