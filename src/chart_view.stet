@@ -51,7 +51,7 @@ pub fn show(app: App, look: Look) {
 fn draw_grid(edit frame: Frame, app: App, look: Look) {
   for id in guests.ids {
     name = app.party.name(id)
-    style = if app.party.invited.is_of_pair(id) { look.pair() } else { palette.bold }
+    style = if app.party.invited.is_of_pair(id) { look.pair } else { palette.bold }
     frame.put(name_columns + 2 * id, 0, name[..1], style)
     frame.put(1, 1 + id, name, style)
     total = "{chart.people_met(app.party.known, id)}"
@@ -72,9 +72,9 @@ fn mark(square: Square, look: Look, is_pair: Bool) -> Run {
   match square {
     :oneself => Run { text: " " }
     :old_friends => Run { text: "=" }
-    :met(_) if is_pair => Run { text: "♥", style: look.pair() }
+    :met(_) if is_pair => Run { text: "♥", style: look.pair }
     :met(shake) => Run { text: "■", style: Style { color: hour_colors[evening.hour(shake.time)] } }
-    :strangers => Run { text: "·", style: if is_pair { look.pair() } else { palette.dim } }
+    :strangers => Run { text: "·", style: if is_pair { look.pair } else { palette.dim } }
   }
 }
 
@@ -88,7 +88,7 @@ fn verdict(party: Party, look: Look) {
 
 fn happy_ending(party: Party, look: Look, shake: Handshake) {
   kindred = party.guest(party.invited.kindred)
-  ui.label(" ♥ {party.name(guests.shyest)} found {kindred.name}! ", style: look.pair(), width: :fit)
+  ui.label(" ♥ {party.name(guests.shyest)} found {kindred.name}! ", style: look.pair, width: :fit)
   time = evening.clock_face(shake.time)
   ui.text(
     "At {time}, {party.name(shake.introducer)} introduced the shyest guest to the only other person here who loves {kindred.hobby}."

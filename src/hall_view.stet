@@ -5,7 +5,7 @@ import ./evening
 import ./floor { Piece }
 import ./grid { Cell }
 import ./guests { GuestId }
-import ./palette { Look }
+import ./palette { Din, Figure, Ground, Look }
 import ./party { Conversation, Party }
 import ./rackets { Status }
 import ./sound { Soundscape }
@@ -46,7 +46,8 @@ pub fn draw(edit frame: Frame, scale: Scale, look: Look, app: App) {
 
   scape = app.party.soundscape()
   for cell in grid.cells {
-    draw_floor(edit frame, scale, look, cell, din_at(scape, cell))
+    din = din_at(scape, cell)
+    draw_cell(edit frame, scale, cell, din.mark, "", look.floor(din))
   }
 
   rugs = rugs_of(app.party)
@@ -55,30 +56,9 @@ pub fn draw(edit frame: Frame, scale: Scale, look: Look, app: App) {
   for id in guests.ids { draw_guest(edit frame, scale, look, app, scape, rugs, id) }
 }
 
-// The floor glows where it's noisy. The marks show the same on a terminal with no colors.
-table Din | below: F64     | mark: Str | background: Color | ink: Color        | ink_on_black: Color {
-  hushed  | 5.0            | ""        | :rgb(14, 20, 40)  | :usual            | :white
-  quiet   | 10.0           | ""        | :rgb(28, 26, 50)  | :usual            | :white
-  humming | 18.0           | "."       | :rgb(46, 30, 56)  | :rgb(76, 54, 86)  | :green
-  noisy   | 30.0           | ":"       | :rgb(68, 34, 56)  | :rgb(100, 58, 82) | :yellow
-  loud    | 55.0           | "::"      | :rgb(94, 36, 50)  | :rgb(128, 60, 72) | :numbered(9)
-  roaring | F64.infinity() | "##"      | :rgb(122, 40, 40) | :rgb(150, 62, 56) | :numbered(9)
-}
-
-// With 16 colors, the rugs, pieces and guests need all the other backgrounds, so only the marks
-// glow.
-fn Din.style(self, look: Look) -> Style {
-  if look == :sixteen_colors { return Style { color: @ink_on_black, background: :black } }
-  Style { color: @ink, background: @background }
-}
-
 fn din_at(scape: Soundscape, cell: Cell) -> Din {
   noise = scape.noise_at(cell)
   Din.all.first_where(din => noise < din.below) else panic("noise is finite")
-}
-
-fn draw_floor(edit frame: Frame, scale: Scale, look: Look, cell: Cell, din: Din) {
-  draw_cell(edit frame, scale, cell, din.mark, "", din.style(look))
 }
 
 // Each conversation that's under way has a rug, which covers its spot and the cells around it.
@@ -113,9 +93,16 @@ fn draw_guest(
 ) {
   party = app.party
   cell = party.floor.place_of(id) else return
-  var style = guest_style(look, app, scape, rugs, id)
-  if id == app.watched { style = palette.watched(style) }
-  (sign, figure) = if is_shaking_hands(party, id) {
+  guest = Figure {
+    is_hobbyist: party.invited.is_of_pair(id),
+    is_shaking_hands: is_shaking_hands(party, id),
+    is_watched: id == app.watched,
+    ground: ground_at(party, scape, rugs, cell),
+  }
+
+  var style = look.guest(guest)
+  if guest.is_watched { style = palette.watched(style) }
+  (sign, figure) = if guest.is_shaking_hands {
     ("*", "\\o/")
   } else if party.is_dancing(id) {
     ("♪", if (party.now + id) % 2 == 0 { "\\o♪" } else { "♪o/" })
@@ -126,7 +113,7 @@ fn draw_guest(
   }
 
   // With no colors, a hobbyist has a heart, unless that would leave no room for her initial.
-  has_heart = look == :no_color and party.invited.is_of_pair(id)
+  has_heart = look.has_hearts and guest.is_hobbyist
   var name = party.name(id)
   if scale.rows > 1 {
     head = if has_heart { "♥" } else { "o" }
@@ -146,34 +133,16 @@ fn draw_guest(
   }
 }
 
-fn guest_style(look: Look, app: App, scape: Soundscape, rugs: [Rug], id: GuestId) -> Style {
-  party = app.party
-  (is_hobbyist, is_shaking) = (party.invited.is_of_pair(id), is_shaking_hands(party, id))
-  if look == :no_color {
-    return palette.colorless_guest(is_hobbyist, party.is_seated(id))
-  }
-
-  // With 16 colors, a hobbyist who took the handshake's could be lost against the buffet.
-  if is_hobbyist and (look == :sixteen_colors or not is_shaking) { return look.pair() }
-  if is_shaking { return look.handshake() }
-  if id == app.watched { return look.watched_guest() }
-  style_on(look, party, scape, rugs, party.place(id))
-}
-
 fn is_shaking_hands(party: Party, id: GuestId) -> Bool {
   party.known.handshakes.any(shake => {
     party.now - shake.time <= evening.minutes(1) and (shake.first == id or shake.second == id)
   })
 }
 
-// The style of a guest who lets the sofa, a rug or the floor show behind her.
-fn style_on(look: Look, party: Party, scape: Soundscape, rugs: [Rug], cell: Cell) -> Style {
-  if party.floor.area(:sofa).has(cell) { return look.piece(:sofa) }
-  if rugs.first_where(rug => rug.covers(cell)) is some(rug) {
-    return palette.white_on(look.rug_color(rug.talk.topic))
-  }
-
-  palette.white_on(din_at(scape, cell).style(look).background)
+fn ground_at(party: Party, scape: Soundscape, rugs: [Rug], cell: Cell) -> Ground {
+  if party.floor.area(:sofa).has(cell) { return :sofa }
+  if rugs.first_where(rug => rug.covers(cell)) is some(rug) { return :rug(rug.talk.topic) }
+  :floor(din_at(scape, cell))
 }
 
 // Draws a block of color with the piece's name spread along it.

@@ -23,9 +23,9 @@ pub fn show(party: Party, look: Look) {
   kindred = party.invited.kindred
   ui.styled_text([
     Run { text: "{guests.count} guests are coming, and each knows only one or two others. " },
-    Run { text: party.name(guests.shyest), style: look.pair() },
+    Run { text: party.name(guests.shyest), style: look.pair },
     Run { text: " is the shyest. She loves {party.guest(kindred).hobby}, and so does " },
-    Run { text: party.name(kindred), style: look.pair() },
+    Run { text: party.name(kindred), style: look.pair },
     Run { text: ", but they can't meet until someone who knows them both introduces them. " },
     Run { text: "You have until midnight, and you can't direct anyone." },
   ])

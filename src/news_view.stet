@@ -84,7 +84,7 @@ fn told(party: Party, look: Look, event: Event) -> Run {
       text = "{party.name(shake.introducer)} introduces {party.name(shake.first)} to {party.name(shake.second)}."
       hobby = party.guest(shake.first).hobby
       if hobby != party.guest(shake.second).hobby { return Run { text } }
-      style = if hobby.kind == :rare { look.pair() } else { Style { color: :green } }
+      style = if hobby.kind == :rare { look.pair } else { Style { color: :green } }
       Run { text: "{text} They both love {hobby}!", style }
     }
   }

@@ -3,26 +3,49 @@ import colors { ColorSupport }
 import extra/tui { Color, Style }
 import ./floor { Piece }
 import ./guests { Topic }
+import ./looks/many_colors
+import ./looks/no_color
+import ./looks/sixteen_colors
 import ./rackets { Status }
 import ./sound { Voice }
 
-// How the game is drawn on a kind of terminal.
-//
-// The nearest of 16 colors is the same for many shades, so such a terminal has colors of its own.
-// It can't count on more than eight backgrounds, which is all that the Linux console has. Its black
-// mustn't be bold, since many such terminals show that as gray.
-//
-// With no colors, the library leaves them out and keeps the rest of a style, such as `reverse`.
-pub type Look = full_color | sixteen_colors | no_color
-
-pub table look_for(support: ColorSupport) -> Look {
-  :true_color or :ansi256 => :full_color
-  :ansi16                 => :sixteen_colors
-  :no_color or :plain     => :no_color
+// All that's drawn differently on different kinds of terminal. Each look has a file in looks/.
+pub data Look {
+  // The shyest guest and the one who shares her hobby, wherever they're named.
+  pair: Style,
+  floor: fn(Din) -> Style,
+  rug_color: fn(Topic) -> Color,
+  piece: fn(Piece) -> Style,
+  guest: fn(Figure) -> Style,
+  // Whether a hobbyist in the hall has a heart, and her name reversed.
+  has_hearts: Bool = false,
+  racket_banner: fn(Status) -> Style,
 }
 
-const white = Color.rgb(255, 255, 255)
-const black = Color.rgb(0, 0, 0)
+pub table look_for(support: ColorSupport) -> Look {
+  :true_color or :ansi256 => many_colors.look
+  :ansi16                 => sixteen_colors.look
+  :no_color or :plain     => no_color.look
+}
+
+// How noisy a cell of the floor is. The marks are the same in every look.
+pub table Din | below: F64     | mark: Str {
+  hushed      | 5.0            | ""
+  quiet       | 10.0           | ""
+  humming     | 18.0           | "."
+  noisy       | 30.0           | ":"
+  loud        | 55.0           | "::"
+  roaring     | F64.infinity() | "##"
+}
+
+// What a guest is on.
+pub type Ground = sofa | rug(Topic) | floor(Din)
+
+// All that the style of a guest in the hall depends on.
+pub data Figure { is_hobbyist: Bool, is_shaking_hands: Bool, is_watched: Bool, ground: Ground }
+
+pub const white = Color.rgb(255, 255, 255)
+pub const black = Color.rgb(0, 0, 0)
 
 pub const bold = Style { bold: true }
 pub const dim = Style { dim: true }
@@ -30,59 +53,6 @@ pub const dim = Style { dim: true }
 pub fn watched(style: Style) -> Style { Style { ..style, underline: true } }
 
 pub fn white_on(background: Color) -> Style { Style { color: white, background, bold: true } }
-
-fn Look.black_on(self, shade: Color, of_sixteen: Color) -> Style {
-  if self == :sixteen_colors { return Style { color: black, background: of_sixteen } }
-  Style { color: black, background: shade, bold: true }
-}
-
-// The shyest guest and the one who shares her hobby stand out from the rest.
-pub fn Look.pair(self) -> Style {
-  if self == :sixteen_colors { return white_on(:magenta) }
-  Style { color: black, background: :rgb(255, 140, 195), bold: true }
-}
-
-pub fn Look.handshake(self) -> Style { @black_on(:rgb(255, 215, 90), :numbered(11)) }
-
-pub fn Look.watched_guest(self) -> Style { @black_on(white, :white) }
-
-// A sitter is reversed like the sofa, so that all of it shows. There, only a hobbyist is bold.
-pub fn colorless_guest(is_hobbyist: Bool, is_seated: Bool) -> Style {
-  Style { reverse: is_seated, bold: is_hobbyist or not is_seated, italic: is_hobbyist }
-}
-
-pub fn Look.piece(self, piece: Piece) -> Style {
-  if self == :no_color { return Style { reverse: true, bold: true } }
-  if self == :full_color { return white_on(piece_color(piece)) }
-  match piece {
-    :sofa => Style { color: black, background: :green }
-    :buffet => Style { color: black, background: :yellow }
-    :band => white_on(:red)
-    :screen => Style { color: black, background: :cyan }
-  }
-}
-
-pub fn Look.rug_color(self, topic: Topic) -> Color {
-  if self == :sixteen_colors { :blue } else { topic_color(topic) }
-}
-
-table piece_color(piece: Piece) -> Color {
-  :sofa   => :rgb(60, 135, 95)
-  :buffet => :rgb(150, 105, 55)
-  :band   => :rgb(135, 70, 165)
-  :screen => :rgb(105, 115, 135)
-}
-
-table topic_color(topic: Topic) -> Color {
-  :weather or :traffic => :rgb(66, 70, 80)
-  :football            => :rgb(44, 92, 40)
-  :cooking             => :rgb(130, 72, 24)
-  :films               => :rgb(44, 66, 140)
-  :gardens             => :rgb(92, 98, 24)
-  :travel              => :rgb(18, 96, 108)
-  :cats                => :rgb(92, 60, 136)
-  :moths or :fossils or :comets or :origami or :lichens => :rgb(160, 56, 112)
-}
 
 pub table voice_mark(voice: Voice) -> Str {
   :murmuring => ".."
@@ -98,21 +68,14 @@ pub table racket_mark(status: Status) -> Str {
   :shut_out        => "x"
 }
 
-// These bring their own background, since the terminal's may be light or dark.
-pub fn racket_words(status: Status) -> Style {
-  color: Color = match status {
-    :coming => :rgb(255, 215, 90)
-    :coming_but_shut => :rgb(130, 200, 255)
-    :heard => :rgb(255, 100, 90)
-    :shut_out => :rgb(110, 220, 140)
-  }
-
-  Style { color, background: black, bold: true }
+pub table racket_color(status: Status) -> Color {
+  :coming          => :rgb(255, 215, 90)
+  :coming_but_shut => :rgb(130, 200, 255)
+  :heard           => :rgb(255, 100, 90)
+  :shut_out        => :rgb(110, 220, 140)
 }
 
-pub fn Look.racket_banner(self, status: Status) -> Style {
-  // This is reversed, so that it stands out on a terminal with no colors too.
-  if self != :sixteen_colors { return Style { ..racket_words(status), reverse: true } }
-  if status == :heard { return white_on(:red) }
-  Style { color: black, background: racket_words(status).color }
+// These bring their own background, since the terminal's may be light or dark.
+pub fn racket_words(status: Status) -> Style {
+  Style { color: racket_color(status), background: black, bold: true }
 }

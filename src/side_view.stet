@@ -26,9 +26,9 @@ pub fn show(app: App, look: Look, is_low: Bool) {
 fn pair_progress(party: Party, look: Look) {
   kindred = party.invited.kindred
   ui.styled_text([
-    Run { text: party.name(guests.shyest), style: look.pair() },
+    Run { text: party.name(guests.shyest), style: look.pair },
     Run { text: " & " },
-    Run { text: party.name(kindred), style: look.pair() },
+    Run { text: party.name(kindred), style: look.pair },
     Run { text: ": {party.guest(kindred).hobby}" },
   ])
 
@@ -119,6 +119,6 @@ fn conversation_list(party: Party, look: Look) {
 }
 
 fn initial(party: Party, look: Look, id: GuestId) -> Run {
-  style = if party.invited.is_of_pair(id) { look.pair() } else { palette.bold }
+  style = if party.invited.is_of_pair(id) { look.pair } else { palette.bold }
   Run { text: party.name(id)[..1], style }
 }

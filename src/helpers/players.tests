@@ -41,7 +41,7 @@ pub fn Player.before_racket(window: Window, size: (Int, Int) = (80, 24)) -> Play
 
 // Takes up a game from this state.
 pub fn Player.of(take app: App, size: (Int, Int) = (80, 24)) -> Player {
-  var player = Player { app: app, session: ui.Session.new(size) }
+  var player = Player { app, session: ui.Session.new(size) }
   _ = player.draw()
   player
 }
