@@ -53,7 +53,10 @@ pub fn draw(edit frame: Frame, scale: Scale, look: Look, app: App) {
   rugs = rugs_of(app.party)
   for rug in rugs { draw_rug(edit frame, scale, look, rug) }
   for piece in Piece.all { draw_piece(edit frame, scale, look, app, piece) }
-  for id in guests.ids { draw_guest(edit frame, scale, look, app, scape, rugs, id) }
+  for id in guests.ids {
+    cell = app.party.floor.place_of(id) else continue
+    draw_guest(edit frame, scale, look, app, id, ground_at(app.party, scape, rugs, cell))
+  }
 }
 
 fn din_at(scape: Soundscape, cell: Cell) -> Din {
@@ -82,55 +85,28 @@ fn draw_rug(edit frame: Frame, scale: Scale, look: Look, rug: Rug) {
   }
 }
 
-fn draw_guest(
-  edit frame: Frame,
-  scale: Scale,
-  look: Look,
-  app: App,
-  scape: Soundscape,
-  rugs: [Rug],
-  id: GuestId,
-) {
-  party = app.party
-  cell = party.floor.place_of(id) else return
-  guest = Figure {
-    is_hobbyist: party.invited.is_of_pair(id),
-    is_shaking_hands: is_shaking_hands(party, id),
-    is_watched: id == app.watched,
-    ground: ground_at(party, scape, rugs, cell),
+fn ground_at(party: Party, scape: Soundscape, rugs: [Rug], cell: Cell) -> Ground {
+  if party.floor.area(:sofa).has(cell) { return :sofa }
+  if rugs.first_where(rug => rug.covers(cell)) is some(rug) { return :rug(rug.talk.topic) }
+  :floor(din_at(scape, cell))
+}
+
+// What a guest is seen to be doing. She has a figure in a tall cell, and only a sign in a low one.
+table Pose      | figure: Str | sign: Str {
+  standing      | " o"        | ""
+  shaking_hands | "\\o/"      | "*"
+  dancing_left  | "\\o♪"      | "♪"
+  dancing_right | "♪o/"       | "♪"
+  eating        | " o▴"       | "▴"
+}
+
+fn pose_of(party: Party, id: GuestId) -> Pose {
+  if is_shaking_hands(party, id) { return :shaking_hands }
+  if party.is_dancing(id) {
+    return if (party.now + id) % 2 == 0 { :dancing_left } else { :dancing_right }
   }
 
-  var style = look.guest(guest)
-  if guest.is_watched { style = palette.watched(style) }
-  (sign, figure) = if guest.is_shaking_hands {
-    ("*", "\\o/")
-  } else if party.is_dancing(id) {
-    ("♪", if (party.now + id) % 2 == 0 { "\\o♪" } else { "♪o/" })
-  } else if party.is_eating(id) {
-    ("▴", " o▴")
-  } else {
-    ("", " o")
-  }
-
-  // With no colors, a hobbyist has a heart, unless that would leave no room for her initial.
-  has_heart = look.has_hearts and guest.is_hobbyist
-  var name = party.name(id)
-  if scale.rows > 1 {
-    head = if has_heart { "♥" } else { "o" }
-    draw_cell(edit frame, scale, cell, figure.replace("o", head), name, style)
-  } else {
-    // With no row for a figure, the signs go in the cell's last columns.
-    heart = if has_heart and scale.columns > 1 + sign.char_count() { "♥" } else { "" }
-    room = scale.columns - heart.char_count() - sign.char_count()
-    if room < name.size { name = name[..min(room, scale.columns - 1)] }
-    draw_cell(edit frame, scale, cell, "{name}{heart}{sign}", "", style)
-  }
-
-  // Only her name is reversed, so that the rest of her cell still says whether she's on the sofa.
-  if has_heart {
-    (column, top) = scale.corner(cell)
-    frame.put(column, top + scale.rows - 1, name, Style { ..style, reverse: true })
-  }
+  if party.is_eating(id) { :eating } else { :standing }
 }
 
 fn is_shaking_hands(party: Party, id: GuestId) -> Bool {
@@ -139,10 +115,41 @@ fn is_shaking_hands(party: Party, id: GuestId) -> Bool {
   })
 }
 
-fn ground_at(party: Party, scape: Soundscape, rugs: [Rug], cell: Cell) -> Ground {
-  if party.floor.area(:sofa).has(cell) { return :sofa }
-  if rugs.first_where(rug => rug.covers(cell)) is some(rug) { return :rug(rug.talk.topic) }
-  :floor(din_at(scape, cell))
+fn draw_guest(edit frame: Frame, scale: Scale, look: Look, app: App, id: GuestId, ground: Ground) {
+  pose = pose_of(app.party, id)
+  guest = Figure {
+    is_hobbyist: app.party.invited.is_of_pair(id),
+    is_shaking_hands: pose == :shaking_hands,
+    is_watched: id == app.watched,
+    ground,
+  }
+
+  style = if guest.is_watched { palette.watched(look.guest(guest)) } else { look.guest(guest) }
+  has_heart = look.has_hearts and guest.is_hobbyist
+  (column, top) = scale.corner(app.party.place(id))
+  if scale.rows > 1 {
+    figure = pose.figure.replace("o", if has_heart { "♥" } else { "o" })
+    frame.put(column, top, figure.pad_end(scale.columns), style)
+  }
+
+  // Only a hobbyist's name is reversed, so that the rest of her cell still says whether she's on
+  // the sofa.
+  signs = if scale.rows > 1 { "" } else { signs_beside_name(scale, pose, has_heart) }
+  name = shortened(app.party.name(id), signs, scale)
+  bottom = top + scale.rows - 1
+  frame.put(column, bottom, name, if has_heart { Style { ..style, reverse: true } } else { style })
+  frame.put(column + name.size, bottom, signs.pad_end(scale.columns - name.size), style)
+}
+
+// The heart is left out if there would be no room for her initial.
+fn signs_beside_name(scale: Scale, pose: Pose, has_heart: Bool) -> Text {
+  if has_heart and scale.columns > 1 + pose.sign.char_count() { "♥{pose.sign}" } else { pose.sign }
+}
+
+// Returns as much of a name as fits beside the signs. In the narrowest cell that's only the
+// initial, even with a column to spare.
+fn shortened(name: Str, signs: Str, scale: Scale) -> Str {
+  name.first_bytes(if scale.columns < name.size { 1 } else { scale.columns - signs.char_count() })
 }
 
 // Draws a block of color with the piece's name spread along it.
