@@ -18,7 +18,7 @@ pub type App {
   pub held: Piece = :sofa,                  // the piece that the arrows move
   pub readonly mark: Layout? = none,
   pub notice: Notice? = none,
-  pub readonly announcements: Size = 0,  // counted so that a repeated one gets its full time
+  pub readonly announcements: Size = 0,  // how many notices there have been
   pub readonly watched: GuestId = guests.shyest,
   pub is_reading_help: Bool = true,
   pub is_paused: Bool = false,

@@ -1,13 +1,15 @@
 // What the screen shows, and what each key does.
 import extra/term_ui as ui
 import extra/tui { Key, Run, Style }
-import ./app { App, Notice }
+import ./app { App }
+import ./bottom_line
 import ./chart_view
 import ./evening
 import ./floor { Piece }
 import ./grid { Direction }
 import ./hall_view { Scale }
 import ./help_view
+import ./key_line
 import ./news_view
 import ./palette { Look }
 import ./side_view
@@ -40,15 +42,70 @@ pub fn show(edit app: App, look: Look) {
 }
 
 fn show_party(edit app: App, look: Look, scale: Scale) {
+  run_clock(edit app)
+  watching_keys(edit app)
+  hosting_keys(edit app)
+
+  heading(app)
+  hall_and_side(app, look, scale)
+  news_view.show(app.party, look)
+  piece_line(app, look)
+  bottom_line.show(edit app)
+  if app.is_reading_help { help_dialog(edit app, look) }
+}
+
+fn run_clock(edit app: App) {
   if app.is_running() and ui.every("tick", app.tick_period()) { app.party.tick() }
+}
+
+fn watching_keys(edit app: App) {
   if ui.is_pressed(:char(' ')) { app.is_paused = not app.is_paused }
   if ui.is_pressed(:char('f')) { app.is_fast = not app.is_fast }
   if ui.is_pressed(:tab) { app.watch_next(1) }
   if ui.is_pressed(:tab, mods: :shift) { app.watch_next(-1) }
   if ui.is_pressed(:char('?')) { app.is_reading_help = true }
-  hosting_keys(edit app)
+}
 
-  heading(app)
+fn hosting_keys(edit app: App) {
+  for (digit, piece) in piece_keys {
+    if ui.is_pressed(:char(digit)) { app.held = piece }
+  }
+
+  if pressed_direction() is some(direction) { app.host(:shift(app.held, direction)) }
+  if ui.is_pressed(:char('r')) { app.host(:turn(app.held)) }
+  if ui.is_pressed(:char('m')) { app.mark_layout() }
+  if ui.is_pressed(:char('b')) { app.bring_back() }
+  if ui.is_pressed(:char('c')) { app.host(:cake) }
+  if ui.is_pressed(:char('-')) { app.host(:softer) }
+
+  // On many keyboards, = is + without the shift.
+  if ui.is_pressed(:char('+')) or ui.is_pressed(:char('=')) { app.host(:louder) }
+}
+
+fn pressed_direction() -> Direction? {
+  for (arrow, letter, direction) in direction_keys {
+    if ui.is_pressed(arrow) or ui.is_pressed(:char(letter)) { return direction }
+  }
+
+  none
+}
+
+fn heading(app: App) {
+  bar_columns = 12
+  gone = app.party.now * bar_columns / evening.midnight
+  pace = if app.is_paused { " paused" } else if app.is_fast { " fast" } else { "" }
+  ui.styled_text([
+    Run { text: " A Room Full of Strangers  ", style: palette.bold },
+    Run { text: evening.clock_face(app.party.now).pad_start(5), style: palette.bold },
+    Run { text: " " + "━".repeat(gone), style: Style { color: :yellow } },
+    Run { text: "─".repeat(bar_columns - gone), style: palette.dim },
+    Run { text: pace.pad_end(8), style: Style { color: :yellow, bold: true } },
+    Run { text: "♪".repeat(Int(app.party.volume)).pad_start(3), style: Style { color: :magenta } },
+    Run { text: " {app.party.volume.name.pad_end(9)}" },
+  ])
+}
+
+fn hall_and_side(app: App, look: Look, scale: Scale) {
   ui.row(height: :fixed(scale.hall_rows()), () => {
     ui.canvas(
       :fixed(scale.hall_columns()),
@@ -57,49 +114,25 @@ fn show_party(edit app: App, look: Look, scale: Scale) {
     )
     side_view.show(app, look, is_low: scale.rows == 1)
   })
-
-  news_view.show(app.party, look)
-  piece_line(app, look)
-  if app.notice is some(notice) {
-    words = notice_words(notice)
-    ui.label(" {words}", style: Style {
-      color: if notice == :marked { :green } else { :red },
-      bold: true,
-    })
-
-    if ui.after("{app.announcements} {words}", 2s) { app.notice = none }
-  } else {
-    cake = "cake ({app.party.buffet.cakes} left)"
-    key_line([
-      ("-/+", "volume"),
-      ("c", cake),
-      ("tab", "watch"),
-      ("space", "pause"),
-      ("f", "fast"),
-      ("?", "help"),
-      ("q", "quit"),
-    ])
-  }
-
-  if app.is_reading_help { help_dialog(edit app, look) }
 }
 
-fn notice_words(notice: Notice) -> Text {
-  match notice {
-    :refused(refusal) => refusal.message
-    :marked => "Layout marked. b brings it back."
-    :no_mark => "Press m to mark a layout first."
-    :left_behind(pieces) => {
-      names = pieces.map(piece => copy piece.name).join(", ")
-      "Someone is in the way. Not back yet: {names}. Try b again."
-    }
+// Lists the pieces, and marks the one that the arrows move.
+fn piece_line(app: App, look: Look) {
+  var runs = List<Run>()
+  for (digit, piece) in piece_keys {
+    style = if piece == app.held { look.piece(piece) } else { Style {} }
+    runs.push(Run { text: " {digit} {piece.name} ", style })
   }
+
+  ui.styled_text(
+    runs + key_line.runs([("←↓↑→", "move"), ("r", "turn"), ("m", "mark"), ("b", "bring back")])
+  )
 }
 
 fn help_dialog(edit app: App, look: Look) {
   ui.dialog("help", "You're the host", width: :fixed(68), gap: 1, () => {
     help_view.show(app.party, look)
-    key_line([
+    key_line.show([
       ("space", if app.party.now == 0 { "open the doors" } else { "back to the party" }),
       ("q", "quit"),
     ])
@@ -119,7 +152,7 @@ fn show_chart(edit app: App, look: Look, columns: Int, rows: Int) {
   (left, top) = ((columns - width) / 2, (rows - chart_view.rows - 1) / 2)
   ui.column(width: :fixed(width + 2 * left), padding: (left, top), () => {
     chart_view.show(app, look)
-    key_line([
+    key_line.show([
       ("←↓↑→", "look around"),
       ("a", "same party again (--seed {app.seed})"),
       ("n", "next party"),
@@ -129,69 +162,4 @@ fn show_chart(edit app: App, look: Look, columns: Int, rows: Int) {
 
   if ui.is_pressed(:char('a')) { app.same_party() }
   if ui.is_pressed(:char('n')) { app.next_party() }
-}
-
-fn pressed_direction() -> Direction? {
-  for (arrow, letter, direction) in direction_keys {
-    if ui.is_pressed(arrow) or ui.is_pressed(:char(letter)) { return direction }
-  }
-
-  none
-}
-
-fn hosting_keys(edit app: App) {
-  for (digit, piece) in piece_keys {
-    if ui.is_pressed(:char(digit)) { app.held = piece }
-  }
-
-  if pressed_direction() is some(direction) { app.host(:shift(app.held, direction)) }
-  if ui.is_pressed(:char('r')) { app.host(:turn(app.held)) }
-  if ui.is_pressed(:char('m')) { app.mark_layout() }
-  if ui.is_pressed(:char('b')) { app.bring_back() }
-  if ui.is_pressed(:char('c')) { app.host(:cake) }
-  if ui.is_pressed(:char('-')) { app.host(:softer) }
-
-  // On many keyboards, = is + without the shift.
-  if ui.is_pressed(:char('+')) or ui.is_pressed(:char('=')) { app.host(:louder) }
-}
-
-// Lists the pieces, and marks the one that the arrows move.
-fn piece_line(app: App, look: Look) {
-  var runs = List<Run>()
-  for (digit, piece) in piece_keys {
-    style = if piece == app.held { look.piece(piece) } else { Style {} }
-    runs.push(Run { text: " {digit} {piece.name} ", style })
-  }
-
-  ui.styled_text(
-    runs + key_runs([("←↓↑→", "move"), ("r", "turn"), ("m", "mark"), ("b", "bring back")])
-  )
-}
-
-fn heading(app: App) {
-  bar_columns = 12
-  gone = app.party.now * bar_columns / evening.midnight
-  pace = if app.is_paused { " paused" } else if app.is_fast { " fast" } else { "" }
-  ui.styled_text([
-    Run { text: " A Room Full of Strangers  ", style: palette.bold },
-    Run { text: evening.clock_face(app.party.now).pad_start(5), style: palette.bold },
-    Run { text: " " + "━".repeat(gone), style: Style { color: :yellow } },
-    Run { text: "─".repeat(bar_columns - gone), style: palette.dim },
-    Run { text: pace.pad_end(8), style: Style { color: :yellow, bold: true } },
-    Run { text: "♪".repeat(Int(app.party.volume)).pad_start(3), style: Style { color: :magenta } },
-    Run { text: " {app.party.volume.name.pad_end(9)}" },
-  ])
-}
-
-// Shows a row of keys, each with what it does.
-fn key_line(keys: [(Str, Str)]) { ui.styled_text(key_runs(keys)) }
-
-fn key_runs(keys: [(Str, Str)]) -> List<Run> {
-  var runs = List<Run>()
-  for (key, effect) in keys {
-    runs.push(Run { text: " {key}", style: palette.bold })
-    runs.push(Run { text: " {effect} ", style: palette.dim })
-  }
-
-  runs
 }
