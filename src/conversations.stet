@@ -35,7 +35,9 @@ pub fn Party.members(self, spot: Cell) -> List<GuestId> {
 
 // It takes two to hold a conversation. With fewer it makes no noise, keeps its topic, and isn't
 // shown.
-pub fn Party.is_under_way(self, spot: Cell) -> Bool { @members(spot).size >= 2 }
+pub fn Party.is_under_way(self, spot: Cell) -> Bool {
+  @minds.count(mind => mind.activity == :talking(spot)) >= 2
+}
 
 // Its members, and those who are on their way to it.
 fn Party.takers(self, spot: Cell) -> List<GuestId> {
