@@ -2,6 +2,20 @@
 import ./grid
 import ./helpers/players { Player }
 
+test "the first evening in README.md goes as it says" {
+  var player = Player.of(App.new(3))
+  expect player.screen().contains("She loves comets, and so does Tom")
+  expect player.press(" ").contains("K-G-D-S-P-C-I-O-N-Q-T")
+  for (time, words) in [
+    ("8:01", "8:00 Tom arrives, ready to talk about comets."),
+    ("8:14", "8:13 Ray introduces Lou to Eve. They both love football!"),
+    ("8:40", "8:40 Warning: bagpipes at the top left window, from 8:50."),
+    ("12:00", "Kim never found Tom."),
+  ] {
+    expect player.run_to(time).contains(words)
+  }
+}
+
 test "the clock runs, except while it's paused" {
   var player = Player.new()
   expect player.screen().contains("8:00")
